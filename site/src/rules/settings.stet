@@ -1,0 +1,61 @@
+// What the manager can set, and the one thing that she can't: a tower with no car for its tenants.
+import ./building { CarId, Floor, car_count }
+
+pub table Method | label: Str {
+  buttons        | "Up and down buttons"
+  keypads        | "Lobby keypads"
+}
+
+// A parked car still answers calls, and goes back to its floor whenever it's free.
+pub type Duty = ordinary | parked(floor: Floor) | movers | out_of_service
+
+pub fn Duty.takes_calls(self) -> Bool {
+  match self {
+    :ordinary | :parked(_) => true
+    :movers | :out_of_service => false
+  }
+}
+
+pub type Change = method(Method) | duty(car: CarId, duty: Duty)
+
+pub type Settings { pub readonly method: Method, pub readonly duties: List<Duty> }
+  claim @duties.size == car_count
+  // There is always a car to give a call to.
+  claim any car in 0..car_count { @duties[car].takes_calls() }
+
+pub fn Settings.new() -> Settings {
+  Settings { method: :buttons, duties: List.filled(car_count, Duty.ordinary) }
+}
+
+pub fn Settings.takes_calls(self, car: CarId) -> Bool { @duties[car].takes_calls() }
+
+// Whether some other car would be left to take calls without this one.
+pub fn Settings.can_spare(self, car: CarId) -> Bool {
+  claim result == any other in 0..car_count { other != car and @takes_calls(other) }
+
+  for other in 0..car_count {
+    if other != car and @takes_calls(other) { return true }
+  }
+
+  false
+}
+
+pub fn Settings.allows(self, change: Change) -> Bool {
+  match change {
+    :method(_) => true
+    :duty(car, duty) => duty.takes_calls() or @can_spare(car)
+  }
+}
+
+// The settings after a change. One that isn't allowed leaves them as they were.
+pub fn Settings.after(self, change: Change) -> Settings {
+  if not @allows(change) { return self }
+
+  var changed = self
+  match change {
+    :method(method) => changed.method = method
+    :duty(car, duty) => changed.duties[car] = duty
+  }
+
+  changed
+}
