@@ -1,0 +1,31 @@
+// A call for a car, and the people who are waiting on it.
+import ./building { CarId, Direction, Floor, Trip, lobby }
+import ./car { Rider }
+import ./settings { Method }
+
+// All that the dispatcher is told. A button gives only a direction, and a keypad gives the floor.
+pub type Request = button(floor: Floor, direction: Direction) | keypad(to: Floor)
+
+pub fn Request.floor(self) -> Floor {
+  match self {
+    :button(floor, _) => floor
+    :keypad(_) => lobby
+  }
+}
+
+pub fn Request.direction(self) -> Direction {
+  match self {
+    :button(_, direction) => direction
+    :keypad(_) => :up
+  }
+}
+
+// Only the lobby has keypads, so the floors above it always use their buttons.
+pub fn request_for(trip: Trip, method: Method) -> Request {
+  if method == :keypads and trip.from == lobby { return :keypad(trip.to) }
+  :button(trip.from, trip.direction())
+}
+
+// Everyone at a lit button shares one call, and each person at a keypad has their own. `decision`
+// is the place in the tower's log of the decision that gave the call to this car.
+pub data Call { request: Request, car: CarId, decision: Int, waiting: List<Rider> }

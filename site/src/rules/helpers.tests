@@ -1,0 +1,12 @@
+import ./building { Direction, Floor }
+import ./car { Car, Rider, door_steps }
+
+// A car that's ready to leave a floor, with a rider for each of these destinations.
+pub fn loaded_car(floor: Floor, heading: Direction, destinations: [Floor]) -> Car {
+  var loaded = Car(floor)
+  loaded.face(heading)
+  for _ in 0..door_steps { loaded.open_doors() }
+  for journey, to in destinations { expect loaded.let_on(Rider { journey, to }) }
+  for _ in 0..door_steps { loaded.close_doors() }
+  loaded
+}
