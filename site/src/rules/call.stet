@@ -1,5 +1,5 @@
 // A call for a car, and the people who are waiting on it.
-import ./building { CarId, Direction, Floor, Trip, lobby }
+import ./building { CarId, Direction, Floor, lobby }
 import ./car { Rider }
 import ./settings { Method }
 
@@ -20,10 +20,14 @@ pub fn Request.direction(self) -> Direction {
   }
 }
 
+pub fn Request.is_from(self, floor: Floor, direction: Direction) -> Bool {
+  @floor() == floor and @direction() == direction
+}
+
 // Only the lobby has keypads, so the floors above it always use their buttons.
-pub fn request_for(trip: Trip, method: Method) -> Request {
-  if method == :keypads and trip.from == lobby { return :keypad(trip.to) }
-  :button(trip.from, trip.direction())
+pub fn request_for(from: Floor, to: Floor, method: Method) -> Request {
+  if method == :keypads and from == lobby { return :keypad(to) }
+  :button(from, if to > from { :up } else { :down })
 }
 
 // Everyone at a lit button shares one call, and each person at a keypad has their own. `decision`

@@ -23,6 +23,11 @@ pub type Choice { pub readonly offers: List<Offer>, pub readonly car: CarId }
     if offer.cost() is some(cost) { lowest <= cost }
   }
 
+// How much less the winner's bid was than this car's. It's none for a car that didn't bid.
+pub fn Choice.saving_over(self, other: CarId) -> Int? {
+  (try @offers[other].cost()) - (try @offers[@car].cost())
+}
+
 pub fn choose(request: Request, cars: [Car], calls: [Call], settings: Settings) -> Choice {
   claim settings.takes_calls(result.car)
 

@@ -1,7 +1,5 @@
 import ./building { Floor }
-import ./helpers { loaded_car }
-
-fn free_cars(floors: [Floor]) -> List<Car> { floors.map(floor => Car(floor)) }
+import ./helpers { free_cars, loaded_car }
 
 fn keyed(car: CarId, floors: [Floor]) -> List<Call> {
   floors.map(to => Call { request: :keypad(to), car, decision: 0, waiting: [] })

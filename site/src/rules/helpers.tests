@@ -10,3 +10,5 @@ pub fn loaded_car(floor: Floor, heading: Direction, destinations: [Floor]) -> Ca
   for _ in 0..door_steps { loaded.close_doors() }
   loaded
 }
+
+pub fn free_cars(floors: [Floor]) -> List<Car> { floors.map(floor => Car(floor)) }

@@ -48,7 +48,7 @@ pub fn Settings.allows(self, change: Change) -> Bool {
 }
 
 // The settings after a change. One that isn't allowed leaves them as they were.
-pub fn Settings.after(self, change: Change) -> Settings {
+pub fn Settings.after(take self, change: Change) -> Settings {
   if not @allows(change) { return self }
 
   var changed = self

@@ -1,0 +1,152 @@
+// The group controller. It holds the open calls, has the dispatcher assign each one, and keeps a
+// log of every decision.
+import ./building { CarId, Direction, Floor, lobby }
+import ./call { Call, Request, request_for }
+import ./car { Car, Rider }
+import ./dispatch { Choice, choose }
+import ./settings { Change, Duty, Method, Settings }
+
+// A lit button moves to another car only to save this many seconds, so that it doesn't flit about.
+pub const worthwhile_saving = 10
+
+// Why a call needed a car.
+pub type Cause = new_call | car_withdrawn | car_full | better_car | method_changed
+
+// `replaces` is the place in the log of the call's previous decision.
+pub data Decision { time: Int, request: Request, cause: Cause, choice: Choice, replaces: Int? }
+
+pub type Controller {
+  pub readonly settings: Settings,
+  pub readonly calls: List<Call> = [],
+  pub readonly decisions: List<Decision> = [],
+}
+  // No call is ever left with a car that has been withdrawn, even for a second.
+  claim every call in @calls { @settings.takes_calls(call.car) }
+
+pub fn Controller.new() -> Controller { Controller { settings: Settings() } }
+
+// Someone comes to the elevators. They join a button that's already lit, or make a new call.
+pub fn Controller.receive(
+  edit self,
+  rider: Rider,
+  from: Floor,
+  cars: [Car],
+  now: Int,
+  cause: Cause = :new_call,
+) {
+  request = request_for(from, rider.to, @settings.method)
+  if request is :button(_, _) and @calls.find_where(call => call.request == request) is some(lit) {
+    @calls[lit].waiting.push(rider)
+    return
+  }
+
+  choice = choose(request, cars, @calls, @settings)
+  @assign(Decision { time: now, request, cause, choice, replaces: none }, [rider])
+}
+
+pub fn Controller.apply(edit self, change: Change, cars: [Car], now: Int) {
+  match change {
+    :method(method) => @set_method(method, cars, now)
+    :duty(car, duty) => @set_duty(car, duty, cars, now)
+  }
+}
+
+// Everyone in the lobby calls again in the new way, in the order that they came.
+fn Controller.set_method(edit self, method: Method, cars: [Car], now: Int) {
+  if method == @settings.method { return }
+
+  @settings = @settings.after(:method(method))
+  in_lobby = @remove_calls(call => call.request.floor() == lobby).flat_map(call => call.waiting)
+  for rider in in_lobby.sorted_by(it => it.journey) {
+    @receive(rider, lobby, cars, now, cause: :method_changed)
+  }
+}
+
+// What a call is, apart from which car has it.
+spec fn need_of(call: Call) -> (Request, List<Rider>) { (call.request, call.waiting) }
+
+fn Controller.set_duty(edit self, car: CarId, duty: Duty, cars: [Car], now: Int) {
+  // Withdrawing a car strands nobody: every call is still there, with all of its people.
+  claim is_permutation(@calls.map(need_of), old @calls.map(need_of))
+  claim @settings == old @settings.after(:duty(car, duty))
+
+  settings = @settings.after(:duty(car, duty))
+  orphans = @remove_calls(call => not settings.takes_calls(call.car))
+  spec regrouped = @calls + orphans
+  prove is_permutation(regrouped, old @calls)
+  @settings = settings
+  @reassign(orphans, :car_withdrawn, cars, now)
+  prove @calls.map(need_of) == regrouped.map(need_of)
+  proof permutation_map(regrouped, old @calls, need_of)
+}
+
+// A full car has left or passed a floor, so the calls that it had there need another.
+pub fn Controller.leave_behind(edit self, car: CarId, floor: Floor, cars: [Car], now: Int) {
+  missed = @remove_calls(call => call.car == car and call.request.is_from(floor, cars[car].heading))
+  @reassign(missed, :car_full, cars, now)
+}
+
+// Bids each lit button again, since cars get held up and others come free. A keypad has already
+// told its caller which car to stand by, so those calls stay where they are.
+pub fn Controller.review(edit self, cars: [Car], now: Int) {
+  for call in @calls.filter(it => it.request is :button(_, _)) {
+    others = @calls.filter(other => other.decision != call.decision)
+    choice = choose(call.request, cars, others, @settings)
+    if choice.saving_over(call.car) is some(saving) and saving >= worthwhile_saving {
+      @calls = others
+      @assign(second_decision(call, choice, :better_car, now), call.waiting)
+    }
+  }
+}
+
+// Whoever is next in line for this car. People at a button take any car that's going their way.
+pub fn Controller.next_in_line(self, car: CarId, floor: Floor, direction: Direction) -> Rider? {
+  claim if result is not none { @settings.takes_calls(car) }
+
+  if not @settings.takes_calls(car) { return none }
+
+  var next: Rider? = none
+  for call in @calls {
+    is_welcome = call.car == car or call.request is :button(_, _)
+    if not is_welcome or not call.request.is_from(floor, direction) { continue }
+    first = call.waiting[0]
+    if next is some(other) and other.journey < first.journey { continue }
+    next = first
+  }
+
+  next
+}
+
+// Someone has got into a car. A call ends when its last person does.
+pub fn Controller.note_boarded(edit self, rider: Rider) {
+  for edit call in @calls { call.waiting.retain(other => other != rider) }
+  @calls.retain(call => not call.waiting.is_empty())
+}
+
+fn Controller.remove_calls(edit self, is_removed: fn(Call) -> Bool) -> List<Call> {
+  removed = @calls.filter(call => is_removed(call))
+  @calls.retain(call => not is_removed(call))
+  removed
+}
+
+fn Controller.reassign(edit self, orphans: [Call], cause: Cause, cars: [Car], now: Int) {
+  claim @settings == old @settings
+  claim @calls.map(need_of) == old @calls.map(need_of) + orphans.map(need_of)
+
+  for call in orphans {
+    choice = choose(call.request, cars, @calls, @settings)
+    @assign(second_decision(call, choice, cause, now), call.waiting)
+  }
+}
+
+fn second_decision(call: Call, choice: Choice, cause: Cause, now: Int) -> Decision {
+  Decision { time: now, request: call.request, cause, choice, replaces: call.decision }
+}
+
+fn Controller.assign(edit self, take decision: Decision, waiting: List<Rider>) {
+  proved require @settings.takes_calls(decision.choice.car)
+
+  (request, car) = (decision.request, decision.choice.car)
+  @calls.push(Call { request, car, decision: @decisions.size, waiting })
+  @decisions.push(decision)
+}

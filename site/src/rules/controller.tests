@@ -1,0 +1,87 @@
+import ./helpers { free_cars, loaded_car }
+
+// A controller that has received one caller for each (from, to).
+fn with_callers(callers: [(Floor, Floor)], cars: [Car], method: Method = :buttons) -> Controller {
+  var controller = Controller()
+  controller.apply(:method(method), cars, 0)
+  for journey, caller in callers {
+    controller.receive(Rider { journey, to: caller.1 }, caller.0, cars, 0)
+  }
+
+  controller
+}
+
+fn summary(controller: Controller) -> List<(Request, Int, List<Int>)> {
+  controller.calls.map(
+    call => (call.request, Int(call.car), call.waiting.map(rider => rider.journey))
+  )
+}
+
+test "people share a lit button, but each has their own keypad call" {
+  cars = free_cars([0, 0, 9, 15, 15, 15])
+  callers: List<(Floor, Floor)> = [(0, 4), (0, 14), (9, 0), (9, 2)]
+  expect summary(with_callers(callers, cars))
+    == [(:button(0, :up), 0, [0, 1]), (:button(9, :down), 2, [2, 3])]
+  expect summary(with_callers(callers, cars, method: :keypads))
+    == [(:keypad(4), 0, [0]), (:keypad(14), 1, [1]), (:button(9, :down), 2, [2, 3])]
+}
+
+test "withdrawing a car moves its calls at once, and logs why" {
+  cars = free_cars([0, 5, 9, 15, 15, 15])
+  var controller = with_callers([(9, 0), (9, 2), (0, 3)], cars)
+  controller.apply(:duty(2, each(Duty.movers, Duty.out_of_service)), cars, 7)
+  expect summary(controller) == [(:button(0, :up), 0, [2]), (:button(9, :down), 1, [0, 1])]
+
+  moved = controller.decisions[2]
+  expect (moved.time, moved.cause, moved.replaces) == (7, :car_withdrawn, some(0))
+}
+
+test "a parked car keeps its calls" {
+  cars = free_cars([0, 5, 9, 15, 15, 15])
+  var controller = with_callers([(9, 0)], cars)
+  controller.apply(:duty(2, :parked(0)), cars, 7)
+  expect controller.calls[0].car == 2 and controller.decisions.size == 1
+}
+
+test "switching methods has the lobby call again, and choosing the same one does nothing" {
+  cars = free_cars([0, 0, 9, 15, 15, 15])
+  var controller = with_callers([(0, 4), (0, 14)], cars)
+  for _ in 0..2 { controller.apply(:method(:keypads), cars, 1) }
+  expect summary(controller) == [(:keypad(4), 0, [0]), (:keypad(14), 1, [1])]
+  expect controller.decisions.size == 3
+
+  controller.apply(:method(:buttons), cars, 2)
+  expect summary(controller) == [(:button(0, :up), 0, [0, 1])]
+}
+
+test "a review moves a button only to a car that's at least ten seconds better" {
+  var controller = with_callers([(10, 0)], free_cars([0; 6]))
+  controller.review(free_cars([0, 4, 0, 0, 0, 0]), 10)
+  expect controller.calls[0].car == 0
+  controller.review(free_cars([0, 5, 0, 0, 0, 0]), 20)
+  expect summary(controller) == [(:button(10, :down), 1, [0])]
+  expect controller.decisions[1].cause == :better_car
+}
+
+test "whoever a full car leaves behind gets another" {
+  var cars = free_cars([0, 3, 9, 9, 9, 9])
+  var controller = with_callers([(0, 5)], cars)
+  cars[0] = loaded_car(0, :up, [7; 12])
+  controller.leave_behind(0, 0, cars, 30)
+  expect summary(controller) == [(:button(0, :up), 1, [0])]
+  expect controller.decisions[1].cause == :car_full
+}
+
+test "people at a button take any car in service, and people at a keypad only their own" {
+  cars = free_cars([0; 6])
+  first = Rider { journey: 0, to: 5 }
+  var buttons = with_callers([(0, 5)], cars)
+  buttons.apply(:duty(4, :movers), cars, 0)
+  expect buttons.next_in_line(3, 0, :up) == first
+  expect buttons.next_in_line(3, 0, :down) is none and buttons.next_in_line(4, 0, :up) is none
+
+  var keypads = with_callers([(0, 5)], cars, method: :keypads)
+  expect keypads.next_in_line(0, 0, :up) == first and keypads.next_in_line(3, 0, :up) is none
+  keypads.note_boarded(first)
+  expect keypads.calls.is_empty()
+}
