@@ -99,19 +99,25 @@ pub fn Controller.review(edit self, cars: [Car], now: Int) {
   }
 }
 
-// Whoever is next in line for this car. People at a button take any car that's going their way.
-pub fn Controller.next_in_line(self, car: CarId, floor: Floor, direction: Direction) -> Rider? {
+// Whoever is next in line for this car, and their call's decision. People at a button take any car
+// that's going their way.
+pub fn Controller.next_in_line(
+  self,
+  car: CarId,
+  floor: Floor,
+  direction: Direction,
+) -> (Rider, Int)? {
   claim if result is not none { @settings.takes_calls(car) }
 
   if not @settings.takes_calls(car) { return none }
 
-  var next: Rider? = none
+  var next: (Rider, Int)? = none
   for call in @calls {
     is_welcome = call.car == car or call.request is :button(_, _)
     if not is_welcome or not call.request.is_from(floor, direction) { continue }
     first = call.waiting[0]
-    if next is some(other) and other.journey < first.journey { continue }
-    next = first
+    if next is some((other, _)) and other.journey < first.journey { continue }
+    next = (first, call.decision)
   }
 
   next

@@ -77,11 +77,12 @@ test "people at a button take any car in service, and people at a keypad only th
   first = Rider { journey: 0, to: 5 }
   var buttons = with_callers([(0, 5)], cars)
   buttons.apply(:duty(4, :movers), cars, 0)
-  expect buttons.next_in_line(3, 0, :up) == first
+  expect buttons.next_in_line(3, 0, :up) == some((first, 0))
   expect buttons.next_in_line(3, 0, :down) is none and buttons.next_in_line(4, 0, :up) is none
 
   var keypads = with_callers([(0, 5)], cars, method: :keypads)
-  expect keypads.next_in_line(0, 0, :up) == first and keypads.next_in_line(3, 0, :up) is none
+  expect keypads.next_in_line(0, 0, :up) == some((first, 0))
+    and keypads.next_in_line(3, 0, :up) is none
   keypads.note_boarded(first)
   expect keypads.calls.is_empty()
 }

@@ -1,0 +1,125 @@
+// One tower: six cars, their controller, and everyone who has called for them, a second at a time.
+import ./building { CarId, Floor, Trip, car_count, lobby }
+import ./car { Car, Rider }
+import ./controller { Controller }
+import ./driver { home_of, movers_stop, way_to_work }
+import ./journey { Boarding, Journey }
+import ./settings { Change }
+
+const seconds_between_reviews = 5
+
+// A car that leaves the lobby full is a sign of a crowd, so for this long free cars go down to it.
+const busy_lobby_seconds = 20
+
+pub type Tower {
+  pub readonly now: Int,
+  pub readonly cars: List<Car>,
+  pub readonly controller: Controller,
+  pub readonly journeys: List<Journey> = [],
+  lobby_busy_until: Int = 0,
+}
+  claim @cars.size == car_count
+
+pub fn Tower.new(now: Int) -> Tower {
+  Tower { now, cars: List.filled(car_count, Car(lobby)), controller: Controller() }
+}
+
+// Someone comes to the elevators, at the very second of their trip.
+pub fn Tower.admit(edit self, trip: Trip) {
+  proved require trip.time == @now
+
+  @controller.receive(Rider { journey: @journeys.size, to: trip.to }, trip.from, @cars, @now)
+  @journeys.push(Journey { trip })
+}
+
+pub fn Tower.apply(edit self, change: Change) { @controller.apply(change, @cars, @now) }
+
+pub fn Tower.tick(edit self) {
+  @now += 1
+  for id in 0..car_count { @run_car(id) }
+  if @now % seconds_between_reviews == 0 { @controller.review(@cars, @now) }
+}
+
+// In a second, a car travels a step, slides its doors a step, or lets one person through them.
+fn Tower.run_car(edit self, id: CarId) {
+  was_opening = @cars[id].activity == :opening
+  @cars[id].stand()
+  floor = @cars[id].floor() else {
+    @cars[id].travel()
+    return
+  }
+
+  if @cars[id].door_gap == 0 {
+    @stop_or_go(id, floor)
+  } else if @cars[id].is_open() {
+    if not @let_off(id) and not @let_on(id, floor) { @cars[id].close_doors() }
+  } else if was_opening {
+    @cars[id].open_doors()
+  } else {
+    @cars[id].close_doors()
+  }
+}
+
+// The car is level with a floor, and its doors are shut.
+fn Tower.stop_or_go(edit self, id: CarId, floor: Floor) {
+  if @cars[id].riders.any(rider => rider.to == floor) {
+    @cars[id].open_doors()
+    return
+  }
+
+  way = way_to_work(id, @cars[id], floor, @controller.calls) else {
+    @go_home(id, floor)
+    return
+  }
+
+  @cars[id].face(way)
+  is_called_here =
+    @controller.calls.any(call => call.car == id and call.request.is_from(floor, way))
+  if is_called_here and not @cars[id].is_full() {
+    @cars[id].open_doors()
+    return
+  }
+
+  @cars[id].travel()
+  if is_called_here { @controller.leave_behind(id, floor, @cars, @now) }
+  if floor == lobby and @cars[id].is_full() { @lobby_busy_until = @now + busy_lobby_seconds }
+}
+
+fn Tower.go_home(edit self, id: CarId, floor: Floor) {
+  duty = @controller.settings.duties[id]
+  home = home_of(duty, @now < @lobby_busy_until, @now) else return
+  if home != floor {
+    @cars[id].face(if home > floor { :up } else { :down })
+    @cars[id].travel()
+  } else if duty == :movers {
+    @cars[id].open_doors()
+  }
+}
+
+// Returns false if nobody aboard wants this floor.
+fn Tower.let_off(edit self, id: CarId) -> Bool {
+  rider = @cars[id].let_off() else return false
+  @journeys[rider.journey].arrived_at = @now
+  true
+}
+
+// Returns false if there's nobody to hold the doors for.
+fn Tower.let_on(edit self, id: CarId, floor: Floor) -> Bool {
+  if @controller.settings.duties[id] == :movers {
+    return @cars[id].riders.is_empty() and movers_stop(@now) == floor
+  }
+
+  // A car with no work of its own turns to face anyone who is waiting here.
+  heading = @cars[id].heading
+  way = way_to_work(id, @cars[id], floor, @controller.calls) else {
+    if @controller.next_in_line(id, floor, heading) is none { heading.opposite() } else { heading }
+  }
+
+  @cars[id].face(way)
+  (rider, decision) = @controller.next_in_line(id, floor, way) else return false
+  if not @cars[id].let_on(rider) { return false }
+
+  @controller.note_boarded(rider)
+  @journeys[rider.journey].boarding = Boarding { time: @now, car: id, decision }
+  true
+}

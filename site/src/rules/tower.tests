@@ -1,0 +1,111 @@
+import ./car { capacity }
+import ./settings { Method }
+
+fn call(edit tower: Tower, from: Floor, to: Floor) {
+  tower.admit(Trip { person: 0, time: tower.now, from, to })
+}
+
+fn run(edit tower: Tower, seconds: Int) {
+  for _ in 0..seconds { tower.tick() }
+}
+
+test "one ride takes as long as its travel and its doors" {
+  var tower = Tower(0)
+  call(edit tower, 5, 2)
+  run(edit tower, 60)
+
+  // It's 10 s up, 3 to open and 1 to step in. Then 3 to close, 6 down, 3 to open and 1 to step out.
+  expect tower.journeys[0].wait(tower.now) == 14
+  expect tower.journeys[0].duration(tower.now) == 27
+}
+
+test "the thirteenth person goes in a second car, and the full one brings free cars down" {
+  var tower = Tower(0)
+  tower.apply(:duty(5, :parked(4)))
+  run(edit tower, 10)
+  tower.apply(:duty(5, :ordinary))
+  for _ in 0..13 { call(edit tower, 0, 9) }
+  run(edit tower, 90)
+  expect tower.journeys.filter_map(journey => journey.boarding?.car) == List.filled(12, 0) + [1]
+  expect tower.cars[5].floor() == 0
+}
+
+test "a parked car answers a call, and goes back to its floor" {
+  var tower = Tower(0)
+  tower.apply(:duty(3, :parked(10)))
+  run(edit tower, 20)
+  call(edit tower, 11, 1)
+  run(edit tower, 90)
+  expect tower.journeys[0].boarding?.car == 3 and tower.journeys[0].arrived_at is not none
+  expect tower.cars[3].floor() == 10
+}
+
+test "a withdrawn car delivers its riders, and takes on nobody else" {
+  var tower = Tower(0)
+  call(edit tower, 0, 10)
+  run(edit tower, 10)
+  call(edit tower, 10, 15)
+  expect tower.controller.calls[0].car == 0
+
+  tower.apply(:duty(0, :out_of_service))
+  run(edit tower, 90)
+  expect tower.journeys.map(journey => journey.boarding?.car) == [some(0), some(1)]
+  expect tower.journeys.all(journey => journey.arrived_at is not none)
+  expect tower.cars[0].floor() == 10 and tower.cars[0].door_gap == 0
+}
+
+test "the movers' car stands open at each end of its shuttle" {
+  var tower = Tower(0)
+  tower.apply(:duty(2, :movers))
+  run(edit tower, 80)
+  expect tower.cars[2].floor() == 0 and tower.cars[2].is_open()
+  run(edit tower, 90)
+  expect tower.cars[2].floor() == 12 and tower.cars[2].is_open()
+}
+
+type Count = Int where 1 <= it <= 30
+type Event = crowd(from: Floor, to: Floor, size: Count) | change(Change) | pause(seconds: Count)
+
+// Runs a second, and checks from the outside what each car did and that nobody went missing.
+fn watched_tick(edit tower: Tower) {
+  before = copy tower.cars
+  tower.tick()
+  for id, after in tower.cars {
+    expect after.riders.size <= capacity and (after.height - before[id].height).abs() <= 1
+    for rider in before[id].riders {
+      expect (2 * rider.to - after.height).abs() <= (2 * rider.to - before[id].height).abs()
+    }
+
+    if not tower.controller.settings.takes_calls(id) {
+      expect after.riders.size <= before[id].riders.size
+    }
+  }
+
+  under_way =
+    tower.cars.sum(it => it.riders.size) + tower.controller.calls.sum(it => it.waiting.size)
+  expect under_way == tower.journeys.count(journey => journey.arrived_at is none)
+}
+
+test "whatever the crowds and the manager do, everyone gets to their floor" (
+  method: Method,
+  events: List<Event>,
+) {
+  var tower = Tower(0)
+  tower.apply(:method(method))
+  for event in events {
+    match event {
+      :crowd(from, to, size) => if from != to {
+        for _ in 0..size { call(edit tower, from, to) }
+      }
+      :change(change) => tower.apply(change)
+      :pause(seconds) => for _ in 0..seconds { watched_tick(edit tower) }
+    }
+  }
+
+  // One car could fetch each person on a round trip of their own in this time.
+  deadline = tower.now + 75 * (tower.journeys.size + 1)
+  while tower.journeys.any(journey => journey.arrived_at is none) {
+    expect tower.now < deadline
+    watched_tick(edit tower)
+  }
+}
