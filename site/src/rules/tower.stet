@@ -1,6 +1,6 @@
 // One tower: six cars, their controller, and everyone who has called for them, a second at a time.
 import ./building { CarId, Floor, Trip, car_count, lobby }
-import ./car { Car, Rider }
+import ./car { Car, Rider, steps_per_floor }
 import ./controller { Controller }
 import ./driver { home_of, movers_stop, way_to_work }
 import ./journey { Boarding, Journey }
@@ -27,14 +27,39 @@ pub fn Tower.new(now: Int) -> Tower {
 // Someone comes to the elevators, at the very second of their trip.
 pub fn Tower.admit(edit self, trip: Trip) {
   proved require trip.time == @now
+  claim @journeys == old @journeys + [Journey { trip }]
+  claim @now == old @now and @cars == old @cars
+  claim @controller.settings == old @controller.settings
 
   @controller.receive(Rider { journey: @journeys.size, to: trip.to }, trip.from, @cars, @now)
   @journeys.push(Journey { trip })
 }
 
-pub fn Tower.apply(edit self, change: Change) { @controller.apply(change, @cars, @now) }
+pub fn Tower.apply(edit self, change: Change) {
+  claim identical(self, Tower { ..old self, controller: @controller })
+
+  @controller.apply(change, @cars, @now)
+}
+
+// A car that carries someone bound farther neither turns round nor moves backward.
+spec fn holds_course(before: Car, after: Car) -> Bool {
+  every rider in before.riders {
+    if (rider.to * steps_per_floor - before.height) * before.heading.sign > 0 {
+      after.heading == before.heading and (after.height - before.height) * before.heading.sign >= 0
+    }
+  }
+}
+
+spec fn has_same_people(a: Tower, b: Tower) -> Bool {
+  a.journeys.size == b.journeys.size
+    and every i in 0..a.journeys.size { a.journeys[i].trip == b.journeys[i].trip }
+}
 
 pub fn Tower.tick(edit self) {
+  claim every id in 0..car_count { holds_course(old @cars[id], @cars[id]) }
+  claim @now == old @now + 1 and has_same_people(self, old self)
+  claim @controller.settings == old @controller.settings
+
   @now += 1
   for id in 0..car_count { @run_car(id) }
   if @now % seconds_between_reviews == 0 { @controller.review(@cars, @now) }

@@ -16,15 +16,11 @@ const share_lunching_out = 0.55
 // A time at which someone sets off, and the floor that they set off for.
 type Errand { time: Int, to: Floor }
 
-// Every trip of the day, earliest first.
+// Every trip of the day, person by person.
 pub fn trips_for(seed: Int) -> List<Trip> {
-  claim every later in 0..result.size {
-    every earlier in 0..later { result[earlier].time <= result[later].time }
-  }
-
   var trips = List<Trip>()
   for person in 0..population { trips.append(trips_of(person, seed)) }
-  trips.sorted_by(trip => trip.time)
+  trips
 }
 
 pub fn office_of(person: Int) -> Floor { 1 + person.floor_mod(top_floor) }
