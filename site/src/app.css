@@ -1,0 +1,16 @@
+main {
+  display: grid;
+  grid-template:
+    "header header header" auto
+    "controls scene findings" minmax(0, 1fr)
+    "controls timeline findings" auto
+    / 18.5rem minmax(0, 1fr) 23rem;
+  gap: 0.625rem;
+  height: 100dvh;
+  min-height: 42rem;
+  padding: 0.625rem;
+}
+
+header { grid-area: header; display: grid; grid-template-columns: subgrid; align-items: center }
+.title { display: flex; align-items: center; gap: 0.625rem }
+h1 { font-size: 1.125rem }

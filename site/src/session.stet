@@ -1,0 +1,66 @@
+// The state that the whole page shares: the study, and the clock that drives it.
+import ./rules/study { Study }
+import ./rules/workday { day_end, hour, minute, trips_for }
+
+// How many simulated seconds pass in a real one.
+pub const speeds: List<Int> = [1, 10, 60, 300]
+
+// The page opens as the morning rush is building.
+const opening_time = 8 * hour + 35 * minute
+
+pub var study = opening_study()
+pub var is_playing = not Window.matches_media("(prefers-reduced-motion: reduce)")
+pub var speed = 10
+
+// The simulation moves in whole seconds. The picture trails it by this much of one, to move
+// smoothly.
+pub var lag = 0.0
+
+pub live now = @study.day.now()
+pub live is_over = @now == day_end
+
+fn opening_study() -> Study {
+  var opening = Study(trips_for(0))
+  opening.go_to(opening_time)
+  opening
+}
+
+task run_clock {
+  run while @is_playing
+
+  var last_frame = await Window.next_frame()
+  while not @is_over {
+    frame = await Window.next_frame()
+
+    // A hidden tab gets no frames, so a long gap counts as a short one.
+    let_pass(min(frame - last_frame, 250.0) / 1000.0 * F64(@speed))
+    last_frame = frame
+  }
+
+  pause()
+}
+
+fn let_pass(seconds: F64) {
+  ticks = (seconds - @lag).ceil().to_int_clamped(0, hour)
+  @lag += F64(ticks) - seconds
+  if ticks > 0 { @study.go_to(@now + ticks) }
+}
+
+pub fn pause() {
+  @is_playing = false
+  @lag = 0.0
+}
+
+// Playing a day that's over starts it again.
+pub fn play_or_pause() {
+  if @is_playing { return pause() }
+  if @is_over { go_to(opening_time) }
+  @is_playing = true
+}
+
+pub fn set_speed(chosen: Int) { @speed = chosen }
+
+pub fn go_to(time: Int) {
+  @study.go_to(time)
+  if @is_over { pause() }
+}

@@ -1,0 +1,17 @@
+// The two towers, side by side under one sky.
+import ../picture/cutaway { Cutaway }
+import ../picture/sky { Sky }
+import ../rules/day { Side }
+
+pub view Scene() {
+  <div class="scene">
+    <Sky/>
+    <div class="towers">
+      for side in Side.all {
+        <section class="tower {side.name}" aria-label={side.label}>
+          <Cutaway side={side}/>
+        </section>
+      }
+    </div>
+  </div>
+}

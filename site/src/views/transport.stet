@@ -1,0 +1,26 @@
+// The clock, and the buttons that run it.
+import icons { Icon }
+import ../session
+import ../words
+
+pub view Transport() {
+  <div class="transport">
+    <p class="clock" role="timer" aria-label="Time of day">{words.exact_clock(session.now)}</p>
+    <button class="primary play" on.click={session.play_or_pause()}>
+      if session.is_playing {
+        <Icon name={icons.pause}/>"Pause"
+      } else if session.is_over {
+        <Icon name={icons.rotate_ccw}/>"Replay"
+      } else {
+        <Icon name={icons.play}/>"Play"
+      }
+    </button>
+    <div class="segmented" role="group" aria-label="Speed">
+      for speed in session.speeds {
+        <button aria-pressed={session.speed == speed} on.click={session.set_speed(speed)}>
+          "{speed}×"
+        </button>
+      }
+    </div>
+  </div>
+}
