@@ -14,7 +14,8 @@
   --unchanged: #8fb4e3;
 }
 
-body { background: var(--well) }
+body, main.dark { background: var(--well) }
+h1, h2, h3, p, ul, ol, dl, dd { margin: 0 }
 
 h2 {
   color: var(--muted-foreground);

@@ -1,4 +1,7 @@
 import test_tabs { BrowserTab, css, open_tab }
+import ./rules/settings { Change }
+import ./rules/study { Study }
+import ./rules/workday { trips_for }
 
 // Opens the page, and stops its clock at 8:35.
 pub fn open_paused() -> BrowserTab {
@@ -8,3 +11,12 @@ pub fn open_paused() -> BrowserTab {
 }
 
 pub fn clock_of(tab: BrowserTab) -> Text { tab.texts(css(".clock")).join("") }
+
+// The day that the page opens with, run without the page. The changes are made at 8:35.
+pub fn study_at(hours: Int, minutes: Int, changes: [Change] = []) -> Study {
+  var study = Study(trips_for(0))
+  study.go_to(8 * 3600 + 35 * 60)
+  for change in changes { study.make(change) }
+  study.go_to(hours * 3600 + minutes * 60)
+  study
+}

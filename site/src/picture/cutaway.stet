@@ -1,9 +1,11 @@
 // The drawing of one tower.
-import ../rules/building { car_count }
+import ../rules/building { car_count, lobby }
 import ../rules/day { Side }
 import ../session
 import ./cab { Cab }
+import ./crowd
 import ./layout
+import ./people { Leavers, Office, Waiting }
 import ./shell { Shell }
 
 pub view Cutaway(side: Side) {
@@ -16,6 +18,14 @@ pub view Cutaway(side: Side) {
     aria-label="{side.label}, cut away to show its cars"
   >
     <Shell/>
-    for id in 0..car_count { <Cab id={id} car={tower.cars[id]}/> }
+    for floor, people in crowd.office_counts(tower) key floor {
+      if floor != lobby { <Office floor={floor} people={people}/> }
+    }
+    for id in 0..car_count {
+      offices = tower.cars[id].riders.map(rider => crowd.office_for(rider.journey, tower))
+      <Cab id={id} car={tower.cars[id]} offices={offices}/>
+    }
+    <Leavers leavers={crowd.leavers(tower)}/>
+    for queue in crowd.queues(tower) key (queue.floor, queue.car) { <Waiting queue={queue}/> }
   </svg>
 }
