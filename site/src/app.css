@@ -14,3 +14,5 @@ main {
 header { grid-area: header; display: grid; grid-template-columns: subgrid; align-items: center }
 .title { display: flex; align-items: center; gap: 0.625rem }
 h1 { font-size: 1.125rem }
+
+.controls { grid-area: controls; display: flex; flex-direction: column; gap: 1rem; overflow-y: auto }

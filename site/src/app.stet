@@ -1,4 +1,6 @@
 // The page's frame.
+import widgets/tooltips
+import ./views/controls { Controls }
 import ./views/scene { Scene }
 import ./views/transport { Transport }
 
@@ -11,6 +13,10 @@ view Page() {
       </div>
       <Transport/>
     </header>
+    <aside class="panel controls" aria-label="Controls for your tower">
+      <Controls/>
+    </aside>
     <Scene/>
+    <tooltips.Tooltips/>
   </main>
 }

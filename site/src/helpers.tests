@@ -1,4 +1,4 @@
-import test_tabs { BrowserTab, css, open_tab }
+import test_tabs { BrowserTab, css, open_tab, wait }
 import ./rules/settings { Change }
 import ./rules/study { Study }
 import ./rules/workday { trips_for }
@@ -19,4 +19,13 @@ pub fn study_at(hours: Int, minutes: Int, changes: [Change] = []) -> Study {
   for change in changes { study.make(change) }
   study.go_to(hours * 3600 + minutes * 60)
   study
+}
+
+// Plays about this much of the day, and pauses again.
+pub fn play(tab: BrowserTab, time: Duration) {
+  tab.set_frame_rate(5)
+  tab.click("60×")
+  tab.click("Play")
+  wait(time / 60)
+  tab.click("Pause")
 }

@@ -1,4 +1,5 @@
 // The state that the whole page shares: the study, and the clock that drives it.
+import ./rules/settings { Change }
 import ./rules/study { Study }
 import ./rules/workday { day_end, hour, minute, trips_for }
 
@@ -18,6 +19,7 @@ pub var lag = 0.0
 
 pub live now = @study.day.now()
 pub live is_over = @now == day_end
+pub live settings = @study.day.yours.controller.settings
 
 fn opening_study() -> Study {
   var opening = Study(trips_for(0))
@@ -64,3 +66,5 @@ pub fn go_to(time: Int) {
   @study.go_to(time)
   if @is_over { pause() }
 }
+
+pub fn make(change: Change) { @study.make(change) }

@@ -1,0 +1,51 @@
+import test_tabs { css }
+import ../helpers { open_paused, play, study_at }
+
+with test_tabs
+
+test "each car's line gives its floor and its load" {
+  tab = open_paused()
+  expected = study_at(8, 35).day.yours.cars.map(car => {
+    floor = if car.height < 2 { "L" } else { "{car.height / 2}" }
+    "At {floor}, {car.riders.size}/12 aboard"
+  })
+
+  expect tab.texts(css(".doing")) == expected
+}
+
+test "just one dispatch method is on at a time" {
+  tab = open_paused()
+  tab.click("Lobby keypads")
+  expect tab.texts(css(".method[aria-pressed=true] strong")) == ["Lobby keypads"]
+  tab.click("Up and down buttons")
+  expect tab.texts(css(".method[aria-pressed=true] strong")) == ["Up and down buttons"]
+}
+
+test "a car that's withdrawn with people aboard drops them off first" {
+  cars = study_at(8, 35).day.yours.cars
+  id = cars.find_where(car => car.riders.size > 1) else panic("no car has riders")
+  (button, status) = each(("Off", "Out of service"), ("Movers", "Moving furniture to floor 12"))
+  tab = open_paused()
+  tab.click("Car {words.letter(id)}: {button}")
+  expect tab.texts(css(".car-{id} .doing")) == ["Dropping off {cars[id].riders.size} riders first"]
+  play(tab, 2m)
+  expect tab.texts(css(".car-{id} .doing")) == [status]
+}
+
+test "pressing Park again keeps the floor that was chosen" {
+  tab = open_paused()
+  tab.click("Car B: Park")
+  expect tab.value("Parking floor of car B") == "0"
+  tab.type("Parking floor of car B", "Parks at 9")
+  tab.click("Car B: Park")
+  expect tab.value("Parking floor of car B") == "9"
+}
+
+test "the last car can't be withdrawn until another is back" {
+  tab = open_paused()
+  for letter in ["A", "B", "C", "D", "E"] { tab.click("Car {letter}: Off") }
+  expect tab.is_disabled("Car F: Off") and tab.is_disabled("Car F: Movers")
+  expect tab.is_enabled("Car F: Park") and tab.count(css(".last")) == 1
+  tab.click("Car A: Run")
+  expect tab.is_enabled("Car F: Off") and tab.count(css(".last")) == 0
+}
