@@ -1,6 +1,7 @@
 // A car in its shaft.
 import ../rules/building { CarId, Floor }
 import ../rules/car { Car }
+import ../rules/settings { Duty }
 import ../session
 import ./figure { Figure }
 import ./layout { car_height, car_width, car_y, door_opening, roof, shaft_x }
@@ -8,12 +9,16 @@ import ./layout { car_height, car_width, car_y, door_opening, roof, shaft_x }
 const half_width = F64(car_width) / 2.0
 
 // `offices` has the floor that each rider works on.
-pub view Cab(id: CarId, car: Car, offices: List<Floor>) {
+pub view Cab(id: CarId, car: Car, duty: Duty, offices: List<Floor>) {
   live y = car_y(car, session.lag)
   live door_width = half_width * (1.0 - door_opening(car, session.lag))
 
   <path class="cable" d="M{shaft_x(id)} {roof}V{@y}"/>
-  <g class="cab cab-{id}" transform="translate({shaft_x(id)} {@y})">
+  <g
+    class="cab cab-{id}"
+    class.unlit={duty == :out_of_service and offices.is_empty()}
+    transform="translate({shaft_x(id)} {@y})"
+  >
     <rect
       class="cabin"
       x={-half_width}
@@ -22,6 +27,7 @@ pub view Cab(id: CarId, car: Car, offices: List<Floor>) {
       height={car_height}
       rx="2"
     />
+    if duty == :movers and offices.is_empty() { <Boxes/> }
     // Riders stand four abreast, and the back row is drawn first.
     for place, office in reverse offices key place {
       <g
@@ -40,4 +46,8 @@ pub view Cab(id: CarId, car: Car, offices: List<Floor>) {
       height={car_height}
     />
   </g>
+}
+
+view Boxes() {
+  <path class="boxes" d="M-11-1v-10h11v10zM1-1v-13h10v13zM-9-11v-8h8v8zM-5.5-11v4M6-14v5M-5-19v3"/>
 }

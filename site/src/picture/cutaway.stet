@@ -7,9 +7,11 @@ import ./crowd
 import ./layout
 import ./people { Leavers, Office, Waiting }
 import ./shell { Shell }
+import ./signs { Bays, CallLamp, DutySign, lamps_for }
 
 pub view Cutaway(side: Side) {
   tower = session.study.day.tower(side)
+  settings = tower.controller.settings
 
   <svg
     viewBox="0 0 {layout.width} {layout.height}"
@@ -18,13 +20,16 @@ pub view Cutaway(side: Side) {
     aria-label="{side.label}, cut away to show its cars"
   >
     <Shell/>
+    if settings.method == :keypads { <Bays/> }
     for floor, people in crowd.office_counts(tower) key floor {
       if floor != lobby { <Office floor={floor} people={people}/> }
     }
     for id in 0..car_count {
       offices = tower.cars[id].riders.map(rider => crowd.office_for(rider.journey, tower))
-      <Cab id={id} car={tower.cars[id]} offices={offices}/>
+      <DutySign id={id} duty={settings.duties[id]}/>
+      <Cab id={id} car={tower.cars[id]} duty={settings.duties[id]} offices={offices}/>
     }
+    for lamp, _ in lamps_for(tower.controller.calls) { <CallLamp lamp={lamp}/> }
     <Leavers leavers={crowd.leavers(tower)}/>
     for queue in crowd.queues(tower) key (queue.floor, queue.car) { <Waiting queue={queue}/> }
   </svg>

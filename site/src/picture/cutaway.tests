@@ -1,6 +1,7 @@
 import test_tabs { css }
-import ../helpers { open_paused, study_at }
+import ../helpers { open_paused, play, study_at }
 import ../rules/building { top_floor }
+import ../words
 
 with test_tabs
 
@@ -26,5 +27,31 @@ test "everyone who is waiting is drawn on their floor, and the offices fill as p
     at_work = journeys.count(it => it.trip.to == floor and it.arrived_at is not none)
     expect tab.count(css(".yours .queue-{floor} .waiter")) == waiting
     expect tab.count(css(".yours .office-{floor} .worker")) == at_work.ceil_div(16)
+  }
+}
+
+test "a withdrawn car's lamp moves to another shaft at once, in her tower alone" {
+  call = study_at(8, 35).day.yours.controller.calls[0]
+  lamp = ".lamp-{call.car}-0-up"
+  tab = open_paused()
+  expect tab.count(css(".yours {lamp}")) == 1
+
+  tab.click("Car {words.letter(call.car)}: {each("Off", "Movers")}")
+  expect tab.count(css(".yours {lamp}")) == 0 and tab.count(css(".yours .lamp")) == 1
+  expect tab.count(css(".unchanged {lamp}")) == 1
+}
+
+test "her changes are marked on her tower, and not on the other" {
+  tab = open_paused()
+  for button in ["Lobby keypads", "Car A: Park", "Car B: Movers", "Car C: Off"] {
+    tab.click(button)
+  }
+
+  play(tab, 2m)
+  expect tab.texts(css(".yours .banner")) == ["MOVERS", "OUT OF SERVICE"]
+  expect tab.count(css(".yours .bay")) == 6 and tab.count(css(".yours .parking")) == 1
+  expect tab.count(css(".yours .cab-1 .boxes")) == 1 and tab.count(css(".yours .cab-2.unlit")) == 1
+  for mark in ["banner", "bay", "parking", "boxes", "unlit"] {
+    expect tab.count(css(".unchanged .{mark}")) == 0
   }
 }

@@ -3,6 +3,7 @@ section { display: grid; gap: 0.5rem }
 .method {
   display: flex;
   align-items: center;
+  justify-content: start;
   gap: 0.625rem;
   padding: 0.45rem 0.625rem;
   border: 1px solid var(--rule);
