@@ -34,3 +34,20 @@ h2 {
 }
 
 .segmented > button[aria-pressed="true"] { background: var(--yours); color: var(--well) }
+
+/* A row of a list that can be clicked, with a time, a description and a figure. */
+.entry {
+  display: grid;
+  grid-template-columns: auto 1fr auto;
+  align-items: baseline;
+  gap: 0.625rem;
+  width: 100%;
+  padding: 0.25rem 0.5rem;
+  border-radius: 6px;
+  font-size: 0.8125rem;
+  font-variant-numeric: tabular-nums;
+  text-align: start;
+}
+
+.entry:hover, .entry[aria-current="true"] { background: var(--rule) }
+.entry small { display: block; color: var(--muted-foreground) }

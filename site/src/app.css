@@ -16,3 +16,4 @@ header { grid-area: header; display: grid; grid-template-columns: subgrid; align
 h1 { font-size: 1.125rem }
 
 .controls { grid-area: controls; display: flex; flex-direction: column; gap: 1rem; overflow-y: auto }
+.findings { grid-area: findings; overflow-y: auto; scrollbar-gutter: stable }

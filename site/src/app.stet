@@ -1,6 +1,7 @@
 // The page's frame.
 import widgets/tooltips
 import ./views/controls { Controls }
+import ./views/inspector { Inspector }
 import ./views/scene { Scene }
 import ./views/transport { Transport }
 
@@ -17,6 +18,7 @@ view Page() {
       <Controls/>
     </aside>
     <Scene/>
+    <aside class="panel findings" aria-label="Findings"><Inspector/></aside>
     <tooltips.Tooltips/>
   </main>
 }

@@ -1,4 +1,5 @@
-// The state that the whole page shares: the study, and the clock that drives it.
+// The state that the whole page shares: the study, the clock that drives it, and what's inspected.
+import ./rules/day { Side }
 import ./rules/settings { Change }
 import ./rules/study { Study }
 import ./rules/workday { day_end, hour, minute, trips_for }
@@ -17,8 +18,14 @@ pub var speed = 10
 // smoothly.
 pub var lag = 0.0
 
+pub var inspected_side = Side.yours
+
+// A place in that tower's log. While it's none, the inspector follows the latest decision.
+pub var picked_decision: Int? = none
+
 pub live now = @study.day.now()
 pub live is_over = @now == day_end
+pub live decisions = @study.day.tower(@inspected_side).controller.decisions
 pub live settings = @study.day.yours.controller.settings
 
 fn opening_study() -> Study {
@@ -63,8 +70,21 @@ pub fn play_or_pause() {
 pub fn set_speed(chosen: Int) { @speed = chosen }
 
 pub fn go_to(time: Int) {
+  if time < @now { follow(@inspected_side) }
   @study.go_to(time)
   if @is_over { pause() }
 }
 
 pub fn make(change: Change) { @study.make(change) }
+
+// This pauses, so that the picture stays as it is while she reads.
+pub fn inspect(side: Side, decision: Int) {
+  pause()
+  @inspected_side = side
+  @picked_decision = decision
+}
+
+pub fn follow(side: Side) {
+  @inspected_side = side
+  @picked_decision = none
+}

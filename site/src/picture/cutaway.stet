@@ -29,7 +29,10 @@ pub view Cutaway(side: Side) {
       <DutySign id={id} duty={settings.duties[id]}/>
       <Cab id={id} car={tower.cars[id]} duty={settings.duties[id]} offices={offices}/>
     }
-    for lamp, _ in lamps_for(tower.controller.calls) { <CallLamp lamp={lamp}/> }
+    for lamp, decision in lamps_for(tower.controller.calls) {
+      is_picked = session.inspected_side == side and session.picked_decision == decision
+      <CallLamp lamp={lamp} is_picked={is_picked} on.pick={session.inspect(side, decision)}/>
+    }
     <Leavers leavers={crowd.leavers(tower)}/>
     for queue in crowd.queues(tower) key (queue.floor, queue.car) { <Waiting queue={queue}/> }
   </svg>

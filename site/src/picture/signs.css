@@ -1,5 +1,7 @@
 text { font-size: 11px; font-weight: 700; text-anchor: middle }
 
+.lamp { cursor: pointer }
+.lamp:hover circle, .picked circle { stroke: white; stroke-width: 1.5 }
 .lamp circle { fill: rgb(255 196 77 / 0.2) }
 .lamp path { fill: #ffc44d; stroke: #141926; stroke-width: 0.6 }
 

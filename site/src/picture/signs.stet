@@ -20,11 +20,13 @@ pub fn lamps_for(calls: [Call]) -> Map<Lamp, Int> {
   lamps
 }
 
-pub view CallLamp(lamp: Lamp) {
+pub view CallLamp(lamp: Lamp, is_picked: Bool, on.pick) {
   // The up lamp is above the down lamp, and each is the mirror image of the other.
   <g
     class="lamp lamp-{lamp.car}-{lamp.floor}-{lamp.direction.name}"
     transform="translate({shaft_x(lamp.car)} {floor_y(lamp.floor) - 16}) scale(1 {lamp.direction.sign})"
+    class.picked={is_picked}
+    on.click={on.pick()}
   >
     <rect x="-15" y="-17" width="30" height="17" fill="transparent"/>
     <circle cy="-6" r="9"/>

@@ -1,0 +1,111 @@
+// Shows why a call went to its car, and lists the latest assignments to choose from.
+import ../reasons
+import ../rules/day { Side }
+import ../session
+import ../words
+import ./explanation { Explanation }
+
+const log_page = 15
+
+pub view Inspector() {
+  // Decisions come too fast to read or to click. So while the day plays, this catches up only now
+  // and then, and not at all while the pointer is on it.
+  var caught_up_at = session.now
+  var is_pointed_at = false
+
+  task catch_up {
+    run while session.is_playing and not @is_pointed_at
+
+    loop {
+      @caught_up_at = session.now
+      await sleep(4s)
+    }
+  }
+
+  live cutoff = if session.is_playing { @caught_up_at } else { session.now }
+  live log_size = session.decisions.partition_point(decision => decision.time <= @cutoff)
+  live shown = session.picked_decision else (@log_size - 1)
+
+  <div
+    class="inspector"
+    on.pointerenter={@is_pointed_at = true}
+    on.pointerleave={@is_pointed_at = false}
+  >
+    <div class="segmented" role="group" aria-label="Tower to inspect">
+      for side in Side.all {
+        <button
+          class="small"
+          aria-pressed={session.inspected_side == side}
+          on.click={session.follow(side)}
+        >
+          {side.label}
+        </button>
+      }
+    </div>
+    if @shown < 0 {
+      <p class="muted">"Nobody has called an elevator yet."</p>
+    } else {
+      <DecisionCard place={@shown}/>
+      <DecisionLog size={@log_size} shown={@shown}/>
+    }
+  </div>
+}
+
+view DecisionCard(place: Int) {
+  decision = session.decisions.get(place) else return
+
+  <article class="decision">
+    <header>
+      <h3>"{reasons.request_text(decision.request)} → car {words.letter(decision.choice.car)}"</h3>
+      <p class="cause muted">
+        "{words.exact_clock(decision.time)} · {reasons.cause_text(decision, session.decisions)}"
+      </p>
+    </header>
+    <Explanation choice={decision.choice}/>
+    <div class="row links">
+      if decision.replaces is some(earlier) {
+        <button class="link" on.click={session.inspect(session.inspected_side, earlier)}>
+          "Previous assignment"
+        </button>
+      }
+      if session.decisions.find_last_where(other => other.replaces == place) is some(later) {
+        <button class="link" on.click={session.inspect(session.inspected_side, later)}>
+          "Reassignment"
+        </button>
+      }
+      if session.picked_decision is not none {
+        <button class="link end" on.click={session.follow(session.inspected_side)}>"Latest"</button>
+      }
+    </div>
+  </article>
+}
+
+view DecisionLog(size: Int, shown: Int) {
+  var length = log_page
+
+  <h2>"Recent assignments"</h2>
+  <ol class="log" tabindex="-1">
+    for place in reverse max(0, size - @length)..size {
+      decision = session.decisions.get(place) else continue
+      <li>
+        <button
+          class="plain entry"
+          aria-current={place == shown}
+          on.click={session.inspect(session.inspected_side, place)}
+        >
+          <span class="muted">{words.exact_clock(decision.time)}</span>
+          <span>
+            {reasons.request_text(decision.request)}
+            if decision.cause != :new_call {
+              <small>{reasons.cause_text(decision, session.decisions)}</small>
+            }
+          </span>
+          <strong>"→ {words.letter(decision.choice.car)}"</strong>
+        </button>
+      </li>
+    }
+  </ol>
+  if size > @length {
+    <button class="small" on.click={@length += log_page}>"Show earlier ones"</button>
+  }
+}

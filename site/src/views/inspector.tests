@@ -1,0 +1,55 @@
+import test_tabs { css, open_tab, role, wait }
+import ../helpers { open_paused, play, study_at }
+
+with test_tabs
+
+test "the inspector shows the bids of the latest decision, and marks the winner" {
+  log = study_at(8, 35).day.yours.controller.decisions
+  choice = log[log.size - 1].choice
+  tab = open_paused()
+  expect tab.texts(css(".decision h3")) == ["Up from the lobby → car {words.letter(choice.car)}"]
+  expect tab.texts(css(".bids .total")) == choice.offers.map(offer => "{offer.cost() else -1} s")
+  expect tab.texts(css(".winner .letter")) == [words.letter(choice.car)]
+
+  tab.click("Show earlier ones")
+  expect tab.texts(css(".log strong"))
+    == log.reversed()[..30].map(it => "→ {words.letter(it.choice.car)}")
+}
+
+test "a withdrawal's reassignment is explained, and leads to the one before it and back" {
+  letter = words.letter(study_at(8, 35).day.yours.controller.calls[0].car)
+  tab = open_paused()
+  tab.click("Car {letter}: Off")
+  expect tab.texts(css(".cause")) == ["8:35:00 · Car {letter} was withdrawn"]
+  expect tab.texts(css(".absent")) == ["Out of service"]
+
+  tab.click("Previous assignment")
+  expect tab.texts(css(".winner .letter")) == [letter]
+  tab.click("Reassignment")
+  expect tab.texts(css(".cause")) == ["8:35:00 · Car {letter} was withdrawn"]
+
+  tab.click(role(:button, "Unchanged tower"))
+  expect tab.texts(css(".winner .letter")) == [letter]
+}
+
+test "clicking a lamp pauses on its decision, which stays until she asks for the latest" {
+  tab = open_tab("/")
+  tab.click(css(".unchanged .lamp"))
+  expect tab.is_visible("Play") and tab.count(css(".unchanged .lamp.picked")) == 1
+  picked = tab.texts(css(".cause"))
+  play(tab, 2m)
+  expect tab.texts(css(".cause")) == picked
+  tab.click("Latest")
+  expect tab.texts(css(".cause")) != picked
+}
+
+test "the log holds still under the pointer, and catches up once it leaves" {
+  tab = open_tab("/")
+  tab.set_frame_rate(5)
+  tab.hover(css(".decision"))
+  held = tab.texts(css(".log li"))
+  wait(9s)
+  expect tab.texts(css(".log li")) == held
+  tab.hover(css("h1"))
+  expect tab.texts(css(".log li")) != held
+}
