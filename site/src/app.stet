@@ -1,7 +1,7 @@
 // The page's frame.
 import widgets/tooltips
 import ./views/controls { Controls }
-import ./views/inspector { Inspector }
+import ./views/findings { Findings }
 import ./views/scene { Scene }
 import ./views/transport { Transport }
 
@@ -18,7 +18,7 @@ view Page() {
       <Controls/>
     </aside>
     <Scene/>
-    <aside class="panel findings" aria-label="Findings"><Inspector/></aside>
+    <aside class="panel findings" aria-label="Findings"><Findings/></aside>
     <tooltips.Tooltips/>
   </main>
 }

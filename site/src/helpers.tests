@@ -1,6 +1,7 @@
 import test_tabs { BrowserTab, css, open_tab, wait }
 import ./rules/settings { Change }
 import ./rules/study { Study }
+import ./rules/tower { Tower }
 import ./rules/workday { trips_for }
 
 // Opens the page, and stops its clock at 8:35.
@@ -28,4 +29,20 @@ pub fn play(tab: BrowserTab, time: Duration) {
   tab.click("Play")
   wait(time / 60)
   tab.click("Pause")
+}
+
+// Each person's wait so far, worked out here so that the page's own sums can be checked.
+pub fn waits_in(tower: Tower) -> List<Int> {
+  tower.journeys.map(journey => (journey.boarding?.time else tower.now) - journey.trip.time)
+}
+
+pub fn mean(numbers: [Int]) -> F64 { F64(numbers.sum()) / F64(numbers.size) }
+
+// The same day as `study_at` gives, run to the time on the page's clock.
+pub fn study_on(tab: BrowserTab, changes: [Change]) -> Study {
+  [hours, minutes, seconds] =
+    clock_of(tab).split(':').list().filter_map(part => part.to_int()) else panic("no clock")
+  var study = study_at(8, 35, changes: changes)
+  study.go_to(hours * 3600 + minutes * 60 + seconds)
+  study
 }

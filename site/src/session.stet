@@ -10,6 +10,11 @@ pub const speeds: List<Int> = [1, 10, 60, 300]
 // The page opens as the morning rush is building.
 const opening_time = 8 * hour + 35 * minute
 
+pub table Finding | label: Str {
+  reasoning       | "Why this car?"
+  waits           | "Waits"
+}
+
 pub var study = opening_study()
 pub var is_playing = not Window.matches_media("(prefers-reduced-motion: reduce)")
 pub var speed = 10
@@ -18,6 +23,7 @@ pub var speed = 10
 // smoothly.
 pub var lag = 0.0
 
+pub var finding = Finding.reasoning
 pub var inspected_side = Side.yours
 
 // A place in that tower's log. While it's none, the inspector follows the latest decision.
@@ -77,9 +83,12 @@ pub fn go_to(time: Int) {
 
 pub fn make(change: Change) { @study.make(change) }
 
+pub fn show(chosen: Finding) { @finding = chosen }
+
 // This pauses, so that the picture stays as it is while she reads.
 pub fn inspect(side: Side, decision: Int) {
   pause()
+  @finding = :reasoning
   @inspected_side = side
   @picked_decision = decision
 }

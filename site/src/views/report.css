@@ -1,0 +1,2 @@
+.report { display: grid; grid-template-columns: minmax(0, 1fr); gap: 0.75rem }
+p { font-size: 0.8rem }

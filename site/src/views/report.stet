@@ -1,0 +1,89 @@
+// A table that compares the two towers over one part of the day.
+import fields
+import extra/data_table
+import ../rules/waits { Period, Summary, summarize }
+import ../session
+import ../words
+
+data Line { measure: Text, yours: Text, unchanged: Text, change: Int? }
+Line is fields.Fields
+
+pub view Report() {
+  var period = Period.whole_day
+
+  live yours = summarize(session.study.day.yours, @period.start, @period.end)
+  live unchanged = summarize(session.study.day.unchanged, @period.start, @period.end)
+  live columns = [
+    data_table.column("measure", "Measure", sortable: false),
+    data_table.column("yours", "Yours", sortable: false, numeric: true),
+    data_table.column("unchanged", "Unchanged", sortable: false, numeric: true),
+  ]
+  live table = data_table.table(lines_for(@yours, @unchanged), line => line.measure, @columns)
+
+  <div class="report">
+    <select aria-label="Part of the day" value={edit @period}>
+      for choice in Period.all {
+        <option value={choice.name}>
+          "{choice.label}, {words.clock(choice.start)} to {words.clock(choice.end)}"
+        </option>
+      }
+    </select>
+    <data_table.Table
+      table={@table}
+      label="Waits in the two towers"
+      empty="Nobody has called in this part of the day yet."
+      cards={false}
+    >
+      view cell(line, field) {
+        if field == "yours" and line.change is some(percent) and percent != 0 {
+          <Change percent={percent}/>" "
+        }
+        "{@table.cell_text(line, field)}"
+      }
+    </data_table.Table>
+    if session.now < @period.end {
+      <button on.click={session.go_to(@period.end)}>
+        "Run ahead to {words.clock(@period.end)}"
+      </button>
+    }
+    <p class="muted">
+      "A wait runs from calling a car to stepping into one, and a trip goes on until stepping out. "
+      "Anyone who is still on the way counts for their time so far. A wait of a minute or more draws a complaint."
+    </p>
+  </div>
+}
+
+view Change(percent: Int) {
+  <span class="badge" class.success={percent < 0} class.danger={percent > 0}>
+    "{if percent < 0 { "−" } else { "+" }}{percent.abs().with_commas()}%"
+  </span>
+}
+
+fn lines_for(yours: Summary?, unchanged: Summary?) -> List<Line> {
+  (some(a), some(b)) = (yours, unchanged) else return []
+  [
+    count_line("Trips", a.trips, b.trips),
+    mean_line("Average wait", a.mean_wait, b.mean_wait),
+    count_line("Longest wait", a.longest_wait, b.longest_wait, unit: " s"),
+    mean_line("Average trip", a.mean_duration, b.mean_duration),
+    count_line("Complaints", a.complaints, b.complaints),
+  ]
+}
+
+fn mean_line(measure: Str, yours: F64, unchanged: F64) -> Line {
+  Line {
+    measure,
+    yours: words.mean_seconds(yours),
+    unchanged: words.mean_seconds(unchanged),
+    change: words.percent_change(yours, unchanged),
+  }
+}
+
+fn count_line(measure: Str, yours: Int, unchanged: Int, unit: Str = "") -> Line {
+  Line {
+    measure,
+    yours: "{yours.with_commas()}{unit}",
+    unchanged: "{unchanged.with_commas()}{unit}",
+    change: words.percent_change(F64(yours), F64(unchanged)),
+  }
+}

@@ -1,0 +1,28 @@
+import test_tabs { css }
+import ../helpers { mean, open_paused, play, study_on, waits_in }
+import ../rules/settings { Change }
+
+with test_tabs
+
+test "each tower's figures are its own, and the verdict compares them the right way round" {
+  (button, change, word) = each(
+    ("Lobby keypads", Change.method(:keypads), "shorter"),
+    ("Car A: Off", Change.duty(0, :out_of_service), "longer"),
+  )
+  tab = open_paused()
+  expect tab.has_text(css(".verdict"), "Change yours")
+  tab.click(button)
+  play(tab, 15m)
+
+  day = study_on(tab, [change]).day
+  for side in Side.all {
+    waits = waits_in(day.tower(side))
+    waiting = day.tower(side).journeys.count(journey => journey.boarding is none)
+    expect tab.texts(css(".{side.name} dd"))
+      == ["{mean(waits).to_fixed(1)} s", "{waiting}", "{waits.count(wait => wait >= 60)}"]
+  }
+
+  percent = (100.0 * mean(waits_in(day.yours)) / mean(waits_in(day.unchanged)) - 100.0).abs()
+  expect tab.texts(css(".verdict"))
+    == ["So far today, the average wait is {percent.to_fixed(0)}% {word} in your tower."]
+}
