@@ -13,6 +13,7 @@ const opening_time = 8 * hour + 35 * minute
 pub table Finding | label: Str {
   reasoning       | "Why this car?"
   waits           | "Waits"
+  complaints      | "Complaints"
 }
 
 pub var study = opening_study()

@@ -1,10 +1,25 @@
 // How the page names and writes things.
 import ./rules/building { CarId, Floor, lobby }
-import ./rules/workday { hour, minute }
+import ./rules/workday { hour, minute, population }
 
 const car_letters: List<Text> = ["A", "B", "C", "D", "E", "F"]
 
 pub fn letter(car: CarId) -> Text { car_letters[car] }
+
+const first_names: List<Text> = [
+  "Ada", "Amir", "Ana", "Ben", "Bola", "Carlos", "Chloe", "Dara", "Dev", "Elena", "Emeka", "Farah",
+  "Finn", "Grace", "Hana", "Hugo", "Imani", "Ivan", "Jin", "Jo", "Kai", "Kofi", "Lena", "Luis",
+  "Maya", "Mei", "Nadia", "Noah", "Olga", "Omar", "Paolo", "Priya", "Quinn", "Ravi", "Rosa", "Sam",
+  "Sofia", "Tariq", "Tess", "Uma", "Vera", "Wei", "Will", "Ximena", "Yuki", "Yusuf", "Zoe",
+]
+
+// There are 47 names and 26 initials, which is enough for no two tenants to share both.
+pub fn person_name(person: Int) -> Text {
+  initial = Char(u8(Int('A') + person % 26))
+  "{first_names[person % first_names.size]} {initial}."
+}
+
+expect Set.of(List.filled_by(population, person => person_name(person))).size == population
 
 // A floor as a sign would show it.
 pub fn floor_sign(floor: Floor) -> Text {

@@ -8,6 +8,10 @@ pub table Side | label: Str {
   unchanged    | "Unchanged tower"
 }
 
+pub fn Side.other(self) -> Side {
+  if self == :yours { :unchanged } else { :yours }
+}
+
 pub type Day {
   pub readonly trips: List<Trip>,
   pub readonly yours: Tower,

@@ -24,6 +24,14 @@ pub fn Tower.new(now: Int) -> Tower {
   Tower { now, cars: List.filled(car_count, Car(lobby)), controller: Controller() }
 }
 
+// The place in the log of the latest decision about a journey's call.
+pub fn Tower.decision_for(self, journey: Int) -> Int? {
+  if (try @journeys.get(journey)).boarding is some(boarding) { return boarding.decision }
+  @controller.calls.first_where(
+    call => call.waiting.any(rider => rider.journey == journey)
+  )?.decision
+}
+
 // Someone comes to the elevators, at the very second of their trip.
 pub fn Tower.admit(edit self, trip: Trip) {
   proved require trip.time == @now

@@ -63,6 +63,17 @@ test "the movers' car stands open at each end of its shuttle" {
   expect tower.cars[2].floor() == 12 and tower.cars[2].is_open()
 }
 
+test "a journey's decision follows its call while it waits, and is kept once it boards" {
+  var tower = Tower(0)
+  call(edit tower, 0, 3)
+  call(edit tower, 9, 0)
+  expect tower.decision_for(1) == 1
+  tower.apply(:duty(1, :movers))
+  expect tower.decision_for(1) == 2
+  run(edit tower, 60)
+  expect tower.decision_for(0) == 0 and tower.decision_for(1) == 2
+}
+
 type Count = Int where 1 <= it <= 30
 type Event = crowd(from: Floor, to: Floor, size: Count) | change(Change) | pause(seconds: Count)
 

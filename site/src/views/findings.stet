@@ -1,6 +1,7 @@
 // The tabs beside the towers.
 import widgets/tabs
 import ../session { Finding }
+import ./complaints { Complaints }
 import ./inspector { Inspector }
 import ./report { Report }
 
@@ -18,6 +19,7 @@ pub view Findings() {
     match session.finding {
       :reasoning => <Inspector/>
       :waits => <Report/>
+      :complaints => <Complaints/>
     }
   </tabs.Panel>
 }

@@ -31,22 +31,26 @@ pub view Inspector() {
     on.pointerenter={@is_pointed_at = true}
     on.pointerleave={@is_pointed_at = false}
   >
-    <div class="segmented" role="group" aria-label="Tower to inspect">
-      for side in Side.all {
-        <button
-          class="small"
-          aria-pressed={session.inspected_side == side}
-          on.click={session.follow(side)}
-        >
-          {side.label}
-        </button>
-      }
-    </div>
+    <SidePicker/>
     if @shown < 0 {
       <p class="muted">"Nobody has called an elevator yet."</p>
     } else {
       <DecisionCard place={@shown}/>
       <DecisionLog size={@log_size} shown={@shown}/>
+    }
+  </div>
+}
+
+pub view SidePicker() {
+  <div class="segmented" role="group" aria-label="Tower to inspect">
+    for side in Side.all {
+      <button
+        class="small"
+        aria-pressed={session.inspected_side == side}
+        on.click={session.follow(side)}
+      >
+        {side.label}
+      </button>
     }
   </div>
 }
