@@ -3,6 +3,7 @@ import widgets/tooltips
 import ./views/controls { Controls }
 import ./views/findings { Findings }
 import ./views/scene { Scene }
+import ./views/timeline { Timeline }
 import ./views/transport { Transport }
 
 view Page() {
@@ -18,6 +19,7 @@ view Page() {
       <Controls/>
     </aside>
     <Scene/>
+    <Timeline/>
     <aside class="panel findings" aria-label="Findings"><Findings/></aside>
     <tooltips.Tooltips/>
   </main>

@@ -46,3 +46,7 @@ pub fn study_on(tab: BrowserTab, changes: [Change]) -> Study {
   study.go_to(hours * 3600 + minutes * 60 + seconds)
   study
 }
+
+pub fn move_clock(tab: BrowserTab, hours: Int, minutes: Int) {
+  tab.type("Move the clock", "{hours * 60 + minutes}")
+}

@@ -8,7 +8,7 @@ import ./rules/workday { day_end, hour, minute, trips_for }
 pub const speeds: List<Int> = [1, 10, 60, 300]
 
 // The page opens as the morning rush is building.
-const opening_time = 8 * hour + 35 * minute
+pub const opening_time = 8 * hour + 35 * minute
 
 pub table Finding | label: Str {
   reasoning       | "Why this car?"
