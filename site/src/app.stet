@@ -2,6 +2,7 @@
 import widgets/tooltips
 import ./views/controls { Controls }
 import ./views/findings { Findings }
+import ./views/plan { Plan }
 import ./views/scene { Scene }
 import ./views/timeline { Timeline }
 import ./views/transport { Transport }
@@ -17,6 +18,7 @@ view Page() {
     </header>
     <aside class="panel controls" aria-label="Controls for your tower">
       <Controls/>
+      <Plan/>
     </aside>
     <Scene/>
     <Timeline/>

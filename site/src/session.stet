@@ -1,7 +1,7 @@
 // The state that the whole page shares: the study, the clock that drives it, and what's inspected.
 import ./rules/day { Side }
 import ./rules/settings { Change }
-import ./rules/study { Study }
+import ./rules/study { Step, Study }
 import ./rules/workday { day_end, hour, minute, trips_for }
 
 // How many simulated seconds pass in a real one.
@@ -16,6 +16,16 @@ pub table Finding | label: Str {
   complaints      | "Complaints"
 }
 
+// Each has the same tenants, who come and go at different times.
+pub table Weekday | label: Str {
+  monday          | "Monday"
+  tuesday         | "Tuesday"
+  wednesday       | "Wednesday"
+  thursday        | "Thursday"
+  friday          | "Friday"
+}
+
+pub var weekday = Weekday.monday
 pub var study = opening_study()
 pub var is_playing = not Window.matches_media("(prefers-reduced-motion: reduce)")
 pub var speed = 10
@@ -36,7 +46,7 @@ pub live decisions = @study.day.tower(@inspected_side).controller.decisions
 pub live settings = @study.day.yours.controller.settings
 
 fn opening_study() -> Study {
-  var opening = Study(trips_for(0))
+  var opening = Study(trips_for(Int(Weekday.monday)))
   opening.go_to(opening_time)
   opening
 }
@@ -77,12 +87,30 @@ pub fn play_or_pause() {
 pub fn set_speed(chosen: Int) { @speed = chosen }
 
 pub fn go_to(time: Int) {
-  if time < @now { follow(@inspected_side) }
+  if time < @now { @picked_decision = none }
   @study.go_to(time)
   if @is_over { pause() }
 }
 
 pub fn make(change: Change) { @study.make(change) }
+
+// Running the day again writes a new log, so a decision that was picked from the old one is let go.
+pub fn replace_steps(take steps: List<Step>) {
+  @picked_decision = none
+  @study.replace_steps(steps)
+}
+
+pub fn remove_step(place: Int) {
+  var steps = @study.steps
+  _ = steps.remove(place)
+  replace_steps(steps)
+}
+
+pub fn set_weekday(chosen: Weekday) {
+  @weekday = chosen
+  @picked_decision = none
+  @study.replace_trips(trips_for(Int(chosen)))
+}
 
 pub fn show(chosen: Finding) { @finding = chosen }
 

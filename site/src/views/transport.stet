@@ -1,10 +1,13 @@
 // The clock, and the buttons that run it.
 import icons { Icon }
-import ../session
+import ../session { Weekday }
 import ../words
 
 pub view Transport() {
   <div class="transport">
+    <select aria-label="Weekday" value={session.weekday} on.change={session.set_weekday(value)}>
+      for weekday in Weekday.all { <option value={weekday.name}>{weekday.label}</option> }
+    </select>
     <p class="clock" role="timer" aria-label="Time of day">{words.exact_clock(session.now)}</p>
     <button class="primary play" on.click={session.play_or_pause()}>
       if session.is_playing {

@@ -1,0 +1,89 @@
+// The changes that the manager has made, with ways to take them back or to make them last all day.
+import icons { Icon }
+import ../rules/building { lobby }
+import ../rules/settings { Change }
+import ../rules/workday { day_start }
+import ../session
+import ../words
+
+data Idea { key title: Text, changes: List<Change> }
+
+const ideas: List<Idea> = [
+  Idea {
+    title: "Park three cars in the lobby",
+    changes: [:duty(0, :parked(lobby)), :duty(1, :parked(lobby)), :duty(2, :parked(lobby))],
+  },
+  Idea { title: "Let the movers have a car", changes: [:duty(5, :movers)] },
+  Idea {
+    title: "Keypads, with only five cars",
+    changes: [:method(:keypads), :duty(5, :out_of_service)],
+  },
+]
+
+pub view Plan() {
+  live has_steps = not session.study.steps.is_empty()
+
+  <section class="plan" tabindex="-1">
+    <h2>"Your changes"</h2>
+    if @has_steps { <Steps/> } else { <Ideas/> }
+  </section>
+}
+
+view Ideas() {
+  <p class="muted">"None yet. Use the switches, or try one of these."</p>
+  for idea in ideas {
+    <button class="small" on.click={for change in idea.changes { session.make(change) }}>
+      {idea.title}
+    </button>
+  }
+}
+
+view Steps() {
+  live steps = session.study.steps
+  live for_whole_day = session.study.steps_for_whole_day()
+
+  <div class="row">
+    <button
+      class="small"
+      data-tip="Replaces this list with the present settings, and runs the day so far again"
+      disabled={@steps == @for_whole_day or @for_whole_day.is_empty()}
+      on.click={session.replace_steps(@for_whole_day)}
+    >
+      "Apply from {words.clock(day_start)}"
+    </button>
+    <button class="small" on.click={session.replace_steps([])}>"Undo all"</button>
+  </div>
+  <ol>
+    for place, step in @steps key place {
+      text = change_text(step.change)
+      <li>
+        <span class="step" class.muted={step.time > session.now}>
+          <span class="muted">"{words.clock(step.time)} "</span>
+          {text}
+          if session.study.is_skipped(place) {
+            " (skipped, as it's the last car)"
+          } else if step.time > session.now {
+            " (to come)"
+          }
+        </span>
+        <button
+          class="small ghost icon"
+          aria-label="Undo {words.clock(step.time)} {text}"
+          on.click={session.remove_step(place)}
+        >
+          <Icon name={icons.x}/>
+        </button>
+      </li>
+    }
+  </ol>
+}
+
+fn change_text(change: Change) -> Text {
+  match change {
+    :method(method) => method.label
+    :duty(car, :ordinary) => "{words.letter(car)} runs as usual"
+    :duty(car, :parked(floor)) => "{words.letter(car)} parks at {words.floor_name(floor)}"
+    :duty(car, :movers) => "{words.letter(car)} goes to the movers"
+    :duty(car, :out_of_service) => "{words.letter(car)} goes out of service"
+  }
+}

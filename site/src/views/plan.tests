@@ -1,0 +1,58 @@
+import test_tabs { BrowserTab, css }
+import ../helpers { clock_of, move_clock, open_paused }
+
+with test_tabs
+
+fn towers_match(tab: BrowserTab) -> Bool {
+  tab.texts(css(".yours dd")) == tab.texts(css(".unchanged dd"))
+}
+
+test "changes are listed once each, and undoing them all makes the towers match again" {
+  tab = open_paused()
+  tab.click("Keypads, with only five cars")
+  tab.click("Lobby keypads")
+  move_clock(tab, 8, 45)
+  tab.click("Car B: Park")
+  expect tab.texts(css(".step"))
+    == ["8:35 Lobby keypads", "8:35 F goes out of service", "8:45 B parks at the lobby"]
+
+  tab.click(css(".log li:first-child button"))
+  expect tab.is_visible("Latest")
+  tab.click("Undo 8:35 F goes out of service")
+  expect tab.texts(css(".step")) == ["8:35 Lobby keypads", "8:45 B parks at the lobby"]
+  expect tab.count(css(".banner")) == 0 and not towers_match(tab) and not tab.is_visible("Latest")
+
+  tab.click("Undo all")
+  expect towers_match(tab) and clock_of(tab) == "8:45:00"
+}
+
+test "a change lies ahead once she goes back before it" {
+  tab = open_paused()
+  tab.click("Let the movers have a car")
+  move_clock(tab, 8, 20)
+  expect tab.texts(css(".step")) == ["8:35 F goes to the movers (to come)"]
+  expect tab.texts(css(".verdict")) == ["The towers match until your first change, at 8:35."]
+  expect tab.count(css(".banner")) == 0 and tab.is_disabled("Apply from 7:00")
+  move_clock(tab, 8, 35)
+  expect tab.texts(css(".step")) == ["8:35 F goes to the movers"] and tab.count(css(".banner")) == 1
+}
+
+test "applying the settings from 7:00 changes the waits so far, and leaves the clock" {
+  tab = open_paused()
+  tab.click("Lobby keypads")
+  expect towers_match(tab)
+  tab.click("Apply from 7:00")
+  expect tab.texts(css(".step")) == ["7:00 Lobby keypads"] and tab.is_disabled("Apply from 7:00")
+  expect not towers_match(tab) and clock_of(tab) == "8:35:00"
+}
+
+test "another weekday brings other trips to both towers, and keeps her changes" {
+  tab = open_paused()
+  tab.click("Lobby keypads")
+  monday = tab.texts(css(".yours dd"))
+  tab.type("Weekday", "Thursday")
+  expect tab.texts(css(".yours dd")) != monday and towers_match(tab)
+  expect tab.count(css(".yours .bay")) == 6
+  tab.type("Weekday", "Monday")
+  expect tab.texts(css(".yours dd")) == monday
+}
