@@ -17,3 +17,4 @@ h1 { font-size: 1.125rem }
 
 .controls { grid-area: controls; display: flex; flex-direction: column; gap: 1rem; overflow-y: auto }
 .findings { grid-area: findings; overflow-y: auto; scrollbar-gutter: stable }
+.about { justify-self: end }

@@ -1,20 +1,44 @@
 // The page's frame.
+import icons { Icon }
+import widgets/shortcuts
 import widgets/tooltips
+import ./keys { Shortcut }
+import ./session
 import ./views/controls { Controls }
 import ./views/findings { Findings }
+import ./views/help { Help }
 import ./views/plan { Plan }
 import ./views/scene { Scene }
 import ./views/timeline { Timeline }
 import ./views/transport { Transport }
 
 view Page() {
-  <main class="dark">
+  var listener = shortcuts.Listener()
+  var shows_help = false
+
+  fn run(shortcut: Shortcut) {
+    match shortcut {
+      :play_or_pause => session.play_or_pause()
+      :step => session.step()
+      :switch_method =>
+        session.make(:method(if session.settings.method == :buttons { :keypads } else { :buttons }))
+      :help => @shows_help = true
+    }
+  }
+
+  <main
+    class="dark"
+    on.keydown={if @listener.press(event, keys.commands) is some(shortcut) { run(shortcut) }}
+  >
     <header>
       <div class="title">
         <img src="/icon.svg" alt="" width="32" height="32"/>
         <h1>"Elevator Bank Console"</h1>
       </div>
       <Transport/>
+      <button class="ghost about" on.click={@shows_help = true}>
+        <Icon name={icons.info}/>"How it works"
+      </button>
     </header>
     <aside class="panel controls" aria-label="Controls for your tower">
       <Controls/>
@@ -23,6 +47,7 @@ view Page() {
     <Scene/>
     <Timeline/>
     <aside class="panel findings" aria-label="Findings"><Findings/></aside>
+    if @shows_help { <Help on.close={@shows_help = false}/> }
     <tooltips.Tooltips/>
   </main>
 }

@@ -1,4 +1,4 @@
-import test_tabs { css, wait }
+import test_tabs { css, open_blank_tab, role, wait }
 import ./helpers { clock_of, open_paused }
 
 with test_tabs
@@ -17,4 +17,29 @@ test "the clock runs at the chosen speed, and stands still while it's paused" {
 test "both towers are drawn with six cars" {
   tab = open_paused()
   expect tab.count(css(".yours .cab")) == 6 and tab.count(css(".unchanged .cab")) == 6
+}
+
+test "the keys do what the help says" {
+  tab = open_paused()
+  tab.press("p")
+  expect tab.is_visible("Pause")
+  tab.press("s")
+  expect tab.is_visible("Play") and clock_of(tab) == "8:35:01"
+  for bays in [6, 0] {
+    tab.press("d")
+    expect tab.count(css(".bay")) == bays
+  }
+
+  tab.press("?")
+  expect tab.has_text(role(:dialog), "Step on by one second")
+  tab.click("Close")
+  expect tab.count(role(:dialog)) == 0
+}
+
+test "the page opens paused for someone who has asked for less motion" {
+  tab = open_blank_tab()
+  tab.set_reduced_motion(true)
+  tab.visit("/")
+  wait(1s)
+  expect clock_of(tab) == "8:35:00"
 }

@@ -84,6 +84,11 @@ pub fn play_or_pause() {
   @is_playing = true
 }
 
+pub fn step() {
+  pause()
+  go_to(@now + 1)
+}
+
 pub fn set_speed(chosen: Int) { @speed = chosen }
 
 pub fn go_to(time: Int) {
