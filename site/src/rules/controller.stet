@@ -145,11 +145,11 @@ fn Controller.reassign(edit self, orphans: [Call], cause: Cause, cars: [Car], no
   }
 }
 
-fn second_decision(call: Call, choice: Choice, cause: Cause, now: Int) -> Decision {
+fn second_decision(call: Call, take choice: Choice, cause: Cause, now: Int) -> Decision {
   Decision { time: now, request: call.request, cause, choice, replaces: call.decision }
 }
 
-fn Controller.assign(edit self, take decision: Decision, waiting: List<Rider>) {
+fn Controller.assign(edit self, take decision: Decision, take waiting: List<Rider>) {
   proved require @settings.takes_calls(decision.choice.car)
 
   (request, car) = (decision.request, decision.choice.car)

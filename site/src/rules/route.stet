@@ -4,7 +4,7 @@ import ./building { Direction, Floor, lobby, top_floor }
 import ./call { Request }
 import ./car { Car, steps_per_floor }
 
-type Stop { sweep: Int, floor: Floor }
+const floor_count = top_floor + 1
 
 // The distance to a caller, and the floors at which the car would stop first.
 pub data Route { steps: Int, stops: List<Floor> }
@@ -26,34 +26,38 @@ pub fn likely_destination(request: Request) -> Floor {
 
 // `promised` has the calls that the car has already been given.
 pub fn route_to(request: Request, car: Car, promised: [Request]) -> Route {
-  goal = Stop { sweep: sweep_of(car, request), floor: request.floor() }
-  earlier =
-    stops_of(car, promised).filter(stop => stop.order(car.heading) < goal.order(car.heading))
+  var stops = stops_of(car, promised)
+  goal = turn_of(sweep_of(car, request), request.floor(), car.heading)
+  stops[goal] = request.floor()
 
   var floors = List<Floor>(), steps = 0, height: Int = car.height
-  for stop in earlier.sorted_by(it => it.order(car.heading)) + [goal] {
-    if floors.last() != stop.floor { floors.push(stop.floor) }
-    steps += (stop.floor * steps_per_floor - height).abs()
-    height = stop.floor * steps_per_floor
+  for stop in stops[..goal + 1] {
+    floor = stop else continue
+    if floors.last() != floor { floors.push(floor) }
+    steps += (floor * steps_per_floor - height).abs()
+    height = floor * steps_per_floor
   }
 
   // The last floor is the caller's own.
   Route { steps, stops: floors[..floors.size - 1] }
 }
 
-fn stops_of(car: Car, promised: [Request]) -> List<Stop> {
-  var stops = car.riders.map(rider => Stop { sweep: 0, floor: rider.to })
+// This has a place for every floor of the three sweeps, in the order that the car comes to them,
+// and the floor is filled in wherever it stops. A crowded lobby can have a thousand calls, which
+// would be slow to sort.
+fn stops_of(car: Car, promised: [Request]) -> List<Floor?> {
+  var stops: List<Floor?> = List.filled(3 * floor_count, none)
+  for rider in car.riders { stops[turn_of(0, rider.to, car.heading)] = rider.to }
   for request in promised {
-    sweep = sweep_of(car, request)
-    stops.push(Stop { sweep, floor: request.floor() })
-    stops.push(Stop { sweep, floor: likely_destination(request) })
+    (sweep, from, to) = (sweep_of(car, request), request.floor(), likely_destination(request))
+    stops[turn_of(sweep, from, car.heading)] = from
+    stops[turn_of(sweep, to, car.heading)] = to
   }
 
   stops
 }
 
-// Stops sort by this into the order in which the car comes to them.
-fn Stop.order(self, heading: Direction) -> (Int, Int) {
-  direction = if @sweep == 1 { heading.opposite() } else { heading }
-  (@sweep, @floor * direction.sign)
+fn turn_of(sweep: Int, floor: Floor, heading: Direction) -> Int {
+  direction = if sweep == 1 { heading.opposite() } else { heading }
+  sweep * floor_count + (if direction == :up { floor } else { top_floor - floor })
 }
