@@ -1,6 +1,7 @@
 // The page's frame.
 import icons { Icon }
 import widgets/shortcuts
+import widgets/toasts
 import widgets/tooltips
 import ./keys { Shortcut }
 import ./session
@@ -48,6 +49,7 @@ view Page() {
     <Timeline/>
     <aside class="panel findings" aria-label="Findings"><Findings/></aside>
     if @shows_help { <Help on.close={@shows_help = false}/> }
+    <toasts.ToastList/>
     <tooltips.Tooltips/>
   </main>
 }

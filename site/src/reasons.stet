@@ -31,6 +31,16 @@ pub fn cause_text(decision: Decision, log: [Decision]) -> Text {
   }
 }
 
+// `heirs` has the new car for each call that a withdrawn car had.
+pub fn handover_text(withdrawn: CarId, heirs: [CarId]) -> Text {
+  var letters = List<Text>()
+  for id in 0..car_count {
+    if heirs.has(id) { letters.push(letter(id)) }
+  }
+
+  "Car {letter(withdrawn)} handed {heirs.size.with_noun("call", "calls")} to {letters.join(", ")}."
+}
+
 // Why the winner won, set against the car that came closest.
 pub fn outcome_text(choice: Choice) -> Text {
   winner = "Car {letter(choice.car)}"

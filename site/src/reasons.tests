@@ -43,3 +43,5 @@ test "a second decision names the car that lost the call" {
   log = controller.decisions
   expect log.map(decision => cause_text(decision, log)) == ["A new call", "Car C was withdrawn"]
 }
+
+expect handover_text(2, [4, 0, 4]) == "Car C handed 3 calls to A, E."

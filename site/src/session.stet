@@ -1,4 +1,6 @@
 // The state that the whole page shares: the study, the clock that drives it, and what's inspected.
+import widgets/toasts
+import ./reasons
 import ./rules/day { Side }
 import ./rules/settings { Change }
 import ./rules/study { Step, Study }
@@ -97,7 +99,16 @@ pub fn go_to(time: Int) {
   if @is_over { pause() }
 }
 
-pub fn make(change: Change) { @study.make(change) }
+pub fn make(change: Change) {
+  logged = @study.day.yours.controller.decisions.size
+  @study.make(change)
+
+  // The only decisions that a change of duty leads to are those that move the car's calls.
+  heirs = @study.day.yours.controller.decisions[logged..].map(decision => decision.choice.car)
+  if change is :duty(car, _) and not heirs.is_empty() {
+    toasts.show(reasons.handover_text(car, heirs))
+  }
+}
 
 // Running the day again writes a new log, so a decision that was picked from the old one is let go.
 pub fn replace_steps(take steps: List<Step>) {

@@ -49,3 +49,15 @@ test "the last car can't be withdrawn until another is back" {
   tab.click("Car A: Run")
   expect tab.is_enabled("Car F: Off") and tab.count(css(".last")) == 0
 }
+
+test "withdrawing a car says where its calls went, once" {
+  car = study_at(8, 35).day.yours.controller.calls[0].car
+  heir = study_at(8, 35, changes: [:duty(car, :movers)]).day.yours.controller.calls[0].car
+  tab = open_paused()
+  for button in ["Park", "Movers", "Off"] { tab.click("Car {words.letter(car)}: {button}") }
+  expect tab.count(css(".toast")) == 1
+  expect tab.has_text(
+    css(".toast"),
+    "Car {words.letter(car)} handed 1 call to {words.letter(heir)}.",
+  )
+}
