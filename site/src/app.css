@@ -18,3 +18,19 @@ h1 { font-size: 1.125rem }
 .controls { grid-area: controls; display: flex; flex-direction: column; gap: 1rem; overflow-y: auto }
 .findings { grid-area: findings; overflow-y: auto; scrollbar-gutter: stable }
 .about { justify-self: end }
+
+@media (width < 75rem) {
+  main {
+    grid-template: "header header" "scene scene" "timeline timeline" "controls findings" / minmax(0, 2fr) minmax(0, 3fr);
+    height: auto;
+  }
+
+  header { display: flex; flex-wrap: wrap; justify-content: space-between; gap: 0.5rem }
+}
+
+@media (width < 44rem) {
+  main { grid-template: "header" "scene" "timeline" "controls" "findings" / minmax(0, 1fr) }
+  header { display: grid; grid-template: "title about" "transport transport" / 1fr auto }
+  header > :global(.transport) { grid-area: transport }
+  h1 { font-size: 1rem }
+}

@@ -43,3 +43,14 @@ test "the page opens paused for someone who has asked for less motion" {
   wait(1s)
   expect clock_of(tab) == "8:35:00"
 }
+
+test "the page fits a phone, a tablet and a laptop" {
+  set_time_limit(2m)
+  tab = open_paused()
+  tab.click("Waits")
+  for width in [360, 820, 1280] {
+    tab.resize(width, 720)
+    expect not tab.overflows_horizontally(css("html"))
+    expect not tab.bounding_box(css(".scene")).overlaps(tab.bounding_box(css(".timeline")))
+  }
+}

@@ -13,3 +13,10 @@ dt { color: #b4bccb; font-size: 0.72rem; white-space: nowrap }
 dd { font-size: 1.3rem; font-weight: 650; font-variant-numeric: tabular-nums; line-height: 1.15; white-space: nowrap }
 
 .verdict { padding: 0.4rem 0.75rem; background: rgb(14 18 26 / 0.45); color: white; font-weight: 600; text-align: center }
+
+@media (width < 44rem) {
+  .scoreboard { padding-inline: 0.5rem }
+  dl { grid-template-columns: 1fr }
+  dl div { flex-direction: row; align-items: baseline; justify-content: space-between }
+  dd { font-size: 0.95rem }
+}

@@ -2,3 +2,8 @@
 .clock { min-width: 7.5ch; font-size: 1.625rem; font-weight: 600; font-variant-numeric: tabular-nums; text-align: end }
 .play { min-width: 6.25rem }
 select { width: auto }
+
+@media (width < 44rem) {
+  .transport { gap: 0.5rem }
+  .clock { font-size: 1.375rem }
+}
