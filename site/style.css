@@ -35,6 +35,9 @@ h2 {
 
 .segmented > button[aria-pressed="true"] { background: var(--yours); color: var(--well) }
 
+.panel :is(table, thead, tr, th, td) { background: var(--panel) }
+[role="tabpanel"] { margin-top: 0.75rem }
+
 /* A row of a list that can be clicked, with a time, a description and a figure. */
 .entry {
   display: grid;

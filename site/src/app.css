@@ -16,7 +16,7 @@ header { grid-area: header; display: grid; grid-template-columns: subgrid; align
 h1 { font-size: 1.125rem }
 
 .controls { grid-area: controls; display: flex; flex-direction: column; gap: 1rem; overflow-y: auto }
-.findings { grid-area: findings; overflow-y: auto; scrollbar-gutter: stable }
+.findings { grid-area: findings; padding-top: 0.25rem; overflow-y: auto; scrollbar-width: thin }
 .about { justify-self: end }
 
 @media (width < 75rem) {

@@ -102,7 +102,9 @@ fn fit_text(fit: Fit) -> Text {
     :unknown => "floor not known"
     :first => "starts a group"
     :shared => "already going there"
-    :new_stop(others, floors_apart) =>
-      "adds a stop to {others}, {floors_apart.with_noun("floor", "floors")} away"
+    :new_stop(others, floors_apart) => {
+      distance = floors_apart.with_noun("floor", "floors")
+      "new stop, {distance} from its {others.with_noun("other", "others")}"
+    }
   }
 }

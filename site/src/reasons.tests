@@ -10,7 +10,8 @@ fn lines(bid: Bid) -> List<Text> { parts_of(bid).map(part => "{part.fact} {part.
 test "a bid is told as its facts, each with its cost" {
   // The car goes up to 6 and back, and the caller would join people for floors 10 and 12.
   busy = bid_for(:keypad(8), loaded_car(2, :up, [4, 6]), [:keypad(10), :keypad(12), :keypad(12)])
-  expect lines(busy) == ["10 floors 20", "2 stops first 14", "adds a stop to 2, 2 floors away 42"]
+  expect lines(busy)
+    == ["10 floors 20", "2 stops first 14", "new stop, 2 floors from its 2 others 42"]
 
   waiting = loaded_car(0, :up, [8])
   expect lines(bid_for(:keypad(8), waiting, [])) == ["already here 0", "already going there 0"]

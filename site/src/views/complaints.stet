@@ -38,7 +38,7 @@ view Complaint(side: Side, place: Int) {
       <span class="muted">{words.clock(trip.time)}</span>
       <span>
         <span class="who">
-          "{words.person_name(trip.person)}, {words.floor_name(trip.from)} to {words.floor_name(trip.to)}"
+          "{words.person_name(trip.person)}, from {words.floor_sign(trip.from)} to {words.floor_sign(trip.to)}"
         </span>
         <small>"{wait_text(twin)} in the other tower"</small>
       </span>

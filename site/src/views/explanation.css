@@ -6,7 +6,8 @@ li {
   grid-template-columns: 1.125rem 1fr 2.75rem;
   align-items: center;
   gap: 0 0.375rem;
-  min-height: 2.75rem;
+  min-height: 3.6rem;
+  align-content: center;
   padding: 0.2rem 0.5rem;
   border: 1px solid transparent;
   border-radius: var(--radius);

@@ -38,7 +38,7 @@ view BidParts(bid: Bid, highest: Int) {
   <strong class="total">"{bid.total} s"</strong>
   <span class="parts">
     for part in parts {
-      <span class="cost-{part.kind.name}">"{part.fact} "<b>"{part.seconds} s"</b></span>
+      <span class="cost-{part.kind.name}">"{part.fact}: "<b>"{part.seconds} s"</b></span>
     }
   </span>
 }

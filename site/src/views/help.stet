@@ -8,8 +8,8 @@ import ../rules/controller { worthwhile_saving }
 import ../rules/workday { population }
 
 pub view Help(on.close) {
-  <dialog.Dialog aria-label="How it works" on.close={on.close()}>
-    <div class="help">
+  <dialog.Dialog class="help-dialog" aria-label="How it works" on.close={on.close()}>
+    <div class="help" tabindex="-1" autofocus>
       <h2>"The towers"</h2>
       <p>
         "The same {population.with_commas()} people use both towers at the same moments, and your changes reach only yours. "
@@ -29,6 +29,10 @@ pub view Help(on.close) {
       <p>
         "A call is bid again if its car is withdrawn or leaves full. "
         "A lit button also moves to any car that has become {worthwhile_saving} s cheaper."
+      </p>
+      <p>
+        "A button calls one car however many people are behind it, so free cars can sit upstairs while the lobby fills. "
+        "They come down unasked only just after a car has left it full, or if you park them there."
       </p>
       <h2>"Keys"</h2>
       <shortcuts.Sheet commands={keys.commands}/>

@@ -30,7 +30,7 @@ pub view Plan() {
 }
 
 view Ideas() {
-  <p class="muted">"None yet. Use the switches, or try one of these."</p>
+  <p class="muted">"None yet. Here are some to try."</p>
   for idea in ideas {
     <button class="small" on.click={for change in idea.changes { session.make(change) }}>
       {idea.title}

@@ -27,6 +27,7 @@ input { left: -8px; width: calc(100% + 16px); max-width: none; margin: 0; opacit
   padding: 0 0.35rem;
   border-radius: 4px;
   background: white;
+  box-shadow: 16px 4px 4px -3px var(--panel), -16px 4px 4px -3px var(--panel);
   color: var(--well);
   font-size: 0.75rem;
   font-weight: 600;
