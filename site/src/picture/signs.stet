@@ -20,12 +20,14 @@ pub fn lamps_for(calls: [Call]) -> Map<Lamp, Int> {
   lamps
 }
 
+// Lamps come and go too fast to hold the focus, so the keyboard picks from the inspector's log.
 pub view CallLamp(lamp: Lamp, is_picked: Bool, on.pick) {
   // The up lamp is above the down lamp, and each is the mirror image of the other.
   <g
     class="lamp lamp-{lamp.car}-{lamp.floor}-{lamp.direction.name}"
     transform="translate({shaft_x(lamp.car)} {floor_y(lamp.floor) - 16}) scale(1 {lamp.direction.sign})"
     class.picked={is_picked}
+    role="presentation"
     on.click={on.pick()}
   >
     <rect x="-15" y="-17" width="30" height="17" fill="transparent"/>

@@ -7,9 +7,9 @@ pub const car_count = 6
 pub type Floor = Int where lobby <= it <= top_floor
 pub type CarId = Int where 0 <= it < car_count
 
-pub table Direction | sign: Int | arrow: Str {
-  up                | 1         | "▲"
-  down              | -1        | "▼"
+pub table Direction | sign: Int {
+  up                | 1
+  down              | -1
 }
 
 pub fn Direction.opposite(self) -> Direction {
@@ -23,7 +23,3 @@ pub fn Direction.leads(self, from: Int, to: Int) -> Bool {
 
 // One person's need to get from one floor to another. Times are in seconds since midnight.
 pub data Trip { person: Int, time: Int, from: Floor, to: Floor } where from != to
-
-pub fn Trip.direction(self) -> Direction {
-  if @to > @from { :up } else { :down }
-}

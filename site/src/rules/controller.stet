@@ -21,7 +21,9 @@ pub type Controller {
   pub readonly decisions: List<Decision> = [],
 }
   // No call is ever left with a car that has been withdrawn, even for a second.
-  claim every call in @calls { @settings.takes_calls(call.car) }
+  claim every call in @calls {
+    @settings.duties[call.car] != :movers and @settings.duties[call.car] != :out_of_service
+  }
 
 pub fn Controller.new() -> Controller { Controller { settings: Settings() } }
 
@@ -34,6 +36,10 @@ pub fn Controller.receive(
   now: Int,
   cause: Cause = :new_call,
 ) {
+  claim any call in @calls {
+    call.request.floor() == from and call.waiting.last() == rider
+  }
+
   request = request_for(from, rider.to, @settings.method)
   if request is :button(_, _) and @calls.find_where(call => call.request == request) is some(lit) {
     @calls[lit].waiting.push(rider)

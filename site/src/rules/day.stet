@@ -53,6 +53,7 @@ pub fn Day.tower(self, side: Side) -> read Tower {
 }
 
 pub fn Day.apply(edit self, change: Change) {
+  claim @yours.controller.settings == old @yours.controller.settings.after(change)
   claim identical(@unchanged, old @unchanged)
 
   @yours.apply(change)

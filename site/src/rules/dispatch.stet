@@ -30,6 +30,7 @@ pub fn Choice.saving_over(self, other: CarId) -> Int? {
 
 pub fn choose(request: Request, cars: [Car], calls: [Call], settings: Settings) -> Choice {
   claim settings.takes_calls(result.car)
+  claim every id in 0..car_count { (result.offers[id] is :bid(_)) == settings.takes_calls(id) }
 
   var offers = List<Offer>()
   for id in 0..car_count {

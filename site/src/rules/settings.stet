@@ -49,6 +49,9 @@ pub fn Settings.allows(self, change: Change) -> Bool {
 
 // The settings after a change. One that isn't allowed leaves them as they were.
 pub fn Settings.after(take self, change: Change) -> Settings {
+  // A car is given any duty that's asked for, as long as another is left to take calls.
+  claim if change is :duty(car, duty) and old @can_spare(car) { result.duties[car] == duty }
+
   if not @allows(change) { return self }
 
   var changed = self
