@@ -54,3 +54,11 @@ test "the page fits a phone, a tablet and a laptop" {
     expect not tab.bounding_box(css(".scene")).overlaps(tab.bounding_box(css(".timeline")))
   }
 }
+
+test "nothing that's clicked or typed at random breaks the page" {
+  set_time_limit(3m)
+  tab = open_paused()
+  tab.set_frame_rate(4)
+  tab.run_random_steps(80)
+  expect tab.count(css(".cab")) == 12
+}

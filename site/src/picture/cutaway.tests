@@ -1,5 +1,5 @@
 import test_tabs { css }
-import ../helpers { open_paused, play, study_at }
+import ../helpers { move_clock, open_paused, play, study_at }
 import ../rules/building { top_floor }
 import ../words
 
@@ -54,4 +54,44 @@ test "her changes are marked on her tower, and not on the other" {
   for mark in ["banner", "bay", "parking", "boxes", "unlit"] {
     expect tab.count(css(".unchanged .{mark}")) == 0
   }
+}
+
+test "a keypad's groups stand in their cars' bays, with a count of those who don't fit" {
+  tab = open_paused()
+  for button in ["Lobby keypads", "Car A: Off", "Car B: Off", "Car C: Off"] { tab.click(button) }
+  move_clock(tab, 8, 50)
+
+  study = study_at(8, 50, changes: [
+    :method(:keypads), :duty(0, :out_of_service), :duty(1, :out_of_service),
+    :duty(2, :out_of_service),
+  ])
+  for id in 3..6 {
+    group = study.day.yours.controller.calls.count(call => call.car == id)
+    expect tab.count(css(".yours .group-{id} .waiter")) == 16
+    expect tab.texts(css(".yours .group-{id} .overflow")) == ["+{group - 16}"]
+  }
+}
+
+test "in the evening the lamps point down, riders wear their floors' colors, and the offices empty" {
+  tab = open_paused()
+  tab.click("Evening")
+  tower = study_at(17, 10).day.yours
+  expect not tower.controller.calls.is_empty() and tower.cars.any(car => not car.riders.is_empty())
+  for call in tower.controller.calls {
+    floor = call.request.floor()
+    transform = tab.attribute(css(".yours .lamp-{call.car}-{floor}-down"), "transform")
+    expect transform == "translate({219 + 31 * call.car}.5 {570 - 34 * floor}) scale(1 -1)"
+  }
+
+  for id, car in tower.cars {
+    floors = car.riders.map(rider => tower.journeys[rider.journey].trip.from)
+    for floor in floors {
+      expect tab.count(css(".yours .cab-{id} [fill$=' {5 + 21 * floor})']"))
+        == floors.count(it => it == floor)
+    }
+  }
+
+  expect tab.count(css(".yours .office.lit")) == 15
+  move_clock(tab, 19, 0)
+  expect tab.count(css(".yours .office.lit")) == 0
 }

@@ -36,7 +36,7 @@ pub view Office(floor: Floor, people: Int) {
 pub view Waiting(queue: Queue) {
   shown = min(queue.people.size, queue.room())
 
-  <g class="queue queue-{queue.floor}">
+  <g class="queue-{queue.floor} group-{queue.car else -1}">
     for place, person in reverse queue.people[..shown] {
       (x, y) = queue.spot(place)
       <g class="waiter" style.translate="{x}px {y}px"><Figure office={person.office}/></g>

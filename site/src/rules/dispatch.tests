@@ -37,3 +37,13 @@ test "a keypad prefers the group whose floors are closest" {
     keyed(0, [1]) + keyed(1, [2]) + keyed(2, [13]) + keyed(3, [3]) + keyed(4, [4]) + keyed(5, [5])
   expect choose(:keypad(14), free_cars([0; 6]), calls, Settings()).car == 2
 }
+
+test "a car's load counts the buttons that it will answer first, and not those further on" {
+  descending = loaded_car(12, :down, [0, 0, 10])
+  promised: List<Request> = [
+    :button(11, :down), :button(9, :down), :button(3, :down), :button(9, :up),
+  ]
+
+  // Two riders are still aboard at floor 8, and each of the two buttons above it counts for two.
+  expect bid_for(:button(8, :down), descending, promised).load == 6
+}

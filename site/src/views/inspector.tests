@@ -53,3 +53,18 @@ test "the log holds still under the pointer, and catches up once it leaves" {
   tab.hover(css("h1"))
   expect tab.texts(css(".log li")) != held
 }
+
+test "each bid's bar is drawn to the scale of the highest, over its parts in words" {
+  log = study_at(8, 35).day.yours.controller.decisions
+  bids =
+    log[log.size - 1].choice.offers.filter_map(offer => if offer is :bid(bid) { bid } else { none })
+  highest = bids.map(bid => bid.total).max() else panic("no bids")
+  tab = open_paused()
+  for id, bid in bids {
+    row = ".bids li:nth-child({id + 1})"
+    style = tab.attribute(css("{row} .bar .cost-travel"), "style") else ""
+    width = style.replace("width:", "").cut('%').0.trim().to_float() else panic("no width")
+    expect (width - 100.0 * F64(bid.costs.travel) / F64(highest)).abs() < 0.01
+    expect tab.texts(css("{row} .parts .cost-travel b")) == ["{bid.costs.travel} s"]
+  }
+}

@@ -50,9 +50,21 @@ test "another weekday brings other trips to both towers, and keeps her changes" 
   tab = open_paused()
   tab.click("Lobby keypads")
   monday = tab.texts(css(".yours dd"))
+  tab.click(css(".log li:first-child button"))
+  expect tab.is_visible("Latest")
   tab.type("Weekday", "Thursday")
+  expect not tab.is_visible("Latest")
   expect tab.texts(css(".yours dd")) != monday and towers_match(tab)
   expect tab.count(css(".yours .bay")) == 6
   tab.type("Weekday", "Monday")
   expect tab.texts(css(".yours dd")) == monday
+}
+
+test "a later change is marked as skipped once it would withdraw the last car" {
+  tab = open_paused()
+  tab.click("Car F: Off")
+  move_clock(tab, 7, 30)
+  for letter in ["A", "B", "C", "D", "E"] { tab.click("Car {letter}: Off") }
+  expect tab.texts(css(".step"))[4..]
+    == ["7:30 E goes out of service", "8:35 F goes out of service (skipped, as it's the last car)"]
 }
