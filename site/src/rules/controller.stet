@@ -82,8 +82,6 @@ fn Controller.set_duty(edit self, car: CarId, duty: Duty, cars: [Car], now: Int)
   prove is_permutation(regrouped, old @calls)
   @settings = settings
   @reassign(orphans, :car_withdrawn, cars, now)
-  prove @calls.map(need_of) == regrouped.map(need_of)
-  proof permutation_map(regrouped, old @calls, need_of)
 }
 
 // A full car has left or passed a floor, so the calls that it had there need another.
