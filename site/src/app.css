@@ -28,9 +28,12 @@ h1 { font-size: 1.125rem }
   header { display: flex; flex-wrap: wrap; justify-content: space-between; gap: 0.5rem }
 }
 
-@media (width < 44rem) {
-  main { grid-template: "header" "scene" "timeline" "controls" "findings" / minmax(0, 1fr) }
+@media (width < 62rem) {
   header { display: grid; grid-template: "title about" "transport transport" / 1fr auto }
   header > :global(.transport) { grid-area: transport }
+}
+
+@media (width < 44rem) {
+  main { grid-template: "header" "scene" "timeline" "controls" "findings" / minmax(0, 1fr) }
   h1 { font-size: 1rem }
 }
