@@ -39,6 +39,7 @@ spec fn is_in_order(trips: [Trip]) -> Bool {
 
 pub fn Day.new(trips: List<Trip>, start: Int) -> Day {
   require trips.all(trip => trip.time >= start)
+  claim is_permutation(result.trips, trips)
 
   Day { trips: trips.sorted_by(trip => trip.time), yours: Tower(start), unchanged: Tower(start) }
 }
