@@ -52,7 +52,7 @@ pub fn bid_for(request: Request, car: Car, promised: [Request]) -> Bid {
 }
 
 // A new stop lengthens the car's whole round trip, and more so if it's far from the other stops.
-// These weights were tuned by running whole days.
+// These weights were picked by hand. They do well over whole days, but others may do better.
 fn grouping_cost(fit: Fit) -> Int {
   match fit {
     :unknown | :shared => 0
