@@ -51,6 +51,11 @@ pub fn Controller.receive(
 }
 
 pub fn Controller.apply(edit self, change: Change, cars: [Car], now: Int) {
+  claim @settings == old @settings.after(change)
+
+  // Withdrawing a car strands nobody: every call is still there, with all of its people.
+  claim if change is :duty(_, _) { has_same_needs(@calls, old @calls) }
+
   match change {
     :method(method) => @set_method(method, cars, now)
     :duty(car, duty) => @set_duty(car, duty, cars, now)
@@ -71,9 +76,12 @@ fn Controller.set_method(edit self, method: Method, cars: [Car], now: Int) {
 // What a call is, apart from which car has it.
 spec fn need_of(call: Call) -> (Request, List<Rider>) { (call.request, call.waiting) }
 
+spec fn has_same_needs(a: [Call], b: [Call]) -> Bool {
+  is_permutation(a.map(need_of), b.map(need_of))
+}
+
 fn Controller.set_duty(edit self, car: CarId, duty: Duty, cars: [Car], now: Int) {
-  // Withdrawing a car strands nobody: every call is still there, with all of its people.
-  claim is_permutation(@calls.map(need_of), old @calls.map(need_of))
+  claim has_same_needs(@calls, old @calls)
   claim @settings == old @settings.after(:duty(car, duty))
 
   settings = @settings.after(:duty(car, duty))
@@ -86,7 +94,11 @@ fn Controller.set_duty(edit self, car: CarId, duty: Duty, cars: [Car], now: Int)
 
 // A full car has left or passed a floor, so the calls that it had there need another.
 pub fn Controller.leave_behind(edit self, car: CarId, floor: Floor, cars: [Car], now: Int) {
+  claim has_same_needs(@calls, old @calls)
+
   missed = @remove_calls(call => call.car == car and call.request.is_from(floor, cars[car].heading))
+  spec regrouped = @calls + missed
+  prove is_permutation(regrouped, old @calls)
   @reassign(missed, :car_full, cars, now)
 }
 

@@ -72,6 +72,19 @@ test "whoever a full car leaves behind gets another" {
   expect controller.decisions[1].cause == :car_full
 }
 
+test "a full car's calls are all assigned again, however many it missed" {
+  var cars = free_cars([0; 6]), controller = Controller()
+  controller.apply(:method(:keypads), cars, 0)
+  for car in 1..6 { controller.apply(:duty(car, :out_of_service), cars, 0) }
+  for journey in 0..300 { controller.receive(Rider { journey, to: 5 }, 0, cars, 0) }
+
+  before = summary(controller)
+  cars[0] = loaded_car(0, :up, [7; 12])
+  controller.leave_behind(0, 0, cars, 30)
+  expect summary(controller) == before
+  expect controller.decisions.count(decision => decision.cause == :car_full) == 300
+}
+
 test "people at a button take any car in service, and people at a keypad only their own" {
   cars = free_cars([0; 6])
   first = Rider { journey: 0, to: 5 }

@@ -1,5 +1,6 @@
+import ./settings { Method }
 import ./waits { Period, Summary, summarize }
-import ./workday { trips_for }
+import ./workday { hour, trips_for }
 
 // Someone comes into the lobby every two seconds, for the first two minutes.
 fn short_study() -> Study {
@@ -84,4 +85,16 @@ test "over a real day everyone is delivered, and keypads shorten the morning's w
   }
 
   expect mornings[0].mean_wait < mornings[1].mean_wait
+}
+
+test "everyone is delivered even when half the cars are off, and the lobby is swamped" {
+  var study = Study(trips_for(0))
+  study.make(:method(each(Method.buttons, Method.keypads)))
+  for car in 0..3 { study.make(:duty(car, :out_of_service)) }
+  study.go_to(9 * hour)
+  expect study.day.yours.journeys.count(journey => journey.boarding is none) > 200
+
+  study.go_to(day_end)
+  expect study.day.yours.journeys.count(journey => journey.arrived_at is not none)
+    == study.day.trips.size
 }
