@@ -18,6 +18,8 @@ pub fn Direction.opposite(self) -> Direction {
 
 // Whether going this way from one level would bring you to another, different one.
 pub fn Direction.leads(self, from: Int, to: Int) -> Bool {
+  claim result == ((to - from) * @sign > 0)
+
   if self == :up { to > from } else { to < from }
 }
 

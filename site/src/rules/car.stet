@@ -24,7 +24,7 @@ pub type Car {
   pub readonly door_gap: DoorGap = 0,
   pub readonly activity: Activity = :standing,
 }
-  claim @riders.size <= capacity
+  claim @riders.size <= capacity <= 12
   // Nobody is ever carried past their floor, or away from it.
   claim every rider in @riders {
     if @heading == :up {

@@ -9,6 +9,8 @@ import ./settings { Duty, Settings }
 pub type Offer = bid(Bid) | withdrawn(Duty)
 
 pub fn Offer.cost(self) -> Int? {
+  claim result == if self is :bid(bid) { some(bid.total) } else { none }
+
   match self {
     :bid(bid) => bid.total
     :withdrawn(_) => none
@@ -32,6 +34,13 @@ pub fn choose(request: Request, cars: [Car], calls: [Call], settings: Settings) 
   claim settings.takes_calls(result.car)
   claim every id in 0..car_count { (result.offers[id] is :bid(_)) == settings.takes_calls(id) }
 
+  // Each car bids from where it is, with the calls that it has already been given.
+  claim every id in 0..car_count {
+    if result.offers[id] is :bid(bid) {
+      id < cars.size and bid == bid_for(request, cars[id], requests_of(id, calls))
+    }
+  }
+
   var offers = List<Offer>()
   for id in 0..car_count {
     if settings.takes_calls(id) {
@@ -45,6 +54,8 @@ pub fn choose(request: Request, cars: [Car], calls: [Call], settings: Settings) 
 }
 
 fn requests_of(car: CarId, calls: [Call]) -> List<Request> {
+  claim result == calls.filter(call => call.car == car).map(call => call.request)
+
   calls.filter_map(call => if call.car == car { call.request } else { none })
 }
 

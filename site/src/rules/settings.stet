@@ -10,6 +10,8 @@ pub table Method | label: Str {
 pub type Duty = ordinary | parked(floor: Floor) | movers | out_of_service
 
 pub fn Duty.takes_calls(self) -> Bool {
+  claim result == (self != :movers and self != :out_of_service)
+
   match self {
     :ordinary | :parked(_) => true
     :movers | :out_of_service => false
@@ -24,10 +26,16 @@ pub type Settings { pub readonly method: Method, pub readonly duties: List<Duty>
   claim any car in 0..car_count { @duties[car].takes_calls() }
 
 pub fn Settings.new() -> Settings {
+  claim result.method == :buttons and every duty in result.duties { duty == :ordinary }
+
   Settings { method: :buttons, duties: List.filled(car_count, Duty.ordinary) }
 }
 
-pub fn Settings.takes_calls(self, car: CarId) -> Bool { @duties[car].takes_calls() }
+pub fn Settings.takes_calls(self, car: CarId) -> Bool {
+  claim result == (@duties[car] is :ordinary | :parked(_))
+
+  @duties[car].takes_calls()
+}
 
 // Whether some other car would be left to take calls without this one.
 pub fn Settings.can_spare(self, car: CarId) -> Bool {
@@ -41,6 +49,9 @@ pub fn Settings.can_spare(self, car: CarId) -> Bool {
 }
 
 pub fn Settings.allows(self, change: Change) -> Bool {
+  // All that's ever refused is withdrawing the last car.
+  claim result != (change is :duty(car, :movers | :out_of_service) and not @can_spare(car))
+
   match change {
     :method(_) => true
     :duty(car, duty) => duty.takes_calls() or @can_spare(car)
@@ -51,6 +62,15 @@ pub fn Settings.allows(self, change: Change) -> Bool {
 pub fn Settings.after(take self, change: Change) -> Settings {
   // A car is given any duty that's asked for, as long as another is left to take calls.
   claim if change is :duty(car, duty) and old @can_spare(car) { result.duties[car] == duty }
+
+  // A change sets the one thing that it names, and nothing else.
+  claim result.method == if change is :method(method) { method } else { old @method }
+  claim result.duties
+    == if change is :duty(car, duty) and old @allows(change) {
+      old @duties.with_item_at(car, duty)
+    } else {
+      old @duties
+    }
 
   if not @allows(change) { return self }
 
