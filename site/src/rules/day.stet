@@ -1,5 +1,6 @@
 // Two towers that live through the same day. The manager's changes reach only one of them.
 import ./building { Trip }
+import ./lone_tower { after_callers, after_change, after_second, later_trips_wait }
 import ./settings { Change }
 import ./tower { Tower }
 
@@ -24,7 +25,8 @@ pub type Day {
   claim @yours.journeys.size == @begun and @unchanged.journeys.size == @begun
   claim every i in 0..@begun { @yours.journeys[i].trip == @trips[i] }
   claim every i in 0..@begun { @unchanged.journeys[i].trip == @trips[i] }
-  // No trip's time has gone by without it. `Tower.admit` sees to it that none comes early.
+  // No trip has come early, and no trip's time has gone by without it.
+  claim every i in 0..@begun { @trips[i].time < @yours.now }
   claim every i in @begun..@trips.size { @trips[i].time >= @yours.now }
   claim is_in_order(@trips)
   // The second tower keeps its buttons, and all of its cars in ordinary service.
@@ -40,6 +42,8 @@ spec fn is_in_order(trips: [Trip]) -> Bool {
 pub fn Day.new(trips: List<Trip>, start: Int) -> Day {
   require trips.all(trip => trip.time >= start)
   claim is_permutation(result.trips, trips)
+  claim if is_in_order(trips) { result.trips == trips }
+  claim identical(result.yours, Tower(start)) and identical(result.unchanged, Tower(start))
 
   Day { trips: trips.sorted_by(trip => trip.time), yours: Tower(start), unchanged: Tower(start) }
 }
@@ -47,6 +51,8 @@ pub fn Day.new(trips: List<Trip>, start: Int) -> Day {
 pub fn Day.now(self) -> Int { @yours.now }
 
 pub fn Day.tower(self, side: Side) -> read Tower {
+  claim identical(result, if side == :yours { @yours } else { @unchanged })
+
   match side {
     :yours => @yours
     :unchanged => @unchanged
@@ -55,19 +61,30 @@ pub fn Day.tower(self, side: Side) -> read Tower {
 
 pub fn Day.apply(edit self, change: Change) {
   claim @yours.controller.settings == old @yours.controller.settings.after(change)
-  claim identical(@unchanged, old @unchanged)
+  claim identical(after_change(old @yours, change), some(@yours))
+  claim identical(self, Day { ..old self, yours: @yours })
 
   @yours.apply(change)
 }
 
 // This second's people call in both towers, and then the cars have their second.
 pub fn Day.tick(edit self) {
+  // Each tower does just what it would have done alone, so neither can affect the other.
+  claim identical(after_second(old @yours, @trips), some(@yours))
+  claim identical(after_second(old @unchanged, @trips), some(@unchanged))
+  claim @trips == old @trips and @now() == old @now() + 1
+
   while @begun < @trips.size and @trips[@begun].time == @yours.now {
+    invariant identical(after_callers(old @yours, @trips[..@begun]), some(@yours))
+    invariant identical(after_callers(old @unchanged, @trips[..@begun]), some(@unchanged))
+
     @yours.admit(@trips[@begun])
     @unchanged.admit(@trips[@begun])
     @begun += 1
   }
 
+  proof later_trips_wait(old @yours, @trips, @begun)
+  proof later_trips_wait(old @unchanged, @trips, @begun)
   @yours.tick()
   @unchanged.tick()
 }

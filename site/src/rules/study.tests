@@ -98,3 +98,18 @@ test "everyone is delivered even when half the cars are off, and the lobby is sw
   expect study.day.yours.journeys.count(journey => journey.arrived_at is not none)
     == study.day.trips.size
 }
+
+test "a change that has ended still shows in her day's waits, and never in the second tower's" {
+  var study = Study(trips_for(0)), untouched = Study(trips_for(0))
+  study.go_to(8 * hour)
+  study.make(:duty(5, :movers))
+  study.go_to(10 * hour)
+  study.make(:duty(5, :ordinary))
+  study.go_to(day_end)
+  untouched.go_to(day_end)
+  expect study.day.unchanged == untouched.day.yours
+
+  yours = study.day.yours.journeys.sum(journey => journey.wait(day_end))
+  unchanged = study.day.unchanged.journeys.sum(journey => journey.wait(day_end))
+  expect (F64(yours) / F64(unchanged)).to_fixed(2) == "1.78"
+}

@@ -1,0 +1,42 @@
+// What a tower would do if it stood alone. These definitions are never run. They are the plain
+// model that `Day` and `Study` are proved to match, so keep them apart from that code.
+import ./building { Trip }
+import ./settings { Change }
+import ./tower { Tower }
+
+// The tower after one second, in which that second's people call and then the cars move.
+pub spec fn after_second(tower: Tower, trips: [Trip]) -> Tower? {
+  after_tick(try after_callers(tower, trips))
+}
+
+pub spec fn after_callers(tower: Tower, trips: [Trip]) -> Tower? {
+  last = trips.last() else return tower
+  earlier = after_callers(tower, trips[..trips.size - 1])
+  if last.time == tower.now { after_caller(try earlier, last) } else { earlier }
+}
+
+// A claim can't edit a tower, so these edit a copy. To a proof, the result is none if the call
+// wouldn't return.
+pub fn after_change(take tower: Tower, change: Change) -> Tower? {
+  tower.apply(change)
+  tower
+}
+
+fn after_caller(take tower: Tower, trip: Trip) -> Tower? {
+  if trip.time != tower.now { return none }
+  tower.admit(trip)
+  tower
+}
+
+fn after_tick(take tower: Tower) -> Tower? {
+  tower.tick()
+  tower
+}
+
+pub proof fn later_trips_wait(tower: Tower, trips: [Trip], begun: Int) {
+  require 0 <= begun <= trips.size
+  require every i in begun..trips.size { trips[i].time > tower.now }
+  claim identical(after_callers(tower, trips), after_callers(tower, trips[..begun]))
+
+  if begun < trips.size { later_trips_wait(tower, trips[..trips.size - 1], begun) }
+}
