@@ -3,7 +3,8 @@ import widgets/toasts
 import ./reasons
 import ./rules/day { Side }
 import ./rules/settings { Change }
-import ./rules/study { Step, Study }
+import ./rules/step { Step }
+import ./rules/study { Study }
 import ./rules/workday { day_end, hour, minute, trips_for }
 
 // How many simulated seconds pass in a real one.

@@ -2,7 +2,27 @@
 // model that `Day` and `Study` are proved to match, so keep them apart from that code.
 import ./building { Trip }
 import ./settings { Change }
+import ./step { Step, steps_at }
 import ./tower { Tower }
+import ./workday { day_start }
+
+// The tower at some time of the day. Each step is taken once, as the clock reaches its time.
+pub spec fn tower_at(time: Int, trips: [Trip], steps: [Step]) -> Tower? {
+  decreases max(time - day_start, 0)
+
+  reached = if time <= day_start {
+    at_dawn()
+  } else {
+    after_second(try tower_at(time - 1, trips, steps), trips)
+  }
+
+  after_steps(try reached, steps_at(time, steps))
+}
+
+pub spec fn after_steps(tower: Tower, steps: [Step]) -> Tower? {
+  last = steps.last() else return tower
+  after_change(try after_steps(tower, steps[..steps.size - 1]), last.change)
+}
 
 // The tower after one second, in which that second's people call and then the cars move.
 pub spec fn after_second(tower: Tower, trips: [Trip]) -> Tower? {
@@ -14,6 +34,8 @@ pub spec fn after_callers(tower: Tower, trips: [Trip]) -> Tower? {
   earlier = after_callers(tower, trips[..trips.size - 1])
   if last.time == tower.now { after_caller(try earlier, last) } else { earlier }
 }
+
+fn at_dawn() -> Tower? { Tower(day_start) }
 
 // A claim can't edit a tower, so these edit a copy. To a proof, the result is none if the call
 // wouldn't return.
@@ -39,4 +61,14 @@ pub proof fn later_trips_wait(tower: Tower, trips: [Trip], begun: Int) {
   claim identical(after_callers(tower, trips), after_callers(tower, trips[..begun]))
 
   if begun < trips.size { later_trips_wait(tower, trips[..trips.size - 1], begun) }
+}
+
+// A step makes no difference before its time.
+pub proof fn later_steps_wait(time: Int, trips: [Trip], a: [Step], b: [Step]) {
+  require time >= day_start
+  require every second in day_start..=time { steps_at(second, a) == steps_at(second, b) }
+  decreases time - day_start
+  claim identical(tower_at(time, trips, a), tower_at(time, trips, b))
+
+  if time > day_start { later_steps_wait(time - 1, trips, a, b) }
 }

@@ -2,46 +2,83 @@
 // back in time, or taking a change back, is just a matter of running it again from the start.
 import ./building { Trip, car_count }
 import ./day { Day }
+import ./lone_tower { after_steps, later_steps_wait, tower_at }
 import ./settings { Change, Settings }
+import ./step { Step, count_finds_place, is_in_order, steps_at, with_step }
 import ./workday { day_end, day_start }
 
-pub data Step { time: Int, change: Change }
-
-// The steps are in order of time. Those up to the present have been applied to the day.
 pub type Study { pub readonly day: Day, pub readonly steps: List<Step> = [] }
+  claim day_start <= @day.now() <= day_end
+  claim is_in_order(@steps)
+  // However she got here, her tower has had each step so far just once, at its own time.
+  claim identical(tower_at(@day.now(), @day.trips, @steps), some(@day.yours))
+  // The second tower depends on nothing but the trips and the time.
+  claim identical(tower_at(@day.now(), @day.trips, []), some(@day.unchanged))
 
-pub fn Study.new(trips: List<Trip>) -> Study { Study { day: Day(trips, day_start) } }
+pub fn Study.new(trips: List<Trip>) -> Study {
+  claim result.day.now() == day_start and result.steps.is_empty()
+  claim is_permutation(result.day.trips, trips)
+
+  Study { day: Day(trips, day_start) }
+}
 
 // Moves the clock, in either direction.
 pub fn Study.go_to(edit self, time: Int) {
+  claim @day.now() == min(max(time, day_start), day_end)
+  claim @steps == old @steps and @day.trips == old @day.trips
+
   goal = time.clamp(day_start, day_end)
-  if goal < @day.now() { @restart(copy @day.trips) }
+  if goal < @day.now() { self = from_start(copy @day.trips, @steps) }
   while @day.now() < goal {
+    invariant identical(tower_at(@day.now(), @day.trips, @steps), some(@day.yours))
+    invariant identical(tower_at(@day.now(), @day.trips, []), some(@day.unchanged))
+
     @day.tick()
-    @apply_due_steps()
+    apply_due_steps(edit @day, @steps)
   }
 }
 
 // Makes a change now. One that's refused, or that changes nothing, isn't kept.
 pub fn Study.make(edit self, change: Change) {
+  spec before = old @day.yours.controller.settings
+  claim @day.yours.controller.settings == before.after(change)
+  claim @steps
+    == if before.after(change) == before {
+      old @steps
+    } else {
+      with_step(old @steps, Step { time: old @day.now(), change })
+    }
+
+  claim @day.now() == old @day.now() and @day.trips == old @day.trips
+
   settings = @day.yours.controller.settings
   if settings.after(change) == settings { return }
 
   now = @day.now()
+  proof count_finds_place(@steps, Step { time: now, change })
   @steps.insert(@steps.count(step => step.time <= now), Step { time: now, change })
+  proof if now > day_start { later_steps_wait(now - 1, @day.trips, @steps, old @steps) }
   @day.apply(change)
 }
 
 // Runs the day up to the present again, as if these had been the changes.
 pub fn Study.replace_steps(edit self, steps: [Step]) {
-  @steps = steps.sorted_by(step => step.time)
-  @replace_trips(copy @day.trips)
+  claim is_permutation(@steps, steps)
+  claim if is_in_order(steps) { @steps == steps }
+  claim @day.now() == old @day.now() and @day.trips == old @day.trips
+
+  now = @day.now()
+  self = from_start(@day.trips, steps.sorted_by(step => step.time))
+  @go_to(now)
 }
 
 // Runs the day up to the present again, with other people and the same changes.
 pub fn Study.replace_trips(edit self, trips: List<Trip>) {
+  claim is_permutation(@day.trips, trips)
+  claim @day.now() == old @day.now() and @steps == old @steps
+
   now = @day.now()
-  @restart(trips)
+  self = from_start(trips, @steps)
   @go_to(now)
 }
 
@@ -62,13 +99,25 @@ pub fn Study.is_skipped(self, place: Int) -> Bool {
   not settings.allows(@steps[place].change)
 }
 
-fn Study.restart(edit self, trips: List<Trip>) {
-  @day = Day(trips, day_start)
-  @apply_due_steps()
+fn from_start(trips: List<Trip>, take steps: List<Step>) -> Study {
+  proved require is_in_order(steps)
+
+  var day = Day(trips, day_start)
+  apply_due_steps(edit day, steps)
+  Study { day, steps }
 }
 
-fn Study.apply_due_steps(edit self) {
-  for step in @steps {
-    if step.time == @day.now() { @day.apply(step.change) }
+fn apply_due_steps(edit day: Day, steps: [Step]) {
+  claim identical(after_steps(old day.yours, steps_at(old day.now(), steps)), some(day.yours))
+  claim identical(day.unchanged, old day.unchanged) and day.trips == old day.trips
+
+  for place, step in steps {
+    invariant identical(
+      after_steps(old day.yours, steps_at(old day.now(), steps[..place])),
+      some(day.yours),
+    )
+    invariant identical(day.unchanged, old day.unchanged) and day.trips == old day.trips
+
+    if step.time == day.now() { day.apply(step.change) }
   }
 }

@@ -1,4 +1,5 @@
 import ./settings { Method }
+import ./tower { Tower }
 import ./waits { Period, Summary, summarize }
 import ./workday { hour, trips_for }
 
@@ -32,6 +33,58 @@ test "running the day again gives just what she saw, however she got there" (
   untouched.go_to(study.day.now())
   expect again == study
   expect study.day.unchanged == untouched.day.yours
+}
+
+// A tower run straight through to this time, with no `Day` or `Study`.
+fn plain_tower(time: Int, trips: [Trip], steps: [Step]) -> Tower {
+  var tower = Tower(day_start)
+  loop {
+    for step in steps {
+      if step.time == tower.now { tower.apply(step.change) }
+    }
+
+    if tower.now == time { return tower }
+    for trip in trips {
+      if trip.time == tower.now { tower.admit(trip) }
+    }
+
+    tower.tick()
+  }
+}
+
+// With only a few times to go to, she often comes back to one at which she has made a change.
+type Mark = Int where 0 <= it <= 5
+type Move = make(Change) | go_to(Mark) | undo(place: u8) | turn_trips_round
+
+test "whatever she does, each tower matches one that's run straight through" (moves: List<Move>) {
+  var study = short_study(), steps = List<Step>(), now = day_start
+  var trips = copy study.day.trips
+  for move in moves {
+    match move {
+      :make(change) => {
+        settings = plain_tower(now, trips, steps).controller.settings
+        if settings.after(change) != settings { steps.push(Step { time: now, change }) }
+        steps.sort_by(step => step.time)
+        study.make(change)
+      }
+      :go_to(mark) => {
+        now = day_start + [0, 1, 2, 40, 41, 700][mark]
+        study.go_to(now)
+      }
+      :undo(place) => if not steps.is_empty() {
+        _ = steps.remove(Int(place) % steps.size)
+        study.replace_steps(steps)
+      }
+      :turn_trips_round => {
+        trips = trips.map(trip => Trip { ..trip, from: trip.to, to: trip.from })
+        study.replace_trips(trips)
+      }
+    }
+
+    expect study.steps == steps
+    expect study.day.yours == plain_tower(now, trips, steps)
+    expect study.day.unchanged == plain_tower(now, trips, [])
+  }
 }
 
 test "going back undoes a change, and it's made again when its time comes" {

@@ -1,0 +1,36 @@
+// A change with the time at which it's made, and what the proofs need to know about a list of them.
+import ./settings { Change }
+import ./workday { day_start }
+
+pub data Step { time: Int, change: Change } where time >= day_start
+
+pub spec fn is_in_order(steps: [Step]) -> Bool {
+  every later in 0..steps.size {
+    every earlier in 0..later { steps[earlier].time <= steps[later].time }
+  }
+}
+
+pub spec fn steps_at(time: Int, steps: [Step]) -> [Step] { steps.filter(step => step.time == time) }
+
+// A new step comes after any others of the same second.
+pub spec fn with_step(steps: [Step], step: Step) -> [Step] {
+  steps.filter(it => it.time <= step.time) + [step] + steps.filter(it => it.time > step.time)
+}
+
+pub proof fn count_finds_place(steps: [Step], step: Step) {
+  require is_in_order(steps)
+
+  spec place = steps.count(it => it.time <= step.time)
+  claim every i in 0..steps.size { (i < place) == (steps[i].time <= step.time) }
+  claim with_step(steps, step) == steps[..place] + [step] + steps[place..]
+}
+
+pub proof fn step_joins_its_second(steps: [Step], step: Step, time: Int) {
+  about steps_at(time, with_step(steps, step))
+  claim steps_at(time, with_step(steps, step)) == steps_at(time, steps) + steps_at(time, [step])
+
+  prove steps_at(time, steps.filter(it => it.time <= step.time))
+    == if time <= step.time { steps_at(time, steps) } else { [] }
+  prove steps_at(time, steps.filter(it => it.time > step.time))
+    == if time > step.time { steps_at(time, steps) } else { [] }
+}
