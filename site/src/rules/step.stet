@@ -1,5 +1,5 @@
 // A change with the time at which it's made, and what the proofs need to know about a list of them.
-import ./settings { Change }
+import ./settings { Change, Settings }
 import ./workday { day_start }
 
 pub data Step { time: Int, change: Change } where time >= day_start
@@ -11,6 +11,12 @@ pub spec fn is_in_order(steps: [Step]) -> Bool {
 }
 
 pub spec fn steps_at(time: Int, steps: [Step]) -> [Step] { steps.filter(step => step.time == time) }
+
+// The settings that these steps lead to, from those that a day starts with.
+pub spec fn settings_after(steps: [Step]) -> Settings {
+  last = steps.last() else return Settings()
+  settings_after(steps[..steps.size - 1]).after(last.change)
+}
 
 // A new step comes after any others of the same second.
 pub spec fn with_step(steps: [Step], step: Step) -> [Step] {

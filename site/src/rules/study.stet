@@ -4,7 +4,7 @@ import ./building { Trip, car_count }
 import ./day { Day }
 import ./lone_tower { after_steps, later_steps_wait, tower_at }
 import ./settings { Change, Settings }
-import ./step { Step, count_finds_place, is_in_order, steps_at, with_step }
+import ./step { Step, count_finds_place, is_in_order, settings_after, steps_at, with_step }
 import ./workday { day_end, day_start }
 
 pub type Study { pub readonly day: Day, pub readonly steps: List<Step> = [] }
@@ -84,18 +84,45 @@ pub fn Study.replace_trips(edit self, trips: List<Trip>) {
 
 // The steps that would have given her tower its present settings since the start of the day.
 pub fn Study.steps_for_whole_day(self) -> List<Step> {
+  claim every step in result { step.time == day_start }
+  claim settings_after(result) == @day.yours.controller.settings
+
   settings = @day.yours.controller.settings
-  var changes: List<Change> = [:method(settings.method)]
-  for car in 0..car_count { changes.push(:duty(car, settings.duties[car])) }
-  changes.retain(change => Settings().after(change) != Settings())
-  changes.map(change => Step { time: day_start, change })
+  var steps = List<Step>()
+  if settings.method != :buttons {
+    steps.push(Step { time: day_start, change: :method(settings.method) })
+  }
+
+  for car in 0..car_count {
+    spec so_far = settings_after(steps)
+
+    invariant so_far.method == settings.method
+    invariant every id in 0..car_count {
+      so_far.duties[id] == if id < car { settings.duties[id] } else { :ordinary }
+    }
+
+    duty = settings.duties[car]
+    prove settings_after(steps).allows(:duty(car, duty))
+    if duty != :ordinary {
+      steps.push(Step { time: day_start, change: :duty(car, duty) })
+    }
+  }
+
+  steps
 }
 
 // A step is skipped if the ones before it have since been altered, so that it would now withdraw
 // the last car.
 pub fn Study.is_skipped(self, place: Int) -> Bool {
+  claim result == not settings_after(@steps[..place]).allows(@steps[place].change)
+
   var settings = Settings()
-  for step in @steps[..place] { settings = settings.after(step.change) }
+  for taken, step in @steps[..place] {
+    invariant identical(settings, settings_after(@steps[..taken]))
+
+    settings = settings.after(step.change)
+  }
+
   not settings.allows(@steps[place].change)
 }
 

@@ -125,6 +125,24 @@ test "the steps for a whole day are the settings that differ now" {
   expect study.steps_for_whole_day() == [Step { time: day_start, change: :duty(1, :parked(3)) }]
 }
 
+test "the changes that are marked as skipped are just those that her tower refused" (
+  changes: List<Change>,
+) {
+  // With four cars off already, it takes little to come down to the last one.
+  all = List.filled_by(4, car => Change.duty(car, :out_of_service)) + changes
+  var study = short_study()
+  study.replace_steps(List.filled_by(all.size, i => Step { time: day_start + i, change: all[i] }))
+  for place, change in all {
+    study.go_to(day_start + place)
+    took_effect = match change {
+      :method(method) => settings_of(study).method == method
+      :duty(car, duty) => settings_of(study).duties[car] == duty
+    }
+
+    expect study.is_skipped(place) != took_effect
+  }
+}
+
 test "over a real day everyone is delivered, and keypads shorten the morning's waits" {
   var study = Study(trips_for(each(0..5)))
   study.make(:method(:keypads))
