@@ -4,6 +4,7 @@ import ./building { CarId, Direction, Floor, lobby }
 import ./call { Call, Request, request_for }
 import ./car { Car, Rider }
 import ./dispatch { Choice, choose }
+import ./queue { has_same_needs, have_own_decisions, need_of, only_one_is_left_out }
 import ./settings { Change, Duty, Method, Settings }
 
 // A lit button moves to another car only to save this many seconds, so that it doesn't flit about.
@@ -24,6 +25,14 @@ pub type Controller {
   claim every call in @calls {
     @settings.duties[call.car] != :movers and @settings.duties[call.car] != :out_of_service
   }
+  // Each call is with the car that won it, in the decision that the page shows for it.
+  claim every call in @calls {
+    0 <= call.decision < @decisions.size
+      and @decisions[call.decision].request == call.request
+      and @decisions[call.decision].choice.car == call.car
+  }
+  // No two calls share a decision, so `review` can tell them apart by it.
+  claim have_own_decisions(@calls)
 
 pub fn Controller.new() -> Controller { Controller { settings: Settings() } }
 
@@ -73,13 +82,6 @@ fn Controller.set_method(edit self, method: Method, cars: [Car], now: Int) {
   }
 }
 
-// What a call is, apart from which car has it.
-spec fn need_of(call: Call) -> (Request, List<Rider>) { (call.request, call.waiting) }
-
-spec fn has_same_needs(a: [Call], b: [Call]) -> Bool {
-  is_permutation(a.map(need_of), b.map(need_of))
-}
-
 fn Controller.set_duty(edit self, car: CarId, duty: Duty, cars: [Car], now: Int) {
   claim has_same_needs(@calls, old @calls)
   claim @settings == old @settings.after(:duty(car, duty))
@@ -105,12 +107,29 @@ pub fn Controller.leave_behind(edit self, car: CarId, floor: Floor, cars: [Car],
 // Bids each lit button again, since cars get held up and others come free. A keypad has already
 // told its caller which car to stand by, so those calls stay where they are.
 pub fn Controller.review(edit self, cars: [Car], now: Int) {
-  for call in @calls.filter(it => it.request is :button(_, _)) {
+  claim has_same_needs(@calls, old @calls)
+  claim @settings == old @settings
+  claim every call in old @calls {
+    if call.request is :keypad(_) { @calls.has(call) }
+  }
+
+  lit = @calls.filter(it => it.request is :button(_, _))
+  prove have_own_decisions(lit)
+  for place, call in lit {
+    invariant has_same_needs(@calls, old @calls)
+    invariant every i in place..lit.size { @calls.has(lit[i]) }
+    invariant every kept in old @calls {
+      if kept.request is :keypad(_) { @calls.has(kept) }
+    }
+
     others = @calls.filter(other => other.decision != call.decision)
     choice = choose(call.request, cars, others, @settings)
     if choice.saving_over(call.car) is some(saving) and saving >= worthwhile_saving {
+      proof only_one_is_left_out(@calls, call)
+      spec regrouped = others + [call]
       @calls = others
       @assign(second_decision(call, choice, :better_car, now), call.waiting)
+      prove @calls.map(need_of) == regrouped.map(need_of)
     }
   }
 }
