@@ -26,6 +26,9 @@ pub fn Request.is_from(self, floor: Floor, direction: Direction) -> Bool {
 
 // Only the lobby has keypads, so the floors above it always use their buttons.
 pub fn request_for(from: Floor, to: Floor, method: Method) -> Request {
+  claim result.floor() == from and (from == to or result.direction().leads(from, to))
+  claim (result == :keypad(to)) == (method == :keypads and from == lobby)
+
   if method == :keypads and from == lobby { return :keypad(to) }
   :button(from, if to > from { :up } else { :down })
 }

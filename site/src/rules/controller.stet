@@ -4,7 +4,10 @@ import ./building { CarId, Direction, Floor, lobby }
 import ./call { Call, Request, request_for }
 import ./car { Car, Rider }
 import ./dispatch { Choice, choose }
-import ./queue { has_same_needs, have_own_decisions, need_of, only_one_is_left_out }
+import ./queue {
+  has_same_needs, have_own_decisions, need_of, only_one_is_left_out, one_leaves_the_queues,
+  has_same_queues, times_waiting, same_needs_have_same_queues, floor_has_its_people,
+}
 import ./settings { Change, Duty, Method, Settings }
 
 // A lit button moves to another car only to save this many seconds, so that it doesn't flit about.
@@ -31,8 +34,17 @@ pub type Controller {
       and @decisions[call.decision].request == call.request
       and @decisions[call.decision].choice.car == call.car
   }
+  // Every call has someone waiting on it, and asks for just what each of its people needs.
+  claim every call in @calls {
+    suits_its_people(call.request, call.waiting, @settings.method)
+  }
   // No two calls share a decision, so `review` can tell them apart by it.
   claim have_own_decisions(@calls)
+
+spec fn suits_its_people(request: Request, waiting: [Rider], method: Method) -> Bool {
+  not waiting.is_empty()
+    and every rider in waiting { request == request_for(request.floor(), rider.to, method) }
+}
 
 pub fn Controller.new() -> Controller { Controller { settings: Settings() } }
 
@@ -49,6 +61,17 @@ pub fn Controller.receive(
     call.request.floor() == from and call.waiting.last() == rider
   }
 
+  // They get one place, and nobody loses theirs.
+  claim every floor: Floor {
+    every other: Rider {
+      times_waiting(@calls, floor, other)
+        == times_waiting(old @calls, floor, other)
+          + (if floor == from and other == rider { 1 } else { 0 })
+    }
+  }
+
+  claim @settings == old @settings
+
   request = request_for(from, rider.to, @settings.method)
   if request is :button(_, _) and @calls.find_where(call => call.request == request) is some(lit) {
     @calls[lit].waiting.push(rider)
@@ -64,20 +87,46 @@ pub fn Controller.apply(edit self, change: Change, cars: [Car], now: Int) {
 
   // Withdrawing a car strands nobody: every call is still there, with all of its people.
   claim if change is :duty(_, _) { has_same_needs(@calls, old @calls) }
+  claim has_same_queues(@calls, old @calls)
 
   match change {
     :method(method) => @set_method(method, cars, now)
-    :duty(car, duty) => @set_duty(car, duty, cars, now)
+    :duty(car, duty) => {
+      @set_duty(car, duty, cars, now)
+      proof same_needs_have_same_queues(@calls, old @calls)
+    }
   }
 }
 
 // Everyone in the lobby calls again in the new way, in the order that they came.
 fn Controller.set_method(edit self, method: Method, cars: [Car], now: Int) {
+  claim @settings == old @settings.after(:method(method))
+  claim has_same_queues(@calls, old @calls)
+
   if method == @settings.method { return }
 
-  @settings = @settings.after(:method(method))
   in_lobby = @remove_calls(call => call.request.floor() == lobby).flat_map(call => call.waiting)
-  for rider in in_lobby.sorted_by(it => it.journey) {
+  @settings = @settings.after(:method(method))
+  line = in_lobby.sorted_by(it => it.journey)
+  prove every rider: Rider {
+    line.count_of(rider) == times_waiting(old @calls, lobby, rider)
+  } by {
+    floor_has_its_people(old @calls, lobby, rider)
+  }
+
+  for place, rider in line {
+    invariant @settings == old @settings.after(:method(method))
+    invariant every floor: Floor {
+      every other: Rider {
+        times_waiting(@calls, floor, other)
+          == if floor == lobby {
+            line[..place].count_of(other)
+          } else {
+            times_waiting(old @calls, floor, other)
+          }
+      }
+    }
+
     @receive(rider, lobby, cars, now, cause: :method_changed)
   }
 }
@@ -143,6 +192,7 @@ pub fn Controller.next_in_line(
   direction: Direction,
 ) -> (Rider, Int)? {
   claim if result is not none { @settings.takes_calls(car) }
+  claim if result is some((rider, _)) { times_waiting(@calls, floor, rider) > 0 }
 
   if not @settings.takes_calls(car) { return none }
 
@@ -160,7 +210,17 @@ pub fn Controller.next_in_line(
 
 // Someone has got into a car. A call ends when its last person does.
 pub fn Controller.note_boarded(edit self, rider: Rider) {
+  claim every floor: Floor {
+    every other: Rider {
+      times_waiting(@calls, floor, other)
+        == if other == rider { 0 } else { times_waiting(old @calls, floor, other) }
+    }
+  }
+
+  claim @settings == old @settings
+
   for edit call in @calls { call.waiting.retain(other => other != rider) }
+  proof one_leaves_the_queues(old @calls, @calls, rider)
   @calls.retain(call => not call.waiting.is_empty())
 }
 
@@ -171,6 +231,10 @@ fn Controller.remove_calls(edit self, is_removed: fn(Call) -> Bool) -> List<Call
 }
 
 fn Controller.reassign(edit self, orphans: [Call], cause: Cause, cars: [Car], now: Int) {
+  proved require every call in orphans {
+    suits_its_people(call.request, call.waiting, @settings.method)
+  }
+
   claim @settings == old @settings
   claim @calls.map(need_of) == old @calls.map(need_of) + orphans.map(need_of)
 
@@ -186,6 +250,7 @@ fn second_decision(call: Call, take choice: Choice, cause: Cause, now: Int) -> D
 
 fn Controller.assign(edit self, take decision: Decision, take waiting: List<Rider>) {
   proved require @settings.takes_calls(decision.choice.car)
+  proved require suits_its_people(decision.request, waiting, @settings.method)
 
   (request, car) = (decision.request, decision.choice.car)
   @calls.push(Call { request, car, decision: @decisions.size, waiting })

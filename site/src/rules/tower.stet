@@ -75,6 +75,11 @@ pub fn Tower.tick(edit self) {
 
 // In a second, a car travels a step, slides its doors a step, or lets one person through them.
 fn Tower.run_car(edit self, id: CarId) {
+  claim holds_course(old @cars[id], @cars[id])
+  claim every other in 0..car_count { other == id or identical(@cars[other], old @cars[other]) }
+  claim @now == old @now and has_same_people(self, old self)
+  claim @controller.settings == old @controller.settings
+
   was_opening = @cars[id].activity == :opening
   @cars[id].stand()
   floor = @cars[id].floor() else {
