@@ -100,6 +100,9 @@ pub fn Car.let_on(edit self, rider: Rider) -> Bool {
 pub fn Car.let_off(edit self) -> Rider? {
   claim if result is some(rider) { @is_open() and @is_at(rider.to) }
   claim @riders.size == old @riders.size - (if result is none { 0 } else { 1 })
+  claim every rider: Rider {
+    @riders.count_of(rider) == old @riders.count_of(rider) - (if result == rider { 1 } else { 0 })
+  }
 
   if not @is_open() { return none }
   place = try @riders.find_where(rider => @is_at(rider.to))

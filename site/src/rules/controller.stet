@@ -6,7 +6,7 @@ import ./car { Car, Rider }
 import ./dispatch { Choice, choose }
 import ./queue {
   has_same_needs, have_own_decisions, need_of, only_one_is_left_out, one_leaves_the_queues,
-  has_same_queues, times_waiting, same_needs_have_same_queues, floor_has_its_people,
+  has_same_queues, times_waiting, floor_has_its_people,
 }
 import ./settings { Change, Duty, Method, Settings }
 
@@ -91,10 +91,7 @@ pub fn Controller.apply(edit self, change: Change, cars: [Car], now: Int) {
 
   match change {
     :method(method) => @set_method(method, cars, now)
-    :duty(car, duty) => {
-      @set_duty(car, duty, cars, now)
-      proof same_needs_have_same_queues(@calls, old @calls)
-    }
+    :duty(car, duty) => @set_duty(car, duty, cars, now)
   }
 }
 
@@ -145,7 +142,8 @@ fn Controller.set_duty(edit self, car: CarId, duty: Duty, cars: [Car], now: Int)
 
 // A full car has left or passed a floor, so the calls that it had there need another.
 pub fn Controller.leave_behind(edit self, car: CarId, floor: Floor, cars: [Car], now: Int) {
-  claim has_same_needs(@calls, old @calls)
+  claim has_same_needs(@calls, old @calls) and has_same_queues(@calls, old @calls)
+  claim @settings == old @settings
 
   missed = @remove_calls(call => call.car == car and call.request.is_from(floor, cars[car].heading))
   spec regrouped = @calls + missed
@@ -156,7 +154,7 @@ pub fn Controller.leave_behind(edit self, car: CarId, floor: Floor, cars: [Car],
 // Bids each lit button again, since cars get held up and others come free. A keypad has already
 // told its caller which car to stand by, so those calls stay where they are.
 pub fn Controller.review(edit self, cars: [Car], now: Int) {
-  claim has_same_needs(@calls, old @calls)
+  claim has_same_needs(@calls, old @calls) and has_same_queues(@calls, old @calls)
   claim @settings == old @settings
   claim every call in old @calls {
     if call.request is :keypad(_) { @calls.has(call) }

@@ -44,6 +44,8 @@ pub proof fn only_one_is_left_out(calls: [Call], call: Call) {
 
 pub proof fn same_needs_have_same_queues(a: [Call], b: [Call]) {
   require has_same_needs(a, b)
+
+  about has_same_queues(a, b)
   claim has_same_queues(a, b)
 
   prove every floor: Floor {

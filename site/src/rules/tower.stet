@@ -4,6 +4,7 @@ import ./car { Car, Rider, steps_per_floor }
 import ./controller { Controller }
 import ./driver { home_of, movers_stop, way_to_work }
 import ./journey { Boarding, Journey }
+import ./queue { times_waiting }
 import ./settings { Change }
 
 const seconds_between_reviews = 5
@@ -19,6 +20,28 @@ pub type Tower {
   lobby_busy_until: Int = 0,
 }
   claim @cars.size == car_count
+  // Nobody goes missing, or is in two places. Whoever hasn't boarded is on one call, from their own
+  // floor, and whoever has boarded is in that car until they arrive. Nobody else is in either.
+  claim every floor: Floor {
+    every rider: Rider {
+      times_waiting(@controller.calls, floor, rider)
+        == if place_of(rider, @journeys) == :landing(floor) { 1 } else { 0 }
+    }
+  }
+  claim every id in 0..car_count {
+    every rider: Rider {
+      @cars[id].riders.count_of(rider) == if place_of(rider, @journeys) == :car(id) { 1 } else { 0 }
+    }
+  }
+
+spec type Place = landing(Floor) | car(CarId) | nowhere
+
+// Where someone should be, going by the record of their journey.
+spec fn place_of(rider: Rider, journeys: [Journey]) -> Place {
+  journey = journeys.get(rider.journey) else return :nowhere
+  if journey.trip.to != rider.to or journey.arrived_at is not none { return :nowhere }
+  if journey.boarding is some(boarding) { :car(boarding.car) } else { :landing(journey.trip.from) }
+}
 
 pub fn Tower.new(now: Int) -> Tower {
   Tower { now, cars: List.filled(car_count, Car(lobby)), controller: Controller() }
