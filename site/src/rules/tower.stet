@@ -1,6 +1,6 @@
 // One tower: six cars, their controller, and everyone who has called for them, a second at a time.
 import ./building { CarId, Floor, Trip, car_count, lobby }
-import ./car { Car, Rider, steps_per_floor }
+import ./car { Car, Rider, door_steps, steps_per_floor }
 import ./controller { Controller }
 import ./driver { home_of, movers_stop, way_to_work }
 import ./journey { Boarding, Journey }
@@ -20,6 +20,11 @@ pub type Tower {
   lobby_busy_until: Int = 0,
 }
   claim @cars.size == car_count
+  // The journeys are in the order that they began, which `summarize` relies on.
+  claim every journey in @journeys { journey.trip.time <= @now }
+  claim every later in 0..@journeys.size {
+    every earlier in 0..later { @journeys[earlier].trip.time <= @journeys[later].trip.time }
+  }
   // Nobody goes missing, or is in two places. Whoever hasn't boarded is on one call, from their own
   // floor, and whoever has boarded is in that car until they arrive. Nobody else is in either.
   claim every floor: Floor {
@@ -86,13 +91,50 @@ spec fn has_same_people(a: Tower, b: Tower) -> Bool {
     and every i in 0..a.journeys.size { a.journeys[i].trip == b.journeys[i].trip }
 }
 
+// A time is written down once, in the second that someone steps through open doors at the right
+// floor, and only by the cars in `first..end`. A car that they step into is in service.
+spec fn records_truly(before: [Journey], tower: Tower, first: Int, end: Int) -> Bool {
+  before.size == tower.journeys.size
+    and every i, journey in tower.journeys {
+      if journey.boarding != before[i].boarding {
+        before[i].boarding is none
+          and journey.boarding is some(boarding)
+          and boarding.time == tower.now
+          and first <= boarding.car < end
+          and is_open_at(tower.cars[boarding.car], journey.trip.from)
+          and tower.controller.settings.takes_calls(boarding.car)
+      }
+    }
+    and every i, journey in tower.journeys {
+      if journey.arrived_at != before[i].arrived_at {
+        before[i].arrived_at is none
+          and before[i].boarding is some(boarding)
+          and journey.arrived_at == tower.now
+          and first <= boarding.car < end
+          and is_open_at(tower.cars[boarding.car], journey.trip.to)
+      }
+    }
+}
+
+spec fn is_open_at(car: Car, floor: Floor) -> Bool {
+  car.door_gap == door_steps and car.height == floor * steps_per_floor
+}
+
 pub fn Tower.tick(edit self) {
   claim every id in 0..car_count { holds_course(old @cars[id], @cars[id]) }
   claim @now == old @now + 1 and has_same_people(self, old self)
+  claim records_truly(old @journeys, self, 0, car_count)
   claim @controller.settings == old @controller.settings
 
   @now += 1
-  for id in 0..car_count { @run_car(id) }
+  for id in 0..car_count {
+    invariant records_truly(old @journeys, self, 0, id)
+    invariant every done in 0..id { holds_course(old @cars[done], @cars[done]) }
+    invariant every other in id..car_count { identical(@cars[other], old @cars[other]) }
+
+    @run_car(id)
+  }
+
   if @now % seconds_between_reviews == 0 { @controller.review(@cars, @now) }
 }
 
@@ -101,6 +143,7 @@ fn Tower.run_car(edit self, id: CarId) {
   claim holds_course(old @cars[id], @cars[id])
   claim every other in 0..car_count { other == id or identical(@cars[other], old @cars[other]) }
   claim @now == old @now and has_same_people(self, old self)
+  claim records_truly(old @journeys, self, id, id + 1)
   claim @controller.settings == old @controller.settings
 
   was_opening = @cars[id].activity == :opening
