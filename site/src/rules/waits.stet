@@ -22,14 +22,43 @@ pub data Summary {
   complaints: Int,
 }
 
+spec fn waited(journey: Journey, now: Int) -> Int {
+  if journey.boarding is some(boarding) {
+    boarding.time - journey.trip.time
+  } else {
+    now - journey.trip.time
+  }
+}
+
+// This leaves out the two averages, which are floats.
+spec fn sums_up(summary: Summary?, journeys: [Journey], now: Int) -> Bool {
+  figures = summary else return journeys.is_empty()
+  figures.trips == journeys.size
+    and figures.complaints == journeys.count(journey => waited(journey, now) >= 60)
+    and journeys.all(journey => waited(journey, now) <= figures.longest_wait)
+    and journeys.any(journey => waited(journey, now) == figures.longest_wait)
+}
+
 // Sums up the people who called at or after `start`, and before `end`. It's none if nobody did.
 pub fn summarize(tower: Tower, start: Int, end: Int) -> Summary? {
+  claim sums_up(result, tower.journeys.filter(it => start <= it.trip.time < end), tower.now)
+
   first = tower.journeys.partition_point(journey => journey.trip.time < start)
   last = tower.journeys.partition_point(journey => journey.trip.time < end)
+  prove every i, journey in tower.journeys {
+    (first <= i < last) == (start <= journey.trip.time < end)
+  }
+
+  prove if first <= last {
+    tower.journeys.filter(it => start <= it.trip.time < end) == tower.journeys[first..last]
+  }
+
   summary_of(tower.journeys[first..last], tower.now)
 }
 
 fn summary_of(journeys: [Journey], now: Int) -> Summary? {
+  claim sums_up(result, journeys, now)
+
   waits = journeys.map(journey => journey.wait(now))
   Summary {
     trips: waits.size,
@@ -42,12 +71,33 @@ fn summary_of(journeys: [Journey], now: Int) -> Summary? {
 
 // The places of the journeys with the longest waits that drew a complaint, worst first.
 pub fn worst_complaints(tower: Tower, limit: Size) -> List<Int> {
+  spec waits = tower.journeys.map(journey => waited(journey, tower.now))
+  claim result.size == min(limit, waits.count(wait => wait >= 60))
+  claim every place in result { 0 <= place < waits.size and waits[place] >= 60 }
+  claim every later in 0..result.size {
+    every earlier in 0..later {
+      result[earlier] != result[later] and waits[result[earlier]] >= waits[result[later]]
+    }
+  }
+
+  // Nobody who is left off the list waited longer than someone who is on it.
+  claim every place, wait in waits {
+    result.has(place) or result.all(listed => waits[listed] >= wait)
+  }
+
   var places = List<Int>()
   for place, journey in tower.journeys {
+    invariant every i in 0..place { waits[i] < 60 or places.has(i) }
+    invariant every listed in places { 0 <= listed < place }
+    invariant every later in 0..places.size {
+      every earlier in 0..later { places[earlier] != places[later] }
+    }
+
     if journey.wait(tower.now) >= complaint_wait { places.push(place) }
   }
 
   places.sort_by(place => -tower.journeys[place].wait(tower.now))
+  prove every i, wait in waits { wait < 60 or places.has(i) }
   places.truncate(limit)
   places
 }
