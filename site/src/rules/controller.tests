@@ -36,6 +36,14 @@ test "withdrawing a car moves its calls at once, and logs why" {
   expect (moved.time, moved.cause, moved.replaces) == (7, :car_withdrawn, some(0))
 }
 
+test "a withdrawn car's calls are bid for one by one, so they don't all go to the same car" {
+  var controller =
+    with_callers([(0, 4), (0, 6)], free_cars([0, 15, 15, 15, 15, 15]), method: :keypads)
+  expect controller.calls.map(call => call.car) == [0, 0]
+  controller.apply(:duty(0, :movers), free_cars([0; 6]), 7)
+  expect controller.calls.map(call => call.car) == [1, 2]
+}
+
 test "a parked car keeps its calls" {
   cars = free_cars([0, 5, 9, 15, 15, 15])
   var controller = with_callers([(9, 0)], cars)
@@ -48,7 +56,8 @@ test "switching methods has the lobby call again, and choosing the same one does
   var controller = with_callers([(0, 4), (0, 14)], cars)
   for _ in 0..2 { controller.apply(:method(:keypads), cars, 1) }
   expect summary(controller) == [(:keypad(4), 0, [0]), (:keypad(14), 1, [1])]
-  expect controller.decisions.size == 3
+  expect controller.decisions.map(decision => decision.cause)
+    == [:new_call, :method_changed, :method_changed]
 
   controller.apply(:method(:buttons), cars, 2)
   expect summary(controller) == [(:button(0, :up), 0, [0, 1])]
@@ -70,6 +79,17 @@ test "whoever a full car leaves behind gets another" {
   controller.leave_behind(0, 0, cars, 30)
   expect summary(controller) == [(:button(0, :up), 1, [0])]
   expect controller.decisions[1].cause == :car_full
+}
+
+test "a full car gives up only the calls that it missed, and no other car's" {
+  var cars = free_cars([0; 6])
+  var controller = with_callers([(0, 4), (0, 14)], cars, method: :keypads)
+  controller.receive(Rider { journey: 2, to: 12 }, 9, free_cars([9, 0, 0, 0, 0, 0]), 0)
+  expect controller.calls.map(call => call.car) == [0, 1, 0]
+
+  cars[0] = loaded_car(0, :up, [7; 12])
+  controller.leave_behind(0, 0, cars, 30)
+  expect controller.decisions[3..].map(decision => decision.replaces) == [some(0)]
 }
 
 test "a full car's calls are all assigned again, however many it missed" {

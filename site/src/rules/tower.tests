@@ -1,5 +1,5 @@
 import ./car { capacity }
-import ./settings { Method }
+import ./settings { Duty, Method }
 
 fn call(edit tower: Tower, from: Floor, to: Floor) {
   tower.admit(Trip { person: 0, time: tower.now, from, to })
@@ -61,6 +61,77 @@ test "the movers' car stands open at each end of its shuttle" {
   expect tower.cars[2].floor() == 0 and tower.cars[2].is_open()
   run(edit tower, 90)
   expect tower.cars[2].floor() == 12 and tower.cars[2].is_open()
+}
+
+test "people board in the order that they came, even if the method is switched meanwhile" {
+  var tower = Tower(0)
+  for car in 1..6 { tower.apply(:duty(car, :out_of_service)) }
+  tower.apply(:method(each(Method.buttons, Method.keypads)))
+  for to in [9, 3, 6] { call(edit tower, 0, to) }
+  tower.apply(:method(each(Method.buttons, Method.keypads)))
+  run(edit tower, 10)
+  expect tower.journeys.map(journey => journey.wait(tower.now)) == [4, 5, 6]
+}
+
+test "a crowd in the lobby doesn't bring down a car that's parked or off" {
+  var tower = Tower(0)
+  tower.apply(:duty(5, :parked(15)))
+  run(edit tower, 30)
+  tower.apply(:duty(5, each(Duty.parked(15), Duty.out_of_service)))
+  for _ in 0..12 { call(edit tower, 0, 9) }
+  for _ in 0..60 {
+    tower.tick()
+    expect tower.cars[5].floor() == 15
+  }
+}
+
+test "the movers don't hold a car's doors while a tenant is aboard" {
+  var tower = Tower(0)
+  call(edit tower, 0, 5)
+  run(edit tower, 4)
+  tower.apply(:duty(0, :movers))
+  run(edit tower, 60)
+
+  // It's 4 s to open and step in, 3 to close, 10 up, and 4 to open and step out.
+  expect tower.journeys[0].arrived_at == 21
+}
+
+test "a full car that passes an upper floor hands its call on" {
+  var tower = Tower(0)
+  for car in 1..6 { tower.apply(:duty(car, :out_of_service)) }
+  for _ in 0..12 { call(edit tower, 0, 9) }
+  call(edit tower, 1, 9)
+
+  // Another car comes back just as the full one reaches floor 1, between two reviews.
+  run(edit tower, 20)
+  tower.apply(:duty(1, :ordinary))
+  tower.tick()
+  handed_on = tower.controller.calls[0]
+  expect handed_on.car == 1 and tower.controller.decisions[handed_on.decision].cause == :car_full
+}
+
+test "a lit button moves to a much better car within five seconds" {
+  var tower = Tower(0)
+  tower.apply(:duty(5, :parked(15)))
+  run(edit tower, 30)
+  tower.apply(:duty(5, :out_of_service))
+  call(edit tower, 15, 0)
+  tower.apply(:duty(5, :ordinary))
+  expect tower.controller.calls[0].car == 0
+  run(edit tower, 5)
+  expect tower.controller.calls[0].car == 5
+}
+
+test "a car that has just emptied turns round for someone who is waiting for another" {
+  var tower = Tower(0)
+  call(edit tower, 0, 5)
+  run(edit tower, 21)
+  tower.apply(:duty(0, :out_of_service))
+  call(edit tower, 5, 0)
+  tower.apply(:duty(0, :ordinary))
+  expect tower.controller.calls[0].car == 1
+  tower.tick()
+  expect tower.journeys[1].boarding?.car == 0
 }
 
 test "a journey's decision follows its call while it waits, and is kept once it boards" {
