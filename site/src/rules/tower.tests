@@ -1,5 +1,6 @@
 import ./car { capacity }
 import ./settings { Duty, Method }
+import ./workday { population }
 
 fn call(edit tower: Tower, from: Floor, to: Floor) {
   tower.admit(Trip { person: 0, time: tower.now, from, to })
@@ -176,7 +177,7 @@ test "whatever the crowds and the manager do, everyone gets to their floor" (
   tower.apply(:method(method))
   for event in events {
     match event {
-      :crowd(from, to, size) => if from != to {
+      :crowd(from, to, size) => if from != to and tower.journeys.size + size <= population {
         for _ in 0..size { call(edit tower, from, to) }
       }
       :change(change) => tower.apply(change)
@@ -184,6 +185,19 @@ test "whatever the crowds and the manager do, everyone gets to their floor" (
     }
   }
 
+  expect_all_delivered(edit tower)
+}
+
+test "a single car delivers the whole building, even if everyone calls in the same second" {
+  set_time_limit(2m)
+  var tower = Tower(0)
+  tower.apply(:method(each(Method.buttons, Method.keypads)))
+  for car in 1..6 { tower.apply(:duty(car, :out_of_service)) }
+  for person in 0..population { call(edit tower, 0, 1 + person % 15) }
+  expect_all_delivered(edit tower)
+}
+
+fn expect_all_delivered(edit tower: Tower) {
   // One car could fetch each person on a round trip of their own in this time.
   deadline = tower.now + 75 * (tower.journeys.size + 1)
   while tower.journeys.any(journey => journey.arrived_at is none) {
