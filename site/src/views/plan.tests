@@ -1,5 +1,7 @@
 import test_tabs { BrowserTab, css }
-import ../helpers { clock_of, move_clock, open_paused }
+import ../helpers { clock_of, mean, move_clock, open_paused, waits_in }
+import ../rules/study { Study }
+import ../rules/workday { trips_for }
 
 with test_tabs
 
@@ -24,6 +26,17 @@ test "changes are listed once each, and undoing them all makes the towers match 
 
   tab.click("Undo all")
   expect towers_match(tab) and clock_of(tab) == "8:45:00"
+}
+
+test "undoing a change takes out just that one, and keeps those that are still to come" {
+  tab = open_paused()
+  for letter in ["A", "B", "C"] { tab.click("Car {letter}: Off") }
+  move_clock(tab, 8, 40)
+  tab.click("Lobby keypads")
+  move_clock(tab, 8, 37)
+  for letter in ["C", "A"] { tab.click("Undo 8:35 {letter} goes out of service") }
+  expect tab.texts(css(".step")) == ["8:35 B goes out of service", "8:40 Lobby keypads (to come)"]
+  expect tab.texts(css(".car.withdrawn .letter")) == ["B"]
 }
 
 test "a change lies ahead once she goes back before it" {
@@ -58,6 +71,16 @@ test "another weekday brings other trips to both towers, and keeps her changes" 
   expect tab.count(css(".yours .bay")) == 6
   tab.type("Weekday", "Monday")
   expect tab.texts(css(".yours dd")) == monday
+}
+
+test "each weekday has its own trips" {
+  tab = open_paused()
+  for seed, weekday in ["Monday", "Tuesday", "Wednesday", "Thursday", "Friday"] {
+    tab.type("Weekday", weekday)
+    var study = Study(trips_for(seed))
+    study.go_to(session.opening_time)
+    expect tab.texts(css(".yours dd"))[0] == "{mean(waits_in(study.day.yours)).to_fixed(1)} s"
+  }
 }
 
 test "a later change is marked as skipped once it would withdraw the last car" {

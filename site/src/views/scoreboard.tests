@@ -1,5 +1,5 @@
 import test_tabs { css }
-import ../helpers { mean, open_paused, play, study_on, waits_in }
+import ../helpers { mean, move_clock, open_paused, play, study_on, waits_in }
 import ../rules/settings { Change }
 
 with test_tabs
@@ -25,4 +25,16 @@ test "each tower's figures are its own, and the verdict compares them the right 
   percent = (100.0 * mean(waits_in(day.yours)) / mean(waits_in(day.unchanged)) - 100.0).abs()
   expect tab.texts(css(".verdict"))
     == ["So far today, the average wait is {percent.to_fixed(0)}% {word} in your tower."]
+}
+
+test "two hours of movers still show in the verdict at the end of the day" {
+  set_time_limit(2m)
+  tab = open_paused()
+  move_clock(tab, 8, 0)
+  tab.click("Car F: Movers")
+  move_clock(tab, 10, 0)
+  tab.click("Car F: Run")
+  move_clock(tab, 19, 0)
+  expect tab.texts(css(".verdict"))
+    == ["Over the day, the average wait is 78% longer in your tower."]
 }
