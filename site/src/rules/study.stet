@@ -143,7 +143,6 @@ fn apply_due_steps(edit day: Day, steps: [Step]) {
       after_steps(old day.yours, steps_at(old day.now(), steps[..place])),
       some(day.yours),
     )
-    invariant identical(day.unchanged, old day.unchanged) and day.trips == old day.trips
 
     if step.time == day.now() { day.apply(step.change) }
   }

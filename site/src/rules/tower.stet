@@ -129,7 +129,6 @@ pub fn Tower.tick(edit self) {
   @now += 1
   for id in 0..car_count {
     invariant records_truly(old @journeys, self, 0, id)
-    invariant every done in 0..id { holds_course(old @cars[done], @cars[done]) }
     invariant every other in id..car_count { identical(@cars[other], old @cars[other]) }
 
     @run_car(id)

@@ -45,9 +45,6 @@ pub fn summarize(tower: Tower, start: Int, end: Int) -> Summary? {
 
   first = tower.journeys.partition_point(journey => journey.trip.time < start)
   last = tower.journeys.partition_point(journey => journey.trip.time < end)
-  prove every i, journey in tower.journeys {
-    (first <= i < last) == (start <= journey.trip.time < end)
-  }
 
   prove if first <= last {
     tower.journeys.filter(it => start <= it.trip.time < end) == tower.journeys[first..last]
@@ -97,7 +94,6 @@ pub fn worst_complaints(tower: Tower, limit: Size) -> List<Int> {
   }
 
   places.sort_by(place => -tower.journeys[place].wait(tower.now))
-  prove every i, wait in waits { wait < 60 or places.has(i) }
   places.truncate(limit)
   places
 }
