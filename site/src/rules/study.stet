@@ -3,6 +3,7 @@
 import ./building { Trip, car_count }
 import ./day { Day }
 import ./lone_tower { after_steps, later_steps_wait, tower_at }
+import ./queue { has_same_needs }
 import ./settings { Change, Settings }
 import ./step { Step, count_finds_place, is_in_order, settings_after, steps_at, with_step }
 import ./workday { day_end, day_start }
@@ -50,6 +51,11 @@ pub fn Study.make(edit self, change: Change) {
     }
 
   claim @day.now() == old @day.now() and @day.trips == old @day.trips
+
+  // A withdrawal keeps every call. This is claimed again here, since it's what the page calls.
+  claim if change is :duty(_, _) {
+    has_same_needs(@day.yours.controller.calls, old @day.yours.controller.calls)
+  }
 
   settings = @day.yours.controller.settings
   if settings.after(change) == settings { return }
