@@ -44,26 +44,48 @@ These are proved, for any trips and any changes. The claims are in site/src/rule
 |-|-|
 | A car never turns round or moves backward while it carries someone bound farther, and never carries anyone past their floor. | car.stet, tower.stet |
 | A car never holds more than twelve people, and its doors are never open between floors. | car.stet |
-| No call is ever assigned to a withdrawn car. Withdrawing one keeps every call, with all of its people, and is never refused while another car is in service. | controller.stet, settings.stet |
+| No call is ever assigned to a withdrawn car, and nobody boards one. Withdrawing one keeps every call, with all of its people, and is never refused while another car is in service. | controller.stet, tower.stet, settings.stet, study.stet |
+| Nobody goes missing, or is in two places. Each person is on one call from their own floor until they board, and then in that car until they arrive. | tower.stet |
+| The times at which someone boards and arrives are written once, as they step through open doors at the right floor. | tower.stet |
 | Both towers receive the same trips, in the same order, each at its own second, and none is skipped. | day.stet, tower.stet |
-| Your changes never touch the second tower. | day.stet |
-| Every car in service bids for a call, and none has a lower total than the winner. A total is the sum of its parts. | dispatch.stet, bid.stet |
+| Your changes never touch the second tower. It's always just what a tower alone would be by then, with those trips and no changes. | study.stet, day.stet |
+| Your tower is always what a tower alone would be, if each listed change were applied once, at its own time. So going back and then forward gives just what you saw before. | study.stet |
+| A change sets just what it names, at once, and joins the list unless it's refused or changes nothing. Moving the clock or changing the trips keeps the list. | study.stet, settings.stet |
+| The changes that "Apply from 7:00" lists add up to your present settings. | study.stet |
+| Every car in service bids for a call, and none has a lower total than the winner. A total is the sum of its parts, and each open call is with the car that won it. | dispatch.stet, bid.stet, controller.stet |
+| The number of trips, the longest wait and the number of complaints cover just those who called in that part of the day. The list of complaints has the worst ones, worst first. | waits.stet |
 
-These are only tested:
+### Where the proofs stop
 
-- Everyone gets to their floor in the end, and nobody goes missing between a landing and a car.
-  That's tried on generated crowds and changes, and on five whole days.
-- The routes, loads and costs that go into a bid, which are estimates.
-- Parking, the movers' shuttle, and switching the method.
-- Going back in time, and then forward, gives just what you saw before.
-- The averages and the complaints, and all that the page draws and says. Page tests read back its
-  figures, lists, chart and towers.
+- They cover the calls that return. None says that the code never panics, or that a car ever comes.
+- They end at `Study` and the functions in waits.stet. What the page passes to those is only tested.
+- "A tower alone" is the model in lone_tower.stet. It runs the real `Tower`, so it says when each
+  trip and change is taken in, and not that the cars then do well.
+
+### Only tested
+
+- Everyone gets to their floor in the end. That's tried on generated crowds and changes, on five
+  whole days, on a day with three cars off, and on one car with all 1,200 people calling at once.
+  The clock still stops at 19:00, whoever is left waiting.
+- The routes, loads and costs that go into a bid, which are estimates, and which calls it counts.
+- Parking, the movers' shuttle, who may take which car, and the order in which people board.
+- When a call moves because its car is full or another is better, and the reason that's logged.
+- That a change which is marked as skipped is one that the tower really refused.
+- The two averages, and the invented trips of each weekday.
+- What each control does, and all that the page draws and says. Page tests read back its figures,
+  lists, chart and towers.
+
+### Checked as it runs
+
+A trip goes between two different floors, and no trip or change comes before 7:00. Indexes and sums
+are guarded too, wherever they aren't proved safe.
 
 ## The code
 
 In site/src, rules/ has the simulation, with no vars or views. It builds up from a `Car` to a
-`Tower`, a `Day` of two towers, and a `Study` that can be run again. session.stet has the page's
-state, picture/ draws the towers, and views/ has the panels.
+`Tower`, a `Day` of two towers, and a `Study` that can be run again. Its lone_tower.stet and
+queue.stet are only for the proofs. session.stet has the page's state, picture/ draws the towers,
+and views/ has the panels.
 
 The page uses Stet's look, icons, data table, tabs, dialog, toasts, tooltips and shortcuts. It
 leaves out these:
