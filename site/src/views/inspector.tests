@@ -68,3 +68,14 @@ test "each bid's bar is drawn to the scale of the highest, over its parts in wor
     expect tab.texts(css("{row} .parts .cost-travel b")) == ["{bid.costs.travel} s"]
   }
 }
+
+test "playing on with the pointer on the log doesn't take it back to the morning" {
+  tab = open_paused()
+  tab.set_frame_rate(5)
+  tab.click("Lunch")
+  tab.hover(css(".decision"))
+  held = tab.texts(css(".cause"))
+  tab.press("p")
+  wait(5s)
+  expect tab.texts(css(".cause")) == held
+}
