@@ -38,12 +38,17 @@ pub fn waits_in(tower: Tower) -> List<Int> {
 
 pub fn mean(numbers: [Int]) -> F64 { F64(numbers.sum()) / F64(numbers.size) }
 
+// Reads a time such as "8:35:00".
+pub fn time_in(text: Str) -> Int {
+  [hours, minutes, seconds] =
+    text.split(':').list().filter_map(part => part.to_int()) else panic("not a time")
+  hours * 3600 + minutes * 60 + seconds
+}
+
 // The same day as `study_at` gives, run to the time on the page's clock.
 pub fn study_on(tab: BrowserTab, changes: [Change]) -> Study {
-  [hours, minutes, seconds] =
-    clock_of(tab).split(':').list().filter_map(part => part.to_int()) else panic("no clock")
   var study = study_at(8, 35, changes: changes)
-  study.go_to(hours * 3600 + minutes * 60 + seconds)
+  study.go_to(time_in(clock_of(tab)))
   study
 }
 
