@@ -37,6 +37,9 @@ pub var speed = 10
 // smoothly.
 pub var lag = 0.0
 
+// How many times the clock has been moved by hand, for views that only follow it now and then.
+pub var jumps = 0
+
 pub var finding = Finding.reasoning
 pub var inspected_side = Side.yours
 
@@ -97,6 +100,7 @@ pub fn set_speed(chosen: Int) { @speed = chosen }
 pub fn go_to(time: Int) {
   if time < @now { @picked_decision = none }
   @study.go_to(time)
+  @jumps += 1
   if @is_over { pause() }
 }
 

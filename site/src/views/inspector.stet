@@ -22,6 +22,13 @@ pub view Inspector() {
     }
   }
 
+  // Wherever the pointer is, it holds still only from where the clock last started or jumped to.
+  task start_with_clock {
+    restart on session.is_playing, session.jumps
+
+    @caught_up_at = session.now
+  }
+
   live cutoff = if session.is_playing { @caught_up_at } else { session.now }
   live log_size = session.decisions.partition_point(decision => decision.time <= @cutoff)
   live shown = session.picked_decision else (@log_size - 1)

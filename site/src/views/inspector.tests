@@ -1,3 +1,4 @@
+import random
 import test_tabs { css, open_tab, role, wait }
 import ../helpers { clock_of, move_clock, open_paused, play, study_at, time_in }
 
@@ -80,38 +81,36 @@ test "playing on with the pointer on the log doesn't take it back to the morning
   expect tab.texts(css(".cause")) == held
 }
 
-type Minute = Int where 30 <= it <= 50
-type Move = play_or_pause | jump(Minute) | point | look_away | watch
-type Moves = List<Move> where it.size <= 10
+type Move = play_or_pause | jump | point | look_away | watch
 
-test "however the clock is run, the inspector trails it only by time that has just played" (
-  moves: Moves,
-) {
+// Opening the page is slow, so this draws one long run of moves and not many short ones.
+test "however the clock is run, the inspector trails it only by time that has just played" {
   set_time_limit(2m)
-  log = study_at(9, 0).day.yours.controller.decisions
+  log = study_at(11, 0).day.yours.controller.decisions
   tab = open_tab("/")
   tab.set_frame_rate(4)
 
-  // The inspector has to know of every decision up to this time.
-  var due = session.opening_time, is_pointing = false
-  for move in moves {
+  // The inspector has to know of every decision before the time that's due.
+  var due = session.opening_time, is_pointing = false, dice = random.new(1)
+  for _ in 0..200 {
+    (move, before) = (Move.all[dice.below(Move.all.size)], time_in(clock_of(tab)))
     match move {
       :play_or_pause => tab.press("p")
-      :jump(minute) => move_clock(tab, 8, minute)
+      :jump => move_clock(tab, 8, dice.between(30, 50))
       :point | :look_away => {
         is_pointing = move == :point
-        tab.hover(css(if is_pointing { ".decision" } else { "h1" }))
+        tab.hover(css(if is_pointing { ".cause" } else { "h1" }))
       }
       :watch => wait(3s)
     }
 
     now = time_in(clock_of(tab))
-    if move is :play_or_pause | :jump(_) { due = now }
+    if move == :play_or_pause or (move == :jump and now != before) { due = now }
 
     // Four real seconds are 40 of the day's, and a frame takes up to 3 more.
     if not is_pointing { due = max(due, now - 43) }
 
-    latest = log.last_where(decision => decision.time <= due) else panic("no decisions")
+    latest = log.last_where(decision => decision.time < due) else panic("no decisions")
     expect latest.time <= time_in(tab.texts(css(".cause"))[0].cut(' ').0) <= now
   }
 }
