@@ -114,3 +114,12 @@ test "however the clock is run, the inspector trails it only by time that has ju
     expect latest.time <= time_in(tab.texts(css(".cause"))[0].cut(' ').0) <= now
   }
 }
+
+test "picking an assignment far down the log shows its bids" {
+  set_time_limit(2m)
+  tab = open_paused()
+  tab.resize(1280, 720)
+  tab.click("Show earlier ones")
+  tab.click(css(".log li:last-child button"))
+  expect tab.bounding_box(css(".bids")).y >= 0.0
+}
