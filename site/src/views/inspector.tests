@@ -123,3 +123,28 @@ test "picking an assignment far down the log shows its bids" {
   tab.click(css(".log li:last-child button"))
   expect tab.bounding_box(css(".bids")).y >= 0.0
 }
+
+type Question = lamp | log_entry | log_entry_by_key | complaint
+
+test "however she asks why, and on any screen, the whole answer comes into view" {
+  set_time_limit(2m)
+  (width, height) = each((360, 640), (820, 720), (1280, 720))
+  tab = open_paused()
+  tab.resize(width, height)
+  move_clock(tab, 8, 50)
+  for question in Question.all {
+    match question {
+      :lamp => tab.click(css(".yours .lamp"))
+      :log_entry => tab.click(css(".log li:last-child button"))
+      :log_entry_by_key => tab.press_in(css(".log li:nth-child(14) button"), "enter")
+      :complaint => {
+        tab.click(role(:tab, "Complaints"))
+        tab.click(css(".complaints li:last-child button"))
+      }
+    }
+
+    // A browser scrolls by whole pixels.
+    card = tab.bounding_box(css(".decision"))
+    expect card.y > -1.0 and card.y + card.height < F64(height + 1)
+  }
+}
