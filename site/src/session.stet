@@ -141,6 +141,7 @@ pub fn inspect(side: Side, decision: Int) {
   @finding = :reasoning
   @inspected_side = side
   @picked_decision = decision
+  Window.scroll_into_view("decision")
 }
 
 pub fn follow(side: Side) {

@@ -65,7 +65,7 @@ pub view SidePicker() {
 view DecisionCard(place: Int) {
   decision = session.decisions.get(place) else return
 
-  <article class="decision">
+  <article id="decision" class="decision">
     <header>
       <h3>"{reasons.request_text(decision.request)} → car {words.letter(decision.choice.car)}"</h3>
       <p class="cause muted">
