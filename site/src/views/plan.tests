@@ -91,3 +91,14 @@ test "a later change is marked as skipped once it would withdraw the last car" {
   expect tab.texts(css(".step"))[4..]
     == ["7:30 E goes out of service", "8:35 F goes out of service (skipped, as it's the last car)"]
 }
+
+test "applying the settings from 7:00 keeps the changes that are still to come" {
+  tab = open_paused()
+  tab.click("Let the movers have a car")
+  move_clock(tab, 10, 0)
+  tab.click("Car F: Run")
+  tab.click("Morning")
+  tab.click("Apply from 7:00")
+  expect tab.texts(css(".step")) == ["7:00 F goes to the movers", "10:00 F runs as usual (to come)"]
+  expect tab.is_disabled("Apply from 7:00")
+}
