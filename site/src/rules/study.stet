@@ -90,8 +90,11 @@ pub fn Study.replace_trips(edit self, trips: List<Trip>) {
 
 // The steps that would have given her tower its present settings since the start of the day.
 pub fn Study.steps_for_whole_day(self) -> List<Step> {
-  claim every step in result { step.time == day_start }
-  claim settings_after(result) == @day.yours.controller.settings
+  claim every step in result { step.time == day_start or step.time > @day.now() }
+  claim settings_after(steps_at(day_start, result)) == @day.yours.controller.settings
+
+  // Nothing that she has planned for later is lost, moved or added to.
+  claim result.filter(it => it.time > @day.now()) == @steps.filter(it => it.time > @day.now())
 
   settings = @day.yours.controller.settings
   var steps = List<Step>()
