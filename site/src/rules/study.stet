@@ -88,7 +88,8 @@ pub fn Study.replace_trips(edit self, trips: List<Trip>) {
   @go_to(now)
 }
 
-// The steps that would have given her tower its present settings since the start of the day.
+// The steps that would have given her tower its present settings since the start of the day, and
+// then those that are still to come.
 pub fn Study.steps_for_whole_day(self) -> List<Step> {
   claim every step in result { step.time == day_start or step.time > @day.now() }
   claim settings_after(steps_at(day_start, result)) == @day.yours.controller.settings
@@ -96,7 +97,13 @@ pub fn Study.steps_for_whole_day(self) -> List<Step> {
   // Nothing that she has planned for later is lost, moved or added to.
   claim result.filter(it => it.time > @day.now()) == @steps.filter(it => it.time > @day.now())
 
-  settings = @day.yours.controller.settings
+  opening_steps(@day.yours.controller.settings) + @steps.filter(it => it.time > @day.now())
+}
+
+fn opening_steps(settings: Settings) -> List<Step> {
+  claim every step in result { step.time == day_start }
+  claim settings_after(result) == settings
+
   var steps = List<Step>()
   if settings.method != :buttons {
     steps.push(Step { time: day_start, change: :method(settings.method) })

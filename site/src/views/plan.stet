@@ -1,7 +1,7 @@
 // The changes that the manager has made, with ways to take them back or to make them last all day.
 import icons { Icon }
 import ../rules/building { lobby }
-import ../rules/settings { Change }
+import ../rules/settings { Change, Settings }
 import ../rules/workday { day_start }
 import ../session
 import ../words
@@ -45,8 +45,8 @@ view Steps() {
   <div class="row">
     <button
       class="small"
-      data-tip="Replaces this list with the present settings, and runs the day so far again"
-      disabled={@steps == @for_whole_day or @for_whole_day.is_empty()}
+      data-tip="Replaces the changes so far with the present settings, and runs the day again"
+      disabled={@steps == @for_whole_day or session.settings == Settings()}
       on.click={session.replace_steps(@for_whole_day)}
     >
       "Apply from {words.clock(day_start)}"
