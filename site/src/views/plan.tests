@@ -102,3 +102,10 @@ test "applying the settings from 7:00 keeps the changes that are still to come" 
   expect tab.texts(css(".step")) == ["7:00 F goes to the movers", "10:00 F runs as usual (to come)"]
   expect tab.is_disabled("Apply from 7:00")
 }
+
+test "a double click undoes one change, and not the next as well" {
+  tab = open_paused()
+  tab.click("Park three cars in the lobby")
+  tab.double_click("Undo 8:35 A parks at the lobby")
+  expect tab.texts(css(".step")) == ["8:35 B parks at the lobby", "8:35 C parks at the lobby"]
+}
