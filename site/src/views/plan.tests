@@ -109,3 +109,26 @@ test "a double click undoes one change, and not the next as well" {
   tab.double_click("Undo 8:35 A parks at the lobby")
   expect tab.texts(css(".step")) == ["8:35 B parks at the lobby", "8:35 C parks at the lobby"]
 }
+
+test "a double click on any of these buttons does just what one click does" {
+  set_time_limit(2m)
+  tab = open_paused()
+
+  // In the shorter window the panel scrolls, so all its buttons move when its height changes.
+  tab.resize(1280, each(640, 900))
+  on_list: List<Text> = ["Undo all", "Apply from 7:00", "Undo 8:35 A parks at the lobby"]
+  for button in ideas.map(idea => idea.title) + on_list {
+    var lists = List<List<Text>>()
+    for is_double in [false, true] {
+      if tab.is_visible("Undo all") { tab.press_in("Undo all", "enter") }
+      if on_list.has(button) { tab.press_in("Park three cars in the lobby", "enter") }
+      tab.scroll_by(css(".controls"), 0, 500)
+      box = tab.bounding_box(button)
+      tab.point_at(button, 0.75 * box.width, 0.5 * box.height)
+      if is_double { tab.double_click(button) } else { tab.click(button) }
+      lists.push(tab.texts(css(".step")))
+    }
+
+    expect lists[1] == lists[0]
+  }
+}
