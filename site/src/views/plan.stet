@@ -54,7 +54,8 @@ view Steps() {
     <button class="small" on.click={session.replace_steps([])}>"Undo all"</button>
   </div>
   <ol>
-    for place, step in @steps key place {
+    // A step that moves up gets a new button, so that a second press can't undo it too.
+    for place, step in @steps key (place, step) {
       text = change_text(step.change)
       <li>
         <span class="step" class.muted={step.time > session.now}>

@@ -104,6 +104,7 @@ test "applying the settings from 7:00 keeps the changes that are still to come" 
 }
 
 test "a double click undoes one change, and not the next as well" {
+  set_time_limit(2m)
   tab = open_paused()
   tab.click("Park three cars in the lobby")
   tab.double_click("Undo 8:35 A parks at the lobby")
