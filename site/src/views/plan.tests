@@ -133,3 +133,12 @@ test "a double click on any of these buttons does just what one click does" {
     expect lists[1] == lists[0]
   }
 }
+
+test "her changes are still there after a reload" {
+  tab = open_paused()
+  tab.click("Let the movers have a car")
+  move_clock(tab, 10, 0)
+  tab.click("Car F: Run")
+  tab.reload()
+  expect tab.texts(css(".step")) == ["8:35 F goes to the movers", "10:00 F runs as usual (to come)"]
+}
