@@ -1,3 +1,4 @@
+import random
 import test_tabs { BrowserTab, css }
 import ../helpers { clock_of, mean, move_clock, open_paused, waits_in }
 import ../rules/study { Study }
@@ -141,4 +142,36 @@ test "her changes are still there after a reload" {
   tab.click("Car F: Run")
   tab.reload()
   expect tab.texts(css(".step")) == ["8:35 F goes to the movers", "10:00 F runs as usual (to come)"]
+}
+
+// The weekday and her list, and the waits that they lead to by 8:50.
+fn work_on(tab: BrowserTab) -> (Text, List<Text>, List<Text>) {
+  move_clock(tab, 8, 50)
+  (tab.value("Weekday"), tab.texts(css(".step")), tab.texts(css(".scoreboard dd")))
+}
+
+type Edit = duty | method | weekday | undo | undo_all | apply_from_start
+
+test "whatever she did last, a reload gives back the same weekday, changes and waits" {
+  set_time_limit(2m)
+  tab = open_paused()
+  var dice = random.new(1)
+  for _ in 0..30 {
+    move_clock(tab, 8, dice.between(30, 45))
+    tab.press("s")
+    tab.click("Car A: {if tab.is_visible("Parking floor of car A") { "Off" } else { "Park" }}")
+    match Edit.all[dice.below(Edit.all.size)] {
+      :duty => tab.click("Car B: {["Run", "Park", "Movers", "Off"][dice.below(4)]}")
+      :method => tab.press("d")
+      :weekday => tab.type("Weekday", session.Weekday.all[dice.below(5)].label)
+      :undo => tab.click(css(".plan li:first-child button"))
+      :undo_all => tab.click("Undo all")
+      :apply_from_start => tab.click("Apply from 7:00")
+    }
+
+    before = work_on(tab)
+    tab.reload()
+    tab.click("Pause")
+    expect work_on(tab) == before
+  }
 }
