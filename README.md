@@ -21,8 +21,9 @@ It's written in Stet, whose pages are experimental. It has been tried only in Ch
 - **Move the clock** by dragging along the chart. Your changes keep their times, so going back
   plays them again. You can undo any one, apply your settings from 7:00, or try another weekday.
 
-Nothing is saved, so a reload starts afresh. The tenants and the timings are invented, and the
-results aren't a forecast for any real building.
+Each tab keeps its own changes and weekday until it's closed, and a reload only sets the clock back
+to 8:35. The tenants and the timings are invented, and the results aren't a forecast for any real
+building.
 
 ## Where the brief was open
 

@@ -1,4 +1,6 @@
 // The state that the whole page shares: the study, the clock that drives it, and what's inspected.
+import json { Json }
+import storage
 import widgets/toasts
 import ./reasons
 import ./rules/day { Side }
@@ -28,8 +30,17 @@ pub table Weekday | label: Str {
   friday          | "Friday"
 }
 
-pub var weekday = Weekday.monday
-pub var study = opening_study()
+Weekday is Json
+
+// All that she has made. The rest of a study can be worked out from it.
+data Work { weekday: Weekday = :monday, steps: List<Step> = [] }
+Work is Json
+
+// Each tab keeps its own, so that she can compare two plans side by side.
+live saved = storage.slot("work", Work {}, area: :session)
+
+pub var weekday = @saved.value.weekday
+pub var study = opening_study(@saved.value)
 pub var is_playing = not Window.matches_media("(prefers-reduced-motion: reduce)")
 pub var speed = 10
 
@@ -50,11 +61,19 @@ pub live now = @study.day.now()
 pub live is_over = @now == day_end
 pub live decisions = @study.day.tower(@inspected_side).controller.decisions
 pub live settings = @study.day.yours.controller.settings
+live work = Work { weekday: @weekday, steps: @study.steps }
 
-fn opening_study() -> Study {
-  var opening = Study(trips_for(Int(Weekday.monday)))
+fn opening_study(earlier: Work) -> Study {
+  var opening = Study(trips_for(Int(earlier.weekday)))
+  opening.replace_steps(earlier.steps)
   opening.go_to(opening_time)
   opening
+}
+
+task save_work {
+  restart on @work
+
+  if @work != @saved.value { @saved.set(@work) }
 }
 
 task run_clock {

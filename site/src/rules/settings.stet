@@ -1,4 +1,5 @@
 // What the manager can set, and the one thing that she can't: a tower with no car for its tenants.
+import json { Json }
 import ./building { CarId, Floor, car_count }
 
 pub table Method | label: Str {
@@ -19,6 +20,10 @@ pub fn Duty.takes_calls(self) -> Bool {
 }
 
 pub type Change = method(Method) | duty(car: CarId, duty: Duty)
+
+Method is Json
+Duty is Json
+Change is Json
 
 pub type Settings { pub readonly method: Method, pub readonly duties: List<Duty> }
   claim @duties.size == car_count

@@ -1,8 +1,10 @@
 // A change with the time at which it's made, and what the proofs need to know about a list of them.
+import json { Json }
 import ./settings { Change, Settings }
 import ./workday { day_start }
 
 pub data Step { time: Int, change: Change } where time >= day_start
+Step is Json
 
 pub spec fn is_in_order(steps: [Step]) -> Bool {
   every later in 0..steps.size {

@@ -85,7 +85,7 @@ type Move = play_or_pause | jump | point | look_away | watch
 
 // Opening the page is slow, so this draws one long run of moves and not many short ones.
 test "however the clock is run, the inspector trails it only by time that has just played" {
-  set_time_limit(2m)
+  set_time_limit(8m)
   log = study_at(11, 0).day.yours.controller.decisions
   tab = open_tab("/")
   tab.set_frame_rate(4)

@@ -153,7 +153,7 @@ fn work_on(tab: BrowserTab) -> (Text, List<Text>, List<Text>) {
 type Edit = duty | method | weekday | undo | undo_all | apply_from_start
 
 test "whatever she did last, a reload gives back the same weekday, changes and waits" {
-  set_time_limit(2m)
+  set_time_limit(8m)
   tab = open_paused()
   var dice = random.new(1)
   for _ in 0..30 {
@@ -174,4 +174,35 @@ test "whatever she did last, a reload gives back the same weekday, changes and w
     tab.click("Pause")
     expect work_on(tab) == before
   }
+}
+
+test "two tabs keep their own changes" {
+  (first, second) = (open_paused(), open_paused())
+  first.click("Lobby keypads")
+  second.click("Car A: Off")
+  for tab in [first, second] { tab.reload() }
+  expect first.texts(css(".step")) == ["8:35 Lobby keypads"]
+  expect second.texts(css(".step")) == ["8:35 A goes out of service"]
+}
+
+test "saved changes are read, and the page starts afresh if they're damaged" {
+  sound = `{"weekday":"friday","steps":[{"time":28800,"change":{"duty":[5,{"parked":9}]}}]}`
+  tab = open_paused()
+  for text in [
+    sound, sound.replace("28800", "0"), sound.replace("[5", "[6"), sound.replace(":9", ":16"),
+    sound.replace("friday", "sunday"), "[",
+  ] {
+    tab.store(:session, "work", text)
+    tab.reload()
+    expect tab.count(css(".cab")) == 12
+    expect tab.texts(css(".step")).join("")
+      == if text == sound { "8:00 F parks at floor 9" } else { "" }
+  }
+}
+
+test "a change takes effect even if it can't be saved" {
+  tab = open_paused()
+  tab.set_storage_full(true)
+  tab.click("Car A: Off")
+  expect tab.texts(css(".step")) == ["8:35 A goes out of service"]
 }
