@@ -1,6 +1,6 @@
 // The group controller. It holds the open calls, has the dispatcher assign each one, and keeps a
 // log of every decision.
-import ./building { CarId, Direction, Floor, lobby }
+import ./building { CarId, Direction, Floor, car_count, lobby }
 import ./call { Call, Request, request_for }
 import ./car { Car, Rider }
 import ./dispatch { Choice, choose }
@@ -249,6 +249,11 @@ fn second_decision(call: Call, take choice: Choice, cause: Cause, now: Int) -> D
 fn Controller.assign(edit self, take decision: Decision, take waiting: List<Rider>) {
   proved require @settings.takes_calls(decision.choice.car)
   proved require suits_its_people(decision.request, waiting, @settings.method)
+
+  // The cars that bid are just those in service, whatever settings `choose` was given.
+  proved require every id in 0..car_count {
+    (decision.choice.offers[id] is :bid(_)) == @settings.takes_calls(id)
+  }
 
   (request, car) = (decision.request, decision.choice.car)
   @calls.push(Call { request, car, decision: @decisions.size, waiting })

@@ -208,6 +208,15 @@ fn Tower.let_off(edit self, id: CarId) -> Bool {
 
 // Returns false if there's nobody to hold the doors for.
 fn Tower.let_on(edit self, id: CarId, floor: Floor) -> Bool {
+  // The decision that's kept to explain someone's wait is the one for the call that they were on.
+  claim every place, journey in @journeys {
+    if journey.boarding is some(boarding) and (old @journeys)[place].boarding is none {
+      any call in old @controller.calls {
+        call.decision == boarding.decision and call.waiting.any(it => it.journey == place)
+      }
+    }
+  }
+
   if @controller.settings.duties[id] == :movers {
     return @cars[id].riders.is_empty() and movers_stop(@now) == floor
   }
