@@ -60,11 +60,18 @@ pub fn Tower.decision_for(self, journey: Int) -> Int? {
   )?.decision
 }
 
+// The log is only added to, so a place in it always stands for the same decision.
+spec fn keeps_log(before: Controller, after: Controller) -> Bool {
+  before.decisions.size <= after.decisions.size
+    and every place, decision in before.decisions { after.decisions[place] == decision }
+}
+
 // Someone comes to the elevators, at the very second of their trip.
 pub fn Tower.admit(edit self, trip: Trip) {
   proved require trip.time == @now
   claim @journeys == old @journeys + [Journey { trip }]
   claim @now == old @now and @cars == old @cars
+  claim keeps_log(old @controller, @controller)
   claim @controller.settings == old @controller.settings
 
   @controller.receive(Rider { journey: @journeys.size, to: trip.to }, trip.from, @cars, @now)
@@ -73,6 +80,7 @@ pub fn Tower.admit(edit self, trip: Trip) {
 
 pub fn Tower.apply(edit self, change: Change) {
   claim identical(self, Tower { ..old self, controller: @controller })
+  claim keeps_log(old @controller, @controller)
 
   @controller.apply(change, @cars, @now)
 }
@@ -124,6 +132,7 @@ pub fn Tower.tick(edit self) {
   claim every id in 0..car_count { holds_course(old @cars[id], @cars[id]) }
   claim @now == old @now + 1 and has_same_people(self, old self)
   claim records_truly(old @journeys, self, 0, car_count)
+  claim keeps_log(old @controller, @controller)
   claim @controller.settings == old @controller.settings
 
   @now += 1
@@ -143,6 +152,7 @@ fn Tower.run_car(edit self, id: CarId) {
   claim every other in 0..car_count { other == id or identical(@cars[other], old @cars[other]) }
   claim @now == old @now and has_same_people(self, old self)
   claim records_truly(old @journeys, self, id, id + 1)
+  claim keeps_log(old @controller, @controller)
   claim @controller.settings == old @controller.settings
 
   was_opening = @cars[id].activity == :opening
