@@ -11,6 +11,26 @@ both. You change one, and the other shows what would have happened if you hadn't
 
 It's written in Stet, whose pages are experimental. It has been tried only in Chromium.
 
+## Questions for the owner
+
+The figures are Monday's, with the changes made at 7:00.
+
+1. **Should free cars return to the lobby in the morning?** A button calls one car, however many
+   people are behind it, so a car can stand idle while 96 wait. That flatters the keypads. They cut
+   the morning's average wait from 75 s to 17 s, but parking three cars in the lobby cuts it to
+   22 s. If your cars already return by themselves, the second tower should do so too.
+2. **May a tenant's next trip begin before the last has ended?** It does, since both towers must get
+   the same people at the same times, and that tenant is then drawn twice. On buttons it happens to
+   50 trips with two cars, to 671 with one, and to none with three or more. Holding those trips back
+   would give the towers different times.
+3. **Should a keypad's caller who is given another car keep their place in line?** They do, but the
+   bid counts all of that car's callers as "people ahead", so they may board well before it says.
+   Counting only earlier callers made the morning's waits a quarter longer with four cars.
+4. **Should the clock run on past 19:00 until everyone is home?** It stops, and counts each time so
+   far. With one car all day, that leaves nine trips unfinished on Friday, and none on other days.
+5. **Should changes outlast the tab, and should an undo be reversible?** Neither is so. Keeping
+   changes between visits would make all tabs share one plan, where now each can try its own.
+
 ## Using it
 
 - **Change your tower** on the left. Switch between up and down buttons and lobby keypads, park a
@@ -20,6 +40,7 @@ It's written in Stet, whose pages are experimental. It has been tried only in Ch
 - **Compare** the figures over the towers, the chart below them, and the Waits tab.
 - **Move the clock** by dragging along the chart. Your changes keep their times, so going back
   plays them again. You can undo any one, apply your settings from 7:00, or try another weekday.
+  Applying from 7:00 replaces the changes so far, and keeps those that are still to come.
 
 Each tab keeps its own changes and weekday until it's closed, and a reload only sets the clock back
 to 8:35. The tenants and the timings are invented, and the results aren't a forecast for any real
@@ -31,7 +52,8 @@ building.
   cars and those that are off count as withdrawn.
 - A withdrawn car first delivers whoever is aboard. The last car in service can't be withdrawn,
   since its calls would have nowhere to go.
-- Only the lobby has keypads. When the method is switched, everyone in the lobby calls again.
+- Only the lobby has keypads. When the method is switched, everyone in the lobby calls again. Those
+  are new calls, so the log doesn't link them to the old ones.
 - People at a button take any car in service that stops for their direction. People at a keypad
   take only their own, and are given a car again if it leaves full.
 - A wait runs from calling to stepping in. Someone who is still waiting counts for their wait so
@@ -46,14 +68,15 @@ These are proved, for any trips and any changes. The claims are in site/src/rule
 | A car never turns round or moves backward while it carries someone bound farther, and never carries anyone past their floor. | car.stet, tower.stet |
 | A car never holds more than twelve people, and its doors are never open between floors. | car.stet |
 | No call is ever assigned to a withdrawn car, and nobody boards one. Withdrawing one keeps every call, with all of its people, and is never refused while another car is in service. | controller.stet, tower.stet, settings.stet, study.stet |
-| Nobody goes missing, or is in two places. Each person is on one call from their own floor until they board, and then in that car until they arrive. | tower.stet |
+| No trip goes missing, or is in two places. Its rider is on one call from their own floor until they board, and then in that car until they arrive. | tower.stet |
 | The times at which someone boards and arrives are written once, as they step through open doors at the right floor. | tower.stet |
 | Both towers receive the same trips, in the same order, each at its own second, and none is skipped. | day.stet, tower.stet |
 | Your changes never touch the second tower. It's always just what a tower alone would be by then, with those trips and no changes. | study.stet, day.stet |
 | Your tower is always what a tower alone would be, if each listed change were applied once, at its own time. So going back and then forward gives just what you saw before. | study.stet |
 | A change sets just what it names, at once, and joins the list unless it's refused or changes nothing. Moving the clock or changing the trips keeps the list. | study.stet, settings.stet |
-| The changes that "Apply from 7:00" lists add up to your present settings. | study.stet |
+| The changes that "Apply from 7:00" lists for 7:00 add up to your present settings, and those still to come stay as they were. | study.stet |
 | Every car in service bids for a call, and none has a lower total than the winner. A total is the sum of its parts, and each open call is with the car that won it. | dispatch.stet, bid.stet, controller.stet |
+| Nothing that a tower does alters or drops an assignment in its log. Someone who boards keeps the assignment of the call that they were on. | tower.stet |
 | The number of trips, the longest wait and the number of complaints cover just those who called in that part of the day. The list of complaints has the worst ones, worst first. | waits.stet |
 
 ### Where the proofs stop
@@ -73,6 +96,7 @@ These are proved, for any trips and any changes. The claims are in site/src/rule
 - When a call moves because its car is full or another is better, and the reason that's logged.
 - That a change which is marked as skipped is one that the tower really refused.
 - The two averages, and the invented trips of each weekday.
+- That your changes and weekday come back after a reload.
 - What each control does, and all that the page draws and says. Page tests read back its figures,
   lists, chart and towers.
 
@@ -85,8 +109,8 @@ are guarded too, wherever they aren't proved safe.
 
 In site/src, rules/ has the simulation, with no vars or views. It builds up from a `Car` to a
 `Tower`, a `Day` of two towers, and a `Study` that can be run again. Its lone_tower.stet and
-queue.stet are only for the proofs. session.stet has the page's state, picture/ draws the towers,
-and views/ has the panels.
+queue.stet are only for the proofs. session.stet has the page's state and saves it, picture/ draws
+the towers, and views/ has the panels. `stet accept` records the saved types in saved/.
 
 The page uses Stet's look, icons, data table, tabs, dialog, toasts, tooltips and shortcuts. It
 leaves out these:

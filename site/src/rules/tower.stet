@@ -25,8 +25,9 @@ pub type Tower {
   claim every later in 0..@journeys.size {
     every earlier in 0..later { @journeys[earlier].trip.time <= @journeys[later].trip.time }
   }
-  // Nobody goes missing, or is in two places. Whoever hasn't boarded is on one call, from their own
-  // floor, and whoever has boarded is in that car until they arrive. Nobody else is in either.
+  // No trip goes missing, or is in two places. Whoever hasn't boarded is on one call, from their
+  // own floor, and whoever has boarded is in that car until they arrive. Nobody else is in either.
+  // A rider stands for one trip, so a tenant whose trips overlap is two riders.
   claim every floor: Floor {
     every rider: Rider {
       times_waiting(@controller.calls, floor, rider)
