@@ -156,11 +156,11 @@ test "whatever she did last, a reload gives back the same weekday, changes and w
   set_time_limit(8m)
   tab = open_paused()
   var dice = random.new(1)
-  for _ in 0..30 {
+  for round in 0..2 * Edit.all.size {
     move_clock(tab, 8, dice.between(30, 45))
     tab.press("s")
     tab.click("Car A: {if tab.is_visible("Parking floor of car A") { "Off" } else { "Park" }}")
-    match Edit.all[dice.below(Edit.all.size)] {
+    match Edit.all[round % Edit.all.size] {
       :duty => tab.click("Car B: {["Run", "Park", "Movers", "Off"][dice.below(4)]}")
       :method => tab.press("d")
       :weekday => tab.type("Weekday", session.Weekday.all[dice.below(5)].label)
