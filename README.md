@@ -11,26 +11,6 @@ both. You change one, and the other shows what would have happened if you hadn't
 
 It's written in Stet, whose pages are experimental. It has been tried only in Chromium.
 
-## Questions for the owner
-
-The figures are Monday's, with the changes made at 7:00.
-
-1. **Should free cars return to the lobby in the morning?** A button calls one car, however many
-   people are behind it, so a car can stand idle while 96 wait. That flatters the keypads. They cut
-   the morning's average wait from 75 s to 17 s, but parking three cars in the lobby cuts it to
-   22 s. If your cars already return by themselves, the second tower should do so too.
-2. **May a tenant's next trip begin before the last has ended?** It does, since both towers must get
-   the same people at the same times, and that tenant is then drawn twice. On buttons it happens to
-   50 trips with two cars, to 671 with one, and to none with three or more. Holding those trips back
-   would give the towers different times.
-3. **Should a keypad's caller who is given another car keep their place in line?** They do, but the
-   bid counts all of that car's callers as "people ahead", so they may board well before it says.
-   Counting only earlier callers made the morning's waits a quarter longer with four cars.
-4. **Should the clock run on past 19:00 until everyone is home?** It stops, and counts each time so
-   far. With one car all day, that leaves nine trips unfinished on Friday, and none on other days.
-5. **Should changes outlast the tab, and should an undo be reversible?** Neither is so. Keeping
-   changes between visits would make all tabs share one plan, where now each can try its own.
-
 ## Using it
 
 - **Change your tower** on the left. Switch between up and down buttons and lobby keypads, park a
@@ -42,12 +22,18 @@ The figures are Monday's, with the changes made at 7:00.
   plays them again. You can undo any one, apply your settings from 7:00, or try another weekday.
   Applying from 7:00 replaces the changes so far, and keeps those that are still to come.
 
-Each tab keeps its own changes and weekday until it's closed, and a reload only sets the clock back
-to 8:35. The tenants and the timings are invented, and the results aren't a forecast for any real
-building.
+The tenants and the timings are invented, and the results aren't a forecast for any real building.
 
-## Where the brief was open
+## Its rules, where the brief was open
 
+- Free cars don't return to the lobby by themselves, even in the morning. That's the building that
+  the tenants complain about, and parking is yours to try. The one exception is that for 20 seconds
+  after a car leaves the lobby full, free cars that run as usual head down to it.
+  **Try parking cars in the lobby before crediting the keypads.** From 7:00 on Monday, keypads cut
+  the morning's average wait from 75 s to 17 s, but parking three cars there cuts it to 22 s.
+- A tenant's next trip may begin before the last has ended, since the same times in both towers
+  matter more. That tenant is then drawn twice. Over the five weekdays and both methods, it happens
+  to at most 719 trips a day with one car all day, 60 with two, and none with three or more.
 - A parked car still answers calls, and goes back to its floor when it's free. Only the movers'
   cars and those that are off count as withdrawn.
 - A withdrawn car first delivers whoever is aboard. The last car in service can't be withdrawn,
@@ -56,8 +42,12 @@ building.
   are new calls, so the log doesn't link them to the old ones.
 - People at a button take any car in service that stops for their direction. People at a keypad
   take only their own, and are given a car again if it leaves full.
+- A keypad's caller who is given a car again keeps their place in line. The bid still counts all of
+  that car's other callers, so they may board sooner than it says.
 - A wait runs from calling to stepping in. Someone who is still waiting counts for their wait so
-  far, even when the day stops at 19:00. A wait of a minute or more is a complaint.
+  far. A wait of a minute or more is a complaint.
+- The clock stops at 19:00, whoever is left waiting.
+- Each tab keeps its own changes and weekday until it's closed. A reload sets the clock to 8:35.
 
 ## The rules that it keeps
 
