@@ -184,3 +184,40 @@ test "a change that has ended still shows in her day's waits, and never in the s
   unchanged = study.day.unchanged.journeys.sum(journey => journey.wait(day_end))
   expect (F64(yours) / F64(unchanged)).to_fixed(2) == "1.78"
 }
+
+// One number for a tower's bids and assignments, and the times at which everyone boards and
+// arrives.
+fn fingerprint(tower: Tower) -> Int {
+  var numbers = List<Int>()
+  for decision in tower.controller.decisions {
+    numbers.extend([decision.time, decision.choice.car])
+    numbers.append(decision.choice.offers.map(offer => offer.cost() else -1))
+  }
+
+  for journey in tower.journeys {
+    numbers.extend([journey.wait(tower.now), journey.duration(tower.now)])
+  }
+
+  var mixed = 0
+  for number in numbers { mixed = (mixed * 31 + number) % 1_000_000_007 }
+  mixed
+}
+
+// A saved list has to go on meaning the same day, so these change only if the simulation is meant
+// to.
+test "a weekday and a list of changes give the assignments and waits that they always have" {
+  plan: List<(Int, Change)> = [
+    (8, :duty(0, :parked(0))), (8, :duty(0, :parked(3))), (8, :duty(5, :movers)),
+    (9, :method(:keypads)), (9, :duty(1, :out_of_service)), (10, :duty(5, :ordinary)),
+    (13, :method(:buttons)),
+  ]
+  var found = List<Int>()
+  for weekday in 0..5 {
+    var study = Study(trips_for(weekday))
+    study.replace_steps(plan.map(((hours, change)) => Step { time: hours * hour, change }))
+    study.go_to(day_end)
+    found.push(fingerprint(study.day.yours))
+  }
+
+  expect found == [702038759, 589035213, 759174097, 684594049, 240074695]
+}
