@@ -55,3 +55,9 @@ pub fn study_on(tab: BrowserTab, changes: [Change]) -> Study {
 pub fn move_clock(tab: BrowserTab, hours: Int, minutes: Int) {
   tab.type("Move the clock", "{hours * 60 + minutes}")
 }
+
+// Turns these cars off at 7:00, and leaves the clock there.
+pub fn turn_off_all_day(tab: BrowserTab, letters: [Str]) {
+  move_clock(tab, 7, 0)
+  for letter in letters { tab.click("Car {letter}: Off") }
+}

@@ -1,6 +1,6 @@
 import random
-import test_tabs { css, open_tab, role, wait }
-import ../helpers { clock_of, move_clock, open_paused, play, study_at, time_in }
+import test_tabs { BrowserTab, css, open_tab, role, wait }
+import ../helpers { clock_of, move_clock, open_paused, play, study_at, time_in, turn_off_all_day }
 
 with test_tabs
 
@@ -147,4 +147,26 @@ test "however she asks why, and on any screen, the whole answer comes into view"
     card = tab.bounding_box(css(".decision"))
     expect card.y > -1.0 and card.y + card.height < F64(height + 1)
   }
+}
+
+const place_in_line = "They keep their place in line, so they may board sooner."
+
+fn open_busy_wednesday() -> BrowserTab {
+  tab = open_paused()
+  tab.type("Weekday", "Wednesday")
+  turn_off_all_day(tab, ["D", "E", "F"])
+  tab.click("Lobby keypads")
+  tab
+}
+
+test "a caller who keeps their place in line isn't said to have people ahead" {
+  tab = open_busy_wednesday()
+  move_clock(tab, 9, 24)
+  for _ in 0..3 { tab.press("s") }
+  row = tab.texts(css(".log li")).find_where(it => it.contains("floor 12") and it.ends_with("C"))
+  tab.click(css(".log li:nth-child({(row else panic("not in the log")) + 1}) button"))
+  expect tab.texts(css(".decision h3")) == ["Keypad for floor 12 → car C"]
+  expect tab.has_text(css(".cause"), "9:24:03") and tab.texts(css(".winner .total")) == ["128 s"]
+  expect tab.texts(css(".winner .parts .cost-crowding")) == ["17 others to carry: 90 s"]
+  expect tab.is_visible(place_in_line)
 }
