@@ -1,6 +1,10 @@
 import random
 import test_tabs { BrowserTab, css, open_tab, role, wait }
 import ../helpers { clock_of, move_clock, open_paused, play, study_at, time_in, turn_off_all_day }
+import ../rules/controller { Cause }
+import ../rules/settings { Change }
+import ../rules/study { Study }
+import ../rules/workday { trips_for }
 
 with test_tabs
 
@@ -169,4 +173,66 @@ test "a caller who keeps their place in line isn't said to have people ahead" {
   expect tab.has_text(css(".cause"), "9:24:03") and tab.texts(css(".winner .total")) == ["128 s"]
   expect tab.texts(css(".winner .parts .cost-crowding")) == ["17 others to carry: 90 s"]
   expect tab.is_visible(place_in_line)
+}
+
+data Kind { is_keypad: Bool, cause: Cause, winner_is_crowded: Bool, any_is_crowded: Bool }
+
+test "each kind of assignment counts others to carry, and says so just when a place is kept" {
+  set_time_limit(4m)
+  tab = open_busy_wednesday()
+  var study = Study(trips_for(2)), seen = Set<Kind>()
+  for car in 3..6 { study.make(:duty(car, :out_of_service)) }
+  study.make(:method(:keypads))
+  (morning, evening) = (8 * 60 + 20, 17 * 60 + 20)
+  presses: List<(Int, Text, Change)> = [
+    (morning + 20, "Car C: Off", :duty(2, :out_of_service)),
+    (morning + 21, "Car C: Run", :duty(2, :ordinary)),
+    (morning + 25, "Up and down buttons", :method(:buttons)),
+    (morning + 26, "Lobby keypads", :method(:keypads)),
+    (evening, "Car B: Off", :duty(1, :out_of_service)),
+    (evening + 1, "Car C: Off", :duty(2, :out_of_service)),
+  ]
+
+  // Keypads are crowded in the morning, and buttons in the evening.
+  for minutes in List.filled_by(30, i => morning + i) + List.filled_by(10, i => evening + i) {
+    move_clock(tab, 0, minutes)
+    study.go_to(minutes * 60)
+    if presses.first_where(press => press.0 == minutes) is some((_, button, change)) {
+      tab.click(button)
+      study.make(change)
+    }
+
+    for row, decision in study.day.yours.controller.decisions.reversed()[..log_page] {
+      crowded = decision.choice.offers.map(offer => {
+        if offer is :bid(bid) and bid.load >= 12 {
+          some("{bid.load} others to carry: {bid.load / 12 * 90} s")
+        } else {
+          none
+        }
+      })
+
+      kind = Kind {
+        is_keypad: decision.request is :keypad(_),
+        cause: decision.cause,
+        winner_is_crowded: crowded[decision.choice.car] is not none,
+        any_is_crowded: crowded.any(part => part is not none),
+      }
+
+      if seen.has(kind) { continue }
+      seen.add(kind)
+
+      tab.click(css(".log li:nth-child({row + 1}) button"))
+      expect tab.texts(css(".parts .cost-crowding")) == crowded.filter_map(part => part)
+      expect tab.is_visible(place_in_line)
+        == (kind.is_keypad and kind.winner_is_crowded and kind.cause is :car_full | :car_withdrawn)
+    }
+  }
+
+  for cause in [Cause.new_call, :method_changed, :car_full, :car_withdrawn] {
+    expect seen.has(Kind { is_keypad: true, cause, winner_is_crowded: true, any_is_crowded: true })
+  }
+
+  for (is_keypad, winner_is_crowded) in [(true, false), (false, true)] {
+    expect seen.has(Kind { is_keypad, cause: :car_full, winner_is_crowded, any_is_crowded: true })
+  }
 }
