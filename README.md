@@ -43,7 +43,8 @@ The tenants and the timings are invented, and the results aren't a forecast for 
 - People at a button take any car in service that stops for their direction. People at a keypad
   take only their own, and are given a car again if it leaves full.
 - A keypad's caller who is given a car again keeps their place in line. The bid still counts all of
-  that car's other callers, so they may board sooner than it says.
+  that car's callers as "others to carry". If the winning bid has that part, the page adds that they
+  may board sooner.
 - A wait runs from calling to stepping in. Someone who is still waiting counts for their wait so
   far. A wait of a minute or more is a complaint.
 - The clock stops at 19:00, whoever is left waiting.

@@ -61,6 +61,15 @@ fn runner_up(choice: Choice) -> (CarId, Int)? {
   rivals.min_by(rival => rival.1)
 }
 
+// A keypad's caller who is given a car again boards before those who came later, though the bid
+// charges for them too.
+pub fn may_board_sooner(decision: Decision) -> Bool {
+  decision.request is :keypad(_)
+    and decision.replaces is not none
+    and decision.choice.offers[decision.choice.car] is :bid(winner)
+    and winner.costs.crowding != 0
+}
+
 // The parts that have something to say.
 pub fn parts_of(bid: Bid) -> List<Part> {
   claim result.sum(part => part.seconds) == bid.total
@@ -76,7 +85,7 @@ pub fn parts_of(bid: Bid) -> List<Part> {
   if bid.costs.crowding != 0 {
     parts.push(Part {
       kind: :crowding,
-      fact: "{bid.load} people ahead",
+      fact: "{bid.load} others to carry",
       seconds: bid.costs.crowding,
     })
   }

@@ -18,7 +18,7 @@ test "a bid is told as its facts, each with its cost" {
 
   full = loaded_car(0, :up, [8; 12])
   expect lines(bid_for(:keypad(8), full, []))
-    == ["already here 0", "12 people ahead 90", "starts a group 20"]
+    == ["already here 0", "12 others to carry 90", "starts a group 20"]
 }
 
 expect distance_text(1) == "½ floor" and distance_text(7) == "3½ floors"

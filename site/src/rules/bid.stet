@@ -20,7 +20,7 @@ pub type Fit = unknown | first | shared | new_stop(others: Int, floors_apart: In
 // The parts of a cost, each in seconds.
 pub data Costs { travel: Int, stops: Int, crowding: Int, grouping: Int }
 
-// `load` is how many people the car expects to have to carry ahead of the caller.
+// `load` is how many others the car expects to carry as it leaves the caller's floor.
 pub type Bid {
   pub readonly route: Route,
   pub readonly load: Int,

@@ -2,13 +2,17 @@
 import ../reasons
 import ../rules/bid { Bid }
 import ../rules/building { car_count }
-import ../rules/dispatch { Choice }
+import ../rules/controller { Decision }
 import ../words
 
-pub view Explanation(choice: Choice) {
+pub view Explanation(decision: Decision) {
+  choice = decision.choice
   highest = choice.offers.filter_map(offer => offer.cost()).max() else 0
 
   <p class="outcome">{reasons.outcome_text(choice)}</p>
+  if reasons.may_board_sooner(decision) {
+    <p class="outcome">"They keep their place in line, so they may board sooner."</p>
+  }
   <ul class="bids" aria-label="Each car's bid">
     for id in 0..car_count {
       <li class.winner={id == choice.car}>

@@ -22,12 +22,13 @@ pub view Help(on.close) {
         <li>"{steps_per_floor} s for each floor that it has to travel to reach the caller."</li>
         <li>"{seconds_per_stop} s for each stop on the way."</li>
         <li>
-          "{seconds_per_round_trip} s for each full load of {capacity} that it expects to carry first."
+          "{seconds_per_round_trip} s for each full load of {capacity} others to carry."
         </li>
         <li>"At a keypad, a charge for a floor that its group isn't already going to."</li>
       </ul>
       <p>
         "A call is bid again if its car is withdrawn or leaves full. "
+        "A keypad's caller then keeps their place in line, so they may board sooner than the bid says. "
         "A lit button also moves to any car that has become {worthwhile_saving} s cheaper."
       </p>
       <p>

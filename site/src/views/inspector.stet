@@ -72,7 +72,7 @@ view DecisionCard(place: Int) {
         "{words.exact_clock(decision.time)} · {reasons.cause_text(decision, session.decisions)}"
       </p>
     </header>
-    <Explanation choice={decision.choice}/>
+    <Explanation decision={decision}/>
     <div class="row links">
       if decision.replaces is some(earlier) {
         <button class="link" on.click={session.inspect(session.inspected_side, earlier)}>
