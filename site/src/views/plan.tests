@@ -206,3 +206,54 @@ test "a change takes effect even if it can't be saved" {
   tab.click("Car A: Off")
   expect tab.texts(css(".step")) == ["8:35 A goes out of service"]
 }
+
+const movers_list: List<Text> = ["8:00 F goes to the movers", "10:00 F runs as usual (to come)"]
+
+// Gives F to the movers from 8:00 to 10:00, and goes to 9:00.
+fn open_with_movers() -> BrowserTab {
+  tab = open_paused()
+  move_clock(tab, 8, 0)
+  tab.click("Car F: Movers")
+  move_clock(tab, 10, 0)
+  tab.click("Car F: Run")
+  move_clock(tab, 9, 0)
+  tab
+}
+
+test "Bring back reverses Undo all, leaves the clock, and outlasts a reload" {
+  set_time_limit(2m)
+  tab = open_with_movers()
+  tab.click("Undo all")
+  move_clock(tab, 19, 0)
+  expect tab.texts(css(".yours dd"))[0] == "29.6 s"
+  tab.click("Bring back")
+  expect tab.texts(css(".step")) == ["8:00 F goes to the movers", "10:00 F runs as usual"]
+  expect clock_of(tab) == "19:00:00" and not tab.is_visible("Bring back")
+  expect tab.texts(css(".yours dd")) == ["52.5 s", "0", "769"]
+  tab.reload()
+  expect tab.texts(css(".step")) == movers_list
+}
+
+test "Bring back reverses Apply from 7:00, and leaves the weekday" {
+  set_time_limit(2m)
+  tab = open_with_movers()
+  tab.click("Apply from 7:00")
+  tab.type("Weekday", "Tuesday")
+  tab.click("Bring back")
+  expect tab.texts(css(".step")) == movers_list and tab.value("Weekday") == "tuesday"
+  move_clock(tab, 19, 0)
+  expect tab.texts(css(".yours dd"))[0] == "56.9 s"
+}
+
+test "Bring back reverses only the latest Undo, until she alters the list" {
+  tab = open_with_movers()
+  tab.click("Undo 10:00 F runs as usual")
+  tab.click("Undo 8:00 F goes to the movers")
+  tab.click("Bring back")
+  expect tab.texts(css(".step")) == ["8:00 F goes to the movers"]
+  tab.click("Undo 8:00 F goes to the movers")
+  tab.click("Up and down buttons")
+  expect tab.is_visible("Bring back")
+  tab.click("Lobby keypads")
+  expect not tab.is_visible("Bring back")
+}
