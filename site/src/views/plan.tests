@@ -1,6 +1,6 @@
 import random
 import test_tabs { BrowserTab, css }
-import ../helpers { clock_of, mean, move_clock, open_paused, waits_in }
+import ../helpers { clock_of, mean, move_clock, open_paused, time_in, waits_in }
 import ../rules/study { Study }
 import ../rules/workday { trips_for }
 
@@ -256,4 +256,43 @@ test "Bring back reverses only the latest Undo, until she alters the list" {
   expect tab.is_visible("Bring back")
   tab.click("Lobby keypads")
   expect not tab.is_visible("Bring back")
+}
+
+// What she does between a slip and noticing it.
+type Detour = nothing | clock | weekday | idle_change | real_change | reload
+
+test "any button that alters her list can be taken back, until she changes it or reloads" {
+  set_time_limit(8m)
+  tab = open_paused()
+  var dice = random.new(1)
+  for detour in Detour.all {
+    for slip in ["Apply from 7:00", css(".plan li:last-child button"), "Undo all"] {
+      move_clock(tab, 8, dice.between(1, 15))
+      tab.press("d")
+      for duty in ["Movers", "Off"] { tab.click("Car {words.letter(dice.below(3))}: {duty}") }
+      (weekday, before) = (dice.below(5), tab.texts(css(".step")))
+      time = time_in(clock_of(tab))
+
+      tab.click(slip)
+      expect tab.texts(css(".step")) != before and tab.is_visible("Bring back")
+      match detour {
+        :nothing => {}
+        :clock => for minutes in [7 * 60, 8 * 60 + 20, time / 60] { move_clock(tab, 0, minutes) }
+        :weekday => tab.type("Weekday", session.Weekday.all[weekday].label)
+        :idle_change => tab.click("Car F: Run")
+        :real_change => tab.press("d")
+        :reload => {
+          tab.reload()
+          tab.click("Pause")
+        }
+      }
+
+      if detour is not :real_change | :reload {
+        tab.click("Bring back")
+        expect tab.texts(css(".step")) == before
+      }
+
+      expect not tab.is_visible("Bring back")
+    }
+  }
 }
