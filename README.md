@@ -49,6 +49,8 @@ The tenants and the timings are invented, and the results aren't a forecast for 
   far. A wait of a minute or more is a complaint.
 - The clock stops at 19:00, whoever is left waiting.
 - Each tab keeps its own changes and weekday until it's closed. A reload sets the clock to 8:35.
+- "Bring back" reverses the latest Undo, "Undo all" or "Apply from 7:00", and leaves the clock and
+  the weekday alone. It's offered until you use it, make a change that alters the list, or reload.
 
 ## The rules that it keeps
 
@@ -65,6 +67,7 @@ These are proved, for any trips and any changes. The claims are in site/src/rule
 | Your changes never touch the second tower. It's always just what a tower alone would be by then, with those trips and no changes. | study.stet, day.stet |
 | Your tower is always what a tower alone would be, if each listed change were applied once, at its own time. So going back and then forward gives just what you saw before. | study.stet |
 | A change sets just what it names, at once, and joins the list unless it's refused or changes nothing. Moving the clock or changing the trips keeps the list. | study.stet, settings.stet |
+| Replacing the list keeps the old one, and "Bring back" restores exactly that, with the same clock and trips. Only using it, or a change that alters the list, ends the offer. | study.stet |
 | The changes that "Apply from 7:00" lists for 7:00 add up to your present settings, and those still to come stay as they were. | study.stet |
 | Every car in service bids for a call, and none has a lower total than the winner. A total is the sum of its parts, and each open call is with the car that won it. | dispatch.stet, bid.stet, controller.stet |
 | Nothing that a tower does alters or drops an assignment in its log. Someone who boards keeps the assignment of the call that they were on. | tower.stet |

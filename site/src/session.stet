@@ -64,8 +64,7 @@ pub live settings = @study.day.yours.controller.settings
 live work = Work { weekday: @weekday, steps: @study.steps }
 
 fn opening_study(earlier: Work) -> Study {
-  var opening = Study(trips_for(Int(earlier.weekday)))
-  opening.replace_steps(earlier.steps)
+  var opening = Study(trips_for(Int(earlier.weekday)), steps: earlier.steps)
   opening.go_to(opening_time)
   opening
 }
@@ -144,6 +143,11 @@ pub fn remove_step(place: Int) {
   var steps = @study.steps
   _ = steps.remove(place)
   replace_steps(steps)
+}
+
+pub fn bring_back() {
+  @picked_decision = none
+  @study.bring_back()
 }
 
 pub fn set_weekday(chosen: Weekday) {

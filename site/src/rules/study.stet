@@ -8,28 +8,37 @@ import ./settings { Change, Settings }
 import ./step { Step, count_finds_place, is_in_order, settings_after, steps_at, with_step }
 import ./workday { day_end, day_start }
 
-pub type Study { pub readonly day: Day, pub readonly steps: List<Step> = [] }
+// `earlier_steps` is the list as it was before it was last replaced, while it can be brought back.
+pub type Study {
+  pub readonly day: Day,
+  pub readonly steps: List<Step>,
+  pub readonly earlier_steps: List<Step>?,
+}
   claim day_start <= @day.now() <= day_end
   claim is_in_order(@steps)
+  claim if @earlier_steps is some(earlier) { is_in_order(earlier) }
   // However she got here, her tower has had each step so far just once, at its own time.
   claim identical(tower_at(@day.now(), @day.trips, @steps), some(@day.yours))
   // The second tower depends on nothing but the trips and the time.
   claim identical(tower_at(@day.now(), @day.trips, []), some(@day.unchanged))
 
-pub fn Study.new(trips: List<Trip>) -> Study {
-  claim result.day.now() == day_start and result.steps.is_empty()
+pub fn Study.new(trips: List<Trip>, steps: [Step] = []) -> Study {
+  claim result.day.now() == day_start and result.earlier_steps is none
+  claim is_permutation(result.steps, steps)
+  claim if is_in_order(steps) { result.steps == steps }
   claim is_permutation(result.day.trips, trips)
 
-  Study { day: Day(trips, day_start) }
+  from_start(trips, steps.sorted_by(step => step.time), none)
 }
 
 // Moves the clock, in either direction.
 pub fn Study.go_to(edit self, time: Int) {
   claim @day.now() == min(max(time, day_start), day_end)
   claim @steps == old @steps and @day.trips == old @day.trips
+  claim @earlier_steps == old @earlier_steps
 
   goal = time.clamp(day_start, day_end)
-  if goal < @day.now() { self = from_start(copy @day.trips, @steps) }
+  if goal < @day.now() { self = from_start(copy @day.trips, @steps, @earlier_steps) }
   while @day.now() < goal {
     invariant identical(tower_at(@day.now(), @day.trips, @steps), some(@day.yours))
     invariant identical(tower_at(@day.now(), @day.trips, []), some(@day.unchanged))
@@ -51,6 +60,7 @@ pub fn Study.make(edit self, change: Change) {
     }
 
   claim @day.now() == old @day.now() and @day.trips == old @day.trips
+  claim @earlier_steps == if @steps == old @steps { old @earlier_steps } else { none }
 
   // A withdrawal keeps every call. This is claimed again here, since it's what the page calls.
   claim if change is :duty(_, _) {
@@ -65,6 +75,7 @@ pub fn Study.make(edit self, change: Change) {
   @steps.insert(@steps.count(step => step.time <= now), Step { time: now, change })
   proof if now > day_start { later_steps_wait(now - 1, @day.trips, @steps, old @steps) }
   @day.apply(change)
+  @earlier_steps = none
 }
 
 // Runs the day up to the present again, as if these had been the changes.
@@ -72,9 +83,21 @@ pub fn Study.replace_steps(edit self, steps: [Step]) {
   claim is_permutation(@steps, steps)
   claim if is_in_order(steps) { @steps == steps }
   claim @day.now() == old @day.now() and @day.trips == old @day.trips
+  claim @earlier_steps == some(old @steps)
 
   now = @day.now()
-  self = from_start(@day.trips, steps.sorted_by(step => step.time))
+  self = from_start(@day.trips, steps.sorted_by(step => step.time), @steps)
+  @go_to(now)
+}
+
+// Takes back the latest replacement of the steps.
+pub fn Study.bring_back(edit self) {
+  claim @steps == (old @earlier_steps else old @steps) and @earlier_steps is none
+  claim @day.now() == old @day.now() and @day.trips == old @day.trips
+
+  earlier = @earlier_steps else return
+  now = @day.now()
+  self = from_start(copy @day.trips, earlier, none)
   @go_to(now)
 }
 
@@ -82,9 +105,10 @@ pub fn Study.replace_steps(edit self, steps: [Step]) {
 pub fn Study.replace_trips(edit self, trips: List<Trip>) {
   claim is_permutation(@day.trips, trips)
   claim @day.now() == old @day.now() and @steps == old @steps
+  claim @earlier_steps == old @earlier_steps
 
   now = @day.now()
-  self = from_start(trips, @steps)
+  self = from_start(trips, @steps, @earlier_steps)
   @go_to(now)
 }
 
@@ -142,12 +166,13 @@ pub fn Study.is_skipped(self, place: Int) -> Bool {
   not settings.allows(@steps[place].change)
 }
 
-fn from_start(trips: List<Trip>, take steps: List<Step>) -> Study {
+fn from_start(trips: List<Trip>, take steps: List<Step>, take earlier_steps: List<Step>?) -> Study {
   proved require is_in_order(steps)
+  proved require if earlier_steps is some(earlier) { is_in_order(earlier) }
 
   var day = Day(trips, day_start)
   apply_due_steps(edit day, steps)
-  Study { day, steps }
+  Study { day, steps, earlier_steps }
 }
 
 fn apply_due_steps(edit day: Day, steps: [Step]) {

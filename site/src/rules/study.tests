@@ -31,6 +31,8 @@ test "running the day again gives just what she saw, however she got there" (
   var again = copy study, untouched = short_study()
   again.replace_steps(study.steps)
   untouched.go_to(study.day.now())
+  expect again.day == study.day and again.steps == study.steps
+  again.bring_back()
   expect again == study
   expect study.day.unchanged == untouched.day.yours
 }
@@ -54,17 +56,19 @@ fn plain_tower(time: Int, trips: [Trip], steps: [Step]) -> Tower {
 
 // With only a few times to go to, she often comes back to one at which she has made a change.
 type Mark = Int where 0 <= it <= 5
-type Move = make(Change) | go_to(Mark) | undo(place: u8) | turn_trips_round
+type Move = make(Change) | go_to(Mark) | undo(place: u8) | bring_back | turn_trips_round
 
 test "whatever she does, each tower matches one that's run straight through" (moves: List<Move>) {
   var study = short_study(), steps = List<Step>(), now = day_start
-  var trips = copy study.day.trips
+  var trips = copy study.day.trips, offer: List<Step>? = none
   for move in moves {
+    before = copy steps
     match move {
       :make(change) => {
         settings = plain_tower(now, trips, steps).controller.settings
         if settings.after(change) != settings { steps.push(Step { time: now, change }) }
         steps.sort_by(step => step.time)
+        if steps != before { offer = none }
         study.make(change)
       }
       :go_to(mark) => {
@@ -73,7 +77,12 @@ test "whatever she does, each tower matches one that's run straight through" (mo
       }
       :undo(place) => if not steps.is_empty() {
         _ = steps.remove(Int(place) % steps.size)
+        offer = before
         study.replace_steps(steps)
+      }
+      :bring_back => {
+        steps = offer.take() else before
+        study.bring_back()
       }
       :turn_trips_round => {
         trips = trips.map(trip => Trip { ..trip, from: trip.to, to: trip.from })
@@ -81,7 +90,7 @@ test "whatever she does, each tower matches one that's run straight through" (mo
       }
     }
 
-    expect study.steps == steps
+    expect study.steps == steps and study.earlier_steps == offer
     expect study.day.yours == plain_tower(now, trips, steps)
     expect study.day.unchanged == plain_tower(now, trips, [])
   }

@@ -30,6 +30,7 @@ pub view Plan() {
 }
 
 view Ideas() {
+  <BringBack/>
   <p class="muted">"None yet. Here are some to try."</p>
   for idea in ideas {
     <button class="small" on.click={for change in idea.changes { session.make(change) }}>
@@ -43,6 +44,8 @@ view Steps() {
   live for_whole_day = session.study.steps_for_whole_day()
 
   <div class="row">
+    // Here it pushes neither the list nor "Undo all" under the pointer when it appears.
+    <BringBack/>
     <button
       class="small"
       data-tip="Replaces the changes so far with the present settings, and runs the day again"
@@ -77,6 +80,12 @@ view Steps() {
       </li>
     }
   </ol>
+}
+
+view BringBack() {
+  if session.study.earlier_steps is not none {
+    <button class="small primary" on.click={session.bring_back()}>"Bring back"</button>
+  }
 }
 
 fn change_text(change: Change) -> Text {

@@ -113,25 +113,31 @@ test "a double click undoes one change, and not the next as well" {
 }
 
 test "a double click on any of these buttons does just what one click does" {
-  set_time_limit(2m)
+  set_time_limit(5m)
   tab = open_paused()
 
   // In the shorter window the panel scrolls, so all its buttons move when its height changes.
-  tab.resize(1280, each(640, 900))
+  (height, across) = each((640, 0.75), (900, 0.75), (900, 0.25))
+  tab.resize(1280, height)
   on_list: List<Text> = ["Undo all", "Apply from 7:00", "Undo 8:35 A parks at the lobby"]
-  for button in ideas.map(idea => idea.title) + on_list {
+  alone = (ideas.map(idea => idea.title) + on_list).map(button => (button, Text("")))
+  for (button, slip) in alone + on_list.map(slip => (Text("Bring back"), slip)) {
+    // What she sees, and then what she can bring back.
     var lists = List<List<Text>>()
     for is_double in [false, true] {
       if tab.is_visible("Undo all") { tab.press_in("Undo all", "enter") }
-      if on_list.has(button) { tab.press_in("Park three cars in the lobby", "enter") }
+      if on_list.has(button) or slip != "" { tab.press_in("Park three cars in the lobby", "enter") }
+      if slip != "" { tab.press_in(slip, "enter") }
       tab.scroll_by(css(".controls"), 0, 500)
       box = tab.bounding_box(button)
-      tab.point_at(button, 0.75 * box.width, 0.5 * box.height)
+      tab.point_at(button, across * box.width, 0.5 * box.height)
       if is_double { tab.double_click(button) } else { tab.click(button) }
+      lists.push(tab.texts(css(".step")))
+      if tab.is_visible("Bring back") { tab.press_in("Bring back", "enter") }
       lists.push(tab.texts(css(".step")))
     }
 
-    expect lists[1] == lists[0]
+    expect lists[2..] == lists[..2]
   }
 }
 
@@ -249,8 +255,10 @@ test "Bring back reverses only the latest Undo, until she alters the list" {
   tab = open_with_movers()
   tab.click("Undo 10:00 F runs as usual")
   tab.click("Undo 8:00 F goes to the movers")
+  tab.click(css(".log li:first-child button"))
+  expect tab.is_visible("Latest")
   tab.click("Bring back")
-  expect tab.texts(css(".step")) == ["8:00 F goes to the movers"]
+  expect tab.texts(css(".step")) == ["8:00 F goes to the movers"] and not tab.is_visible("Latest")
   tab.click("Undo 8:00 F goes to the movers")
   tab.click("Up and down buttons")
   expect tab.is_visible("Bring back")
