@@ -112,6 +112,16 @@ test "a double click undoes one change, and not the next as well" {
   expect tab.texts(css(".step")) == ["8:35 B parks at the lobby", "8:35 C parks at the lobby"]
 }
 
+test "a double click undoes one change, even if the next is just like it" {
+  set_time_limit(2m)
+  tab = open_paused()
+  tab.resize(1280, 900)
+  for duty in ["Off", "Run", "Off"] { tab.click("Car A: {duty}") }
+  tab.press_in("Undo 8:35 A runs as usual", "enter")
+  tab.double_click(css(".plan li:first-child button"))
+  expect tab.texts(css(".step")) == ["8:35 A goes out of service"]
+}
+
 test "a double click on any of these buttons does just what one click does" {
   set_time_limit(5m)
   tab = open_paused()
