@@ -122,6 +122,27 @@ test "a double click undoes one change, even if the next is just like it" {
   expect tab.texts(css(".step")) == ["8:35 A goes out of service"]
 }
 
+test "a double click undoes just its own change, whichever of three are alike" {
+  set_time_limit(3m)
+  tab = open_paused()
+  tab.resize(1280, 900)
+  for pattern in 0..4 {
+    if tab.is_visible("Undo all") { tab.press_in("Undo all", "enter") }
+    (second, third) = (["Off", "Movers"][pattern / 2], ["Off", "Movers"][pattern % 2])
+    for duty in ["Off", "Run", second, "Run", third] { tab.click("Car A: {duty}") }
+    for row in [4, 2] {
+      tab.press_in(css(".plan li:nth-child({row}) button"), "enter")
+    }
+
+    three = tab.texts(css(".step"))
+    for place in 0..3 {
+      tab.double_click(css(".plan li:nth-child({place + 1}) button"))
+      expect tab.texts(css(".step")) == three[..place] + three[place + 1..]
+      tab.press_in("Bring back", "enter")
+    }
+  }
+}
+
 test "a double click on any of these buttons does just what one click does" {
   set_time_limit(5m)
   tab = open_paused()
