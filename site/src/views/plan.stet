@@ -57,8 +57,9 @@ view Steps() {
     <button class="small" on.click={session.replace_steps([])}>"Undo all"</button>
   </div>
   <ol>
-    // A step that moves up gets a new button, so that a second press can't undo it too.
-    for place, step in @steps key (place, step) {
+    // A step that moves up gets a new button, even if it's just like the one that has gone, so
+    // that a second press can't undo it too.
+    for place, step in @steps key (place, step, @steps.count(other => other == step)) {
       text = change_text(step.change)
       <li>
         <span class="step" class.muted={step.time > session.now}>
