@@ -1,5 +1,5 @@
-import test_tabs { css }
-import ../helpers { open_paused, play, study_at }
+import test_tabs { css, wait }
+import ../helpers { clock_of, move_clock, open_paused, play, study_at }
 
 with test_tabs
 
@@ -60,4 +60,44 @@ test "withdrawing a car says where its calls went, once" {
     css(".toast"),
     "Car {words.letter(car)} handed 1 call to {words.letter(heir)}.",
   )
+}
+
+const floor_of_a = "Parking floor of car A"
+
+test "stepping through parking floors lists only the one that she stops at" {
+  set_time_limit(2m)
+  tab = open_paused()
+  tab.click("Car A: Park")
+  for _ in 0..3 { tab.press_in(floor_of_a, "up") }
+  expect tab.texts(css(".step")) == ["8:35 A parks at floor 3"]
+
+  move_clock(tab, 9, 0)
+  for arrow in ["up", "down"] { tab.press_in(floor_of_a, arrow) }
+  expect tab.texts(css(".step")) == ["8:35 A parks at floor 3"]
+
+  tab.click("Play")
+  tab.press_in(floor_of_a, "up")
+  expect tab.is_visible("Play")
+  expect tab.texts(css(".step")) == ["8:35 A parks at floor 3", "9:00 A parks at floor 4"]
+}
+
+test "a parking floor doesn't replace the car's other duties" {
+  set_time_limit(2m)
+  tab = open_paused()
+  move_clock(tab, 8, 45)
+  for duty in ["Off", "Park"] { tab.click("Car A: {duty}") }
+  for _ in 0..2 { tab.press_in(floor_of_a, "up") }
+  expect tab.texts(css(".step")) == ["8:45 A goes out of service", "8:45 A parks at floor 2"]
+}
+
+test "each arrow key on a parking floor pauses the clock, and Tab doesn't" {
+  set_time_limit(2m)
+  tab = open_paused()
+  tab.click("Car A: Park")
+  for key in ["up", "down", "left", "right", "shift+up", "tab"] {
+    tab.click("Play")
+    tab.press_in(floor_of_a, key)
+    wait(300ms)
+    expect (clock_of(tab) == "8:35:00") == (key != "tab")
+  }
 }
