@@ -1,3 +1,4 @@
+import ./building { CarId, Floor }
 import ./settings { Method }
 import ./tower { Tower }
 import ./waits { Period, Summary, summarize }
@@ -17,9 +18,7 @@ fn settings_of(study: Study) -> Settings { study.day.yours.controller.settings }
 
 type Action = make(Change) | go_to(second: u8)
 
-test "running the day again gives just what she saw, however she got there" (
-  actions: List<Action>,
-) {
+fn study_after(actions: [Action]) -> Study {
   var study = short_study()
   for action in actions {
     match action {
@@ -28,6 +27,13 @@ test "running the day again gives just what she saw, however she got there" (
     }
   }
 
+  study
+}
+
+test "running the day again gives just what she saw, however she got there" (
+  actions: List<Action>,
+) {
+  study = study_after(actions)
   var again = copy study, untouched = short_study()
   again.replace_steps(study.steps)
   untouched.go_to(study.day.now())
@@ -94,6 +100,26 @@ test "whatever she does, each tower matches one that's run straight through" (mo
     expect study.day.yours == plain_tower(now, trips, steps)
     expect study.day.unchanged == plain_tower(now, trips, [])
   }
+}
+
+test "the floors that she passes on the way to one leave no trace, in the list or the tower" (
+  actions: List<Action>,
+  car: CarId,
+  passed: List<Floor>,
+  chosen: Floor,
+) {
+  var direct = study_after(actions)
+  var stepped = copy direct, every_step = copy direct.steps
+  direct.make(:duty(car, :parked(chosen)))
+  for floor in passed + [chosen] {
+    stepped.make(:duty(car, :parked(floor)))
+    every_step.push(Step { time: stepped.day.now(), change: :duty(car, :parked(floor)) })
+  }
+
+  expect stepped.steps.size <= direct.steps.size
+  expect stepped.steps.all(step => direct.steps.has(step))
+  stepped.go_to(day_start + 400)
+  expect stepped.day.yours == plain_tower(day_start + 400, stepped.day.trips, every_step)
 }
 
 test "going back undoes a change, and it's made again when its time comes" {
