@@ -36,6 +36,9 @@ The tenants and the timings are invented, and the results aren't a forecast for 
   to at most 719 trips a day with one car all day, 60 with two, and none with three or more.
 - A parked car still answers calls, and goes back to its floor when it's free. Only the movers'
   cars and those that are off count as withdrawn.
+- A new parking floor replaces the entry just before it, if that parks the same car at the same
+  second, and goes from the list if it then changes nothing. An arrow key on the parking floor first
+  pauses the clock.
 - A withdrawn car first delivers whoever is aboard. The last car in service can't be withdrawn,
   since its calls would have nowhere to go.
 - Only the lobby has keypads. When the method is switched, everyone in the lobby calls again. Those
@@ -67,6 +70,7 @@ These are proved, for any trips and any changes. The claims are in site/src/rule
 | Your changes never touch the second tower. It's always just what a tower alone would be by then, with those trips and no changes. | study.stet, day.stet |
 | Your tower is always what a tower alone would be, if each listed change were applied once, at its own time. So going back and then forward gives just what you saw before. | study.stet |
 | A change sets just what it names, at once, and joins the list unless it's refused or changes nothing. Moving the clock or changing the trips keeps the list. | study.stet, settings.stet |
+| A parking floor replaces an entry just as described above. At every time of the day, your tower is then what it would have been with both entries. | study.stet, parking.stet |
 | Replacing the list keeps the old one, and "Bring back" restores exactly that, with the same clock and trips. Only using it, or a change that alters the list, ends the offer. | study.stet |
 | The changes that "Apply from 7:00" lists for 7:00 add up to your present settings, and those still to come stay as they were. | study.stet |
 | Every car in service bids for a call, and none has a lower total than the winner. A total is the sum of its parts, and each open call is with the car that won it. | dispatch.stet, bid.stet, controller.stet |
@@ -102,9 +106,9 @@ are guarded too, wherever they aren't proved safe.
 ## The code
 
 In site/src, rules/ has the simulation, with no vars or views. It builds up from a `Car` to a
-`Tower`, a `Day` of two towers, and a `Study` that can be run again. Its lone_tower.stet and
-queue.stet are only for the proofs. session.stet has the page's state and saves it, picture/ draws
-the towers, and views/ has the panels. `stet accept` records the saved types in saved/.
+`Tower`, a `Day` of two towers, and a `Study` that can be run again. Its lone_tower.stet,
+parking.stet and queue.stet are only for the proofs. session.stet has the page's state and saves it,
+picture/ draws the towers, and views/ has the panels. `stet accept` records the saved types in saved/.
 
 The page uses Stet's look, icons, data table, tabs, dialog, toasts, tooltips and shortcuts. It
 leaves out these:

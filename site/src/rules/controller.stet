@@ -133,6 +133,13 @@ fn Controller.set_duty(edit self, car: CarId, duty: Duty, cars: [Car], now: Int)
   claim @settings == old @settings.after(:duty(car, duty))
 
   settings = @settings.after(:duty(car, duty))
+
+  // Only a withdrawal can leave a call without a car.
+  if duty.takes_calls() {
+    @settings = settings
+    return
+  }
+
   orphans = @remove_calls(call => not settings.takes_calls(call.car))
   spec regrouped = @calls + orphans
   prove is_permutation(regrouped, old @calls)

@@ -30,6 +30,8 @@ pub spec fn after_second(tower: Tower, trips: [Trip]) -> Tower? {
 }
 
 pub spec fn after_callers(tower: Tower, trips: [Trip]) -> Tower? {
+  claim if result is some(end) { end.controller.settings == tower.controller.settings }
+
   last = trips.last() else return tower
   earlier = after_callers(tower, trips[..trips.size - 1])
   if last.time == tower.now { after_caller(try earlier, last) } else { earlier }
@@ -71,4 +73,18 @@ pub proof fn later_steps_wait(time: Int, trips: [Trip], a: [Step], b: [Step]) {
   claim identical(tower_at(time, trips, a), tower_at(time, trips, b))
 
   if time > day_start { later_steps_wait(time - 1, trips, a, b) }
+}
+
+// If two lists differ only in one second, and give the same tower then, they always do.
+pub proof fn same_all_day(time: Int, then: Int, trips: [Trip], a: [Step], b: [Step]) {
+  require time >= day_start
+  require every second in day_start..=time {
+    second == then or steps_at(second, a) == steps_at(second, b)
+  }
+
+  require identical(tower_at(then, trips, a), tower_at(then, trips, b))
+  decreases time - day_start
+  claim identical(tower_at(time, trips, a), tower_at(time, trips, b))
+
+  if time > day_start { same_all_day(time - 1, then, trips, a, b) }
 }

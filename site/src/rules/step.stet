@@ -6,6 +6,14 @@ import ./workday { day_start }
 pub data Step { time: Int, change: Change } where time >= day_start
 Step is Json
 
+// Whether this step would leave nothing of the one just before it.
+pub fn Step.replaces(self, previous: Step) -> Bool {
+  @time == previous.time
+    and @change is :duty(car, :parked(_))
+    and previous.change is :duty(other, :parked(_))
+    and car == other
+}
+
 pub spec fn is_in_order(steps: [Step]) -> Bool {
   every later in 0..steps.size {
     every earlier in 0..later { steps[earlier].time <= steps[later].time }
@@ -23,6 +31,23 @@ pub spec fn settings_after(steps: [Step]) -> Settings {
 // A new step comes after any others of the same second.
 pub spec fn with_step(steps: [Step], step: Step) -> [Step] {
   steps.filter(it => it.time <= step.time) + [step] + steps.filter(it => it.time > step.time)
+}
+
+// The same, except that a parking floor takes the place of the car's last one, if that's just
+// before it and in the same second. It's then left out if the settings would be the same without
+// it.
+pub spec fn with_step_merged(steps: [Step], step: Step) -> [Step] {
+  past = steps.filter(it => it.time <= step.time)
+  if step.change is :duty(car, :parked(_))
+      and past.last() is some(last)
+      and last.change is :duty(_, :parked(floor))
+      and last == Step { time: step.time, change: :duty(car, :parked(floor)) } {
+    kept = past[..past.size - 1]
+    is_needed = settings_after(kept + [step]) != settings_after(kept)
+    return kept + (if is_needed { [step] } else { [] }) + steps.filter(it => it.time > step.time)
+  }
+
+  with_step(steps, step)
 }
 
 pub proof fn count_finds_place(steps: [Step], step: Step) {

@@ -3,9 +3,12 @@
 import ./building { Trip, car_count }
 import ./day { Day }
 import ./lone_tower { after_steps, later_steps_wait, tower_at }
+import ./parking { merged_list, merging_keeps_the_day }
 import ./queue { has_same_needs }
 import ./settings { Change, Settings }
-import ./step { Step, count_finds_place, is_in_order, settings_after, steps_at, with_step }
+import ./step {
+  Step, count_finds_place, is_in_order, settings_after, steps_at, with_step, with_step_merged,
+}
 import ./workday { day_end, day_start }
 
 // `earlier_steps` is the list as it was before it was last replaced, while it can be brought back.
@@ -48,16 +51,24 @@ pub fn Study.go_to(edit self, time: Int) {
   }
 }
 
-// Makes a change now. One that's refused, or that changes nothing, isn't kept.
+// Makes a change now. One that's refused, or that changes nothing, isn't kept. A new parking
+// floor replaces the car's last, if that's the step just before it and in the same second.
 pub fn Study.make(edit self, change: Change) {
   spec before = old @day.yours.controller.settings
+  spec made = Step { time: old @day.now(), change }
   claim @day.yours.controller.settings == before.after(change)
   claim @steps
-    == if before.after(change) == before {
-      old @steps
-    } else {
-      with_step(old @steps, Step { time: old @day.now(), change })
+    == if before.after(change) == before { old @steps } else { with_step_merged(old @steps, made) }
+
+  // Replacing a parking floor never changes what a car does, at any time of the day.
+  claim if before.after(change) != before {
+    every time in day_start..=day_end {
+      identical(
+        tower_at(time, @day.trips, @steps),
+        tower_at(time, @day.trips, with_step(old @steps, made)),
+      )
     }
+  }
 
   claim @day.now() == old @day.now() and @day.trips == old @day.trips
   claim @earlier_steps == if @steps == old @steps { old @earlier_steps } else { none }
@@ -72,10 +83,19 @@ pub fn Study.make(edit self, change: Change) {
 
   now = @day.now()
   proof count_finds_place(@steps, Step { time: now, change })
-  @steps.insert(@steps.count(step => step.time <= now), Step { time: now, change })
+  place = @steps.count(step => step.time <= now)
+  @steps.insert(place, Step { time: now, change })
   proof if now > day_start { later_steps_wait(now - 1, @day.trips, @steps, old @steps) }
   @day.apply(change)
   @earlier_steps = none
+  if place > 0 and @steps[place].replaces(@steps[place - 1]) {
+    proof merged_list(old @steps, made, place)
+    proof merging_keeps_the_day(@day.trips, old @steps, made, place)
+    _ = @steps.remove(place - 1)
+    without = settings_from(@steps[..place - 1])
+    if without.after(change) == without { _ = @steps.remove(place - 1) }
+    prove @steps == with_step_merged(old @steps, made)
+  }
 }
 
 // Runs the day up to the present again, as if these had been the changes.
@@ -156,14 +176,20 @@ fn opening_steps(settings: Settings) -> List<Step> {
 pub fn Study.is_skipped(self, place: Int) -> Bool {
   claim result == not settings_after(@steps[..place]).allows(@steps[place].change)
 
+  not settings_from(@steps[..place]).allows(@steps[place].change)
+}
+
+fn settings_from(steps: [Step]) -> Settings {
+  claim identical(result, settings_after(steps))
+
   var settings = Settings()
-  for taken, step in @steps[..place] {
-    invariant identical(settings, settings_after(@steps[..taken]))
+  for taken, step in steps {
+    invariant identical(settings, settings_after(steps[..taken]))
 
     settings = settings.after(step.change)
   }
 
-  not settings.allows(@steps[place].change)
+  settings
 }
 
 fn from_start(trips: List<Trip>, take steps: List<Step>, take earlier_steps: List<Step>?) -> Study {

@@ -60,9 +60,34 @@ fn plain_tower(time: Int, trips: [Trip], steps: [Step]) -> Tower {
   }
 }
 
+// The list after a change, going by what a plain tower's settings would be.
+fn plain_list(now: Int, trips: [Trip], steps: [Step], change: Change) -> List<Step> {
+  settings = plain_tower(now, trips, steps).controller.settings
+  if settings.after(change) == settings { return steps }
+
+  var past = steps.filter(step => step.time <= now)
+  if change is :duty(car, :parked(_)) {
+    parkings = List.filled_by(16, floor => Step { time: now, change: :duty(car, :parked(floor)) })
+    if past.last() is some(last) and parkings.has(last) { _ = past.pop() }
+  }
+
+  left = plain_tower(now, trips, past).controller.settings
+  if left.after(change) != left { past.push(Step { time: now, change }) }
+  past + steps.filter(step => step.time > now)
+}
+
 // With only a few times to go to, she often comes back to one at which she has made a change.
 type Mark = Int where 0 <= it <= 5
-type Move = make(Change) | go_to(Mark) | undo(place: u8) | bring_back | turn_trips_round
+type Few = Int where 0 <= it <= 2
+type Floors = List<Few> where it.size <= 3
+
+type Move =
+  | make(Change)
+  | park(car: Few, floors: Floors)
+  | go_to(Mark)
+  | undo(place: u8)
+  | bring_back
+  | turn_trips_round
 
 test "whatever she does, each tower matches one that's run straight through" (moves: List<Move>) {
   var study = short_study(), steps = List<Step>(), now = day_start
@@ -71,11 +96,15 @@ test "whatever she does, each tower matches one that's run straight through" (mo
     before = copy steps
     match move {
       :make(change) => {
-        settings = plain_tower(now, trips, steps).controller.settings
-        if settings.after(change) != settings { steps.push(Step { time: now, change }) }
-        steps.sort_by(step => step.time)
+        steps = plain_list(now, trips, steps, change)
         if steps != before { offer = none }
         study.make(change)
+      }
+      :park(car, floors) => for floor in floors {
+        listed = plain_list(now, trips, steps, :duty(car, :parked(floor)))
+        if listed != steps { offer = none }
+        steps = listed
+        study.make(:duty(car, :parked(floor)))
       }
       :go_to(mark) => {
         now = day_start + [0, 1, 2, 40, 41, 700][mark]
@@ -120,6 +149,21 @@ test "the floors that she passes on the way to one leave no trace, in the list o
   expect stepped.steps.all(step => direct.steps.has(step))
   stepped.go_to(day_start + 400)
   expect stepped.day.yours == plain_tower(day_start + 400, stepped.day.trips, every_step)
+}
+
+test "parking floors stay apart across a second, another car or another change" {
+  var study = short_study()
+  for floor in 1..=2 {
+    study.go_to(day_start + floor)
+    study.make(:duty(0, :parked(floor)))
+  }
+
+  for floor, between in [Change.duty(1, :parked(5)), :method(:keypads)] {
+    study.make(between)
+    study.make(:duty(0, :parked(floor)))
+  }
+
+  expect study.steps.size == 6
 }
 
 test "going back undoes a change, and it's made again when its time comes" {

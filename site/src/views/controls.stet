@@ -93,10 +93,13 @@ view DutyButton(id: CarId, duty: Duty, label: Str, hint: Str) {
   </button>
 }
 
+// An arrow key pauses, so that the floors that she passes fall in one second and replace each
+// other.
 view ParkingFloor(id: CarId, floor: Floor) {
   <select
     aria-label="Parking floor of car {words.letter(id)}"
     value={floor}
+    on.keydown={if event.key.starts_with("Arrow") { session.pause() }}
     on.change={session.make(:duty(id, :parked(value)))}
   >
     for choice in reverse lobby..=top_floor {

@@ -21,9 +21,7 @@ pub view Help(on.close) {
       <ul>
         <li>"{steps_per_floor} s for each floor that it has to travel to reach the caller."</li>
         <li>"{seconds_per_stop} s for each stop on the way."</li>
-        <li>
-          "{seconds_per_round_trip} s for each full load of {capacity} others to carry."
-        </li>
+        <li>"{seconds_per_round_trip} s for each full load of {capacity} others to carry."</li>
         <li>"At a keypad, a charge for a floor that its group isn't already going to."</li>
       </ul>
       <p>
