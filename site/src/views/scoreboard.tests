@@ -1,5 +1,5 @@
 import test_tabs { css }
-import ../helpers { mean, move_clock, open_paused, play, study_on, waits_in }
+import ../helpers { mean, move_clock, open_paused, play, study_on, turn_off_all_day, waits_in }
 import ../rules/settings { Change }
 
 with test_tabs
@@ -37,4 +37,17 @@ test "two hours of movers still show in the verdict at the end of the day" {
   move_clock(tab, 19, 0)
   expect tab.texts(css(".verdict"))
     == ["Over the day, the average wait is 78% longer in your tower."]
+}
+
+test "an average of an hour has its comma, and is clear of the next figure" {
+  set_time_limit(2m)
+  tab = open_paused()
+  tab.resize(1280, 720)
+  turn_off_all_day(tab, ["A", "B", "C", "D", "E"])
+  move_clock(tab, 19, 0)
+  boxes = tab.bounding_boxes(css(".yours dd"))
+  expect boxes[1].x - boxes[0].x - boxes[0].width >= 15.0
+  expect tab.texts(css(".yours dd")) == ["3,601.4 s", "0", "4,281"]
+  tab.click("Waits")
+  for average in ["3,601.4 s", "3,650.3 s"] { expect tab.has_text(css(".report"), average) }
 }
