@@ -38,6 +38,10 @@ expect exact_clock(13 * hour + 5 * minute + 9) == "13:05:09"
 
 pub fn mean_seconds(seconds: F64) -> Text { "{seconds.to_fixed(1)} s" }
 
+test "an average has a comma if it rounds to 1,000 or more" (seconds: u16) {
+  expect mean_seconds(F64(seconds) + 0.96) == "{(Int(seconds) + 1).with_commas()}.0 s"
+}
+
 // How much more the first figure is than the second, to the nearest percent. It's none if the
 // second is zero.
 pub fn percent_change(figure: F64, base: F64) -> Int? {

@@ -1,4 +1,4 @@
-import test_tabs { css }
+import test_tabs { BoundingBox, css }
 import ../helpers { mean, move_clock, open_paused, play, study_on, turn_off_all_day, waits_in }
 import ../rules/settings { Change }
 
@@ -50,4 +50,31 @@ test "an average of an hour has its comma, and is clear of the next figure" {
   expect tab.texts(css(".yours dd")) == ["3,601.4 s", "0", "4,281"]
   tab.click("Waits")
   for average in ["3,601.4 s", "3,650.3 s"] { expect tab.has_text(css(".report"), average) }
+}
+
+// Whether the second is on a lower line, or at least this far to the right.
+fn is_clear(first: BoundingBox, second: BoundingBox, gap: F64) -> Bool {
+  second.y >= first.y + first.height or second.x >= first.x + first.width + gap
+}
+
+test "the longest figures stay apart, and in their box, on any screen" {
+  set_time_limit(4m)
+  tab = open_paused()
+  turn_off_all_day(tab, ["A", "B", "C", "D", "E"])
+  tab.click("Waits")
+  for hours in [10, 12, 19] {
+    move_clock(tab, hours, 0)
+
+    // These include both sides of each change of layout.
+    for width in [320, 360, 390, 703, 704, 1199, 1200, 1280, 1920] {
+      tab.resize(width, 720)
+      expect not tab.overflows_horizontally(css("html, .scoreboard dl"))
+      (labels, figures) =
+        (tab.bounding_boxes(css(".yours dt")), tab.bounding_boxes(css(".yours dd")))
+      for i in 0..3 {
+        expect i == 0 or is_clear(figures[i - 1], figures[i], 15.0)
+        expect is_clear(labels[i], figures[i], 5.0) or is_clear(figures[i], labels[i], 5.0)
+      }
+    }
+  }
 }
