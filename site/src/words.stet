@@ -36,7 +36,7 @@ pub fn exact_clock(time: Int) -> Text { "{clock(time)}:{(time % minute).zero_pad
 
 expect exact_clock(13 * hour + 5 * minute + 9) == "13:05:09"
 
-pub fn mean_seconds(seconds: F64) -> Text { "{seconds.to_fixed(1)} s" }
+pub fn mean_seconds(seconds: F64) -> Text { "{seconds.to_fixed(1).with_commas()} s" }
 
 test "an average has a comma if it rounds to 1,000 or more" (seconds: u16) {
   expect mean_seconds(F64(seconds) + 0.96) == "{(Int(seconds) + 1).with_commas()}.0 s"
