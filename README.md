@@ -50,7 +50,8 @@ The tenants and the timings are invented, and the results aren't a forecast for 
   may board sooner.
 - A wait runs from calling to stepping in. Someone who is still waiting counts for their wait so
   far. A wait of a minute or more is a complaint.
-- The clock stops at 19:00, whoever is left waiting.
+- The clock stops at 19:00. If anyone in your tower is still waiting or riding then, the sentence
+  over the towers says how many trips were unfinished.
 - Each tab keeps its own changes and weekday until it's closed. A reload sets the clock to 8:35.
 - "Bring back" reverses the latest Undo, "Undo all" or "Apply from 7:00", and leaves the clock and
   the weekday alone. It's offered until you use it, make a change that alters the list, or reload.

@@ -66,6 +66,11 @@ fn summary_of(journeys: [Journey], now: Int) -> Summary? {
   }
 }
 
+// Someone who is still riding counts, as well as someone who is still waiting.
+pub fn count_unfinished(tower: Tower) -> Int {
+  tower.journeys.count(journey => journey.arrived_at is none)
+}
+
 // The places of the journeys with the longest waits that drew a complaint, worst first.
 pub fn worst_complaints(tower: Tower, limit: Size) -> List<Int> {
   spec waits = tower.journeys.map(journey => waited(journey, tower.now))

@@ -53,3 +53,14 @@ test "complaints come worst first, up to a limit" {
   expect worst_complaints(tower, 5) == [2, 1]
   expect worst_complaints(tower, 1) == [2]
 }
+
+test "a trip is unfinished until its rider steps out" {
+  var tower = Tower(0)
+  tower.admit(Trip { person: 0, time: 0, from: 5, to: 2 })
+
+  // They step in after 14 s, and out after 27.
+  for second in 0..30 {
+    expect count_unfinished(tower) == if second < 27 { 1 } else { 0 }
+    tower.tick()
+  }
+}

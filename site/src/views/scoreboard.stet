@@ -1,6 +1,7 @@
 // The running figures over each tower, and a sentence that compares them.
 import ../rules/day { Side }
-import ../rules/waits { Period, Summary, summarize }
+import ../rules/waits { Period, Summary, count_unfinished, summarize }
+import ../rules/workday { day_end }
 import ../session
 import ../words
 
@@ -26,7 +27,7 @@ pub view Scoreboard(side: Side) {
 }
 
 pub view Verdict() {
-  live text = verdict()
+  live text = verdict() + unfinished_text()
 
   <p class="verdict">{@text}</p>
 }
@@ -48,4 +49,16 @@ fn verdict() -> Text {
   }
 
   "{span}, the average wait is {percent.abs().with_commas()}% {if percent < 0 { "shorter" } else { "longer" }} in your tower."
+}
+
+fn unfinished_text() -> Text {
+  if not session.is_over { return "" }
+
+  count = count_unfinished(session.study.day.yours)
+  if count == 0 { "" } else { " {unfinished_sentence(count)}" }
+}
+
+fn unfinished_sentence(count: Int) -> Text {
+  verb = if count == 1 { "was" } else { "were" }
+  "{count.with_noun("trip")} in your tower {verb} unfinished at {words.clock(day_end)}."
 }

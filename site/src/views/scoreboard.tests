@@ -78,3 +78,19 @@ test "the longest figures stay apart, and in their box, on any screen" {
     }
   }
 }
+
+test "at 19:00 the verdict goes on to count her unfinished trips, if there are any" {
+  set_time_limit(2m)
+  tab = open_paused()
+  turn_off_all_day(tab, ["A", "B", "C", "D", "E"])
+  move_clock(tab, 19, 0)
+  expect tab.texts(css(".verdict"))[0].ends_with("longer in your tower.")
+  tab.type("Weekday", "Friday")
+  expect tab.texts(css(".yours dd"))[0] == "3,624.2 s"
+  expect tab.texts(css(".verdict"))[0]
+    .ends_with("longer in your tower. 9 trips in your tower were unfinished at 19:00.")
+  move_clock(tab, 18, 59)
+  expect tab.texts(css(".verdict"))[0].ends_with("longer in your tower.")
+}
+
+expect unfinished_sentence(1) == "1 trip in your tower was unfinished at 19:00."
