@@ -36,6 +36,19 @@ test "the keys do what the help says" {
   expect tab.count(role(:dialog)) == 0
 }
 
+test "the help words a bid as the inspector does, and says to try parking first" {
+  tab = open_paused()
+  tab.click("How it works")
+  for text in [
+    "90 s for each full load of 12 others to carry.",
+    "keeps their place in line",
+    "for 20 seconds after a car has left it full",
+    "Try parking cars in the lobby before crediting the keypads.",
+  ] {
+    expect tab.has_text(role(:dialog), text)
+  }
+}
+
 test "the page opens paused for someone who has asked for less motion" {
   tab = open_blank_tab()
   tab.set_reduced_motion(true)

@@ -10,7 +10,7 @@ import ./settings { Change }
 const seconds_between_reviews = 5
 
 // A car that leaves the lobby full is a sign of a crowd, so for this long free cars go down to it.
-const busy_lobby_seconds = 20
+pub const busy_lobby_seconds = 20
 
 pub type Tower {
   pub readonly now: Int,

@@ -5,6 +5,7 @@ import ../keys
 import ../rules/bid { seconds_per_round_trip, seconds_per_stop }
 import ../rules/car { capacity, steps_per_floor }
 import ../rules/controller { worthwhile_saving }
+import ../rules/tower { busy_lobby_seconds }
 import ../rules/workday { population }
 
 pub view Help(on.close) {
@@ -31,7 +32,8 @@ pub view Help(on.close) {
       </p>
       <p>
         "A button calls one car however many people are behind it, so free cars can sit upstairs while the lobby fills. "
-        "They come down unasked only just after a car has left it full, or if you park them there."
+        "They come down unasked only for {busy_lobby_seconds} seconds after a car has left it full, or if you park them there. "
+        "Try parking cars in the lobby before crediting the keypads."
       </p>
       <h2>"Keys"</h2>
       <shortcuts.Sheet commands={keys.commands}/>
