@@ -86,6 +86,30 @@ test "a crowd in the lobby doesn't bring down a car that's parked or off" {
   }
 }
 
+test "a free car heads for the lobby only in the 20 seconds after a car has left it full" {
+  var tower = Tower(8 * 3600)
+  tower.apply(:duty(5, :parked(15)))
+  run(edit tower, 30)
+  tower.apply(:duty(5, :ordinary))
+  (people, floor) = each((11, 15), (12, 5))
+  for _ in 0..people { call(edit tower, 0, 9) }
+  run(edit tower, 600)
+
+  // A floor takes 2 s, so it stops short.
+  expect tower.cars[5].floor() == floor
+}
+
+test "a keypad's caller who is given another car boards before those who came later" {
+  var tower = Tower(0)
+  tower.apply(:method(:keypads))
+  for car in 2..6 { tower.apply(:duty(car, :out_of_service)) }
+  for floor in [2, 14, 14] { call(edit tower, 0, floor) }
+  expect tower.controller.calls.map(it => it.car) == [0, 1, 1]
+  tower.apply(:duty(0, :out_of_service))
+  run(edit tower, 30)
+  expect tower.journeys.map(it => it.wait(tower.now)) == [4, 5, 6]
+}
+
 test "the movers don't hold a car's doors while a tenant is aboard" {
   var tower = Tower(0)
   call(edit tower, 0, 5)
