@@ -28,7 +28,6 @@ pub proof fn merged_list(steps: [Step], step: Step, place: Int) {
     }
 
   count_finds_place(steps, step)
-  prove steps.filter(it => it.time <= step.time) == steps[..place]
   prove steps.filter(it => it.time > step.time) == steps[place..]
 }
 

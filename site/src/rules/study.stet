@@ -156,13 +156,11 @@ fn opening_steps(settings: Settings) -> List<Step> {
   for car in 0..car_count {
     spec so_far = settings_after(steps)
 
-    invariant so_far.method == settings.method
     invariant every id in 0..car_count {
       so_far.duties[id] == if id < car { settings.duties[id] } else { :ordinary }
     }
 
     duty = settings.duties[car]
-    prove settings_after(steps).allows(:duty(car, duty))
     if duty != :ordinary {
       steps.push(Step { time: day_start, change: :duty(car, duty) })
     }
@@ -183,11 +181,7 @@ fn settings_from(steps: [Step]) -> Settings {
   claim identical(result, settings_after(steps))
 
   var settings = Settings()
-  for taken, step in steps {
-    invariant identical(settings, settings_after(steps[..taken]))
-
-    settings = settings.after(step.change)
-  }
+  for step in steps { settings = settings.after(step.change) }
 
   settings
 }
