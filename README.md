@@ -21,6 +21,7 @@ It's written in Stet, whose pages are experimental. It has been tried only in Ch
 - **Move the clock** by dragging along the chart. Your changes keep their times, so going back
   plays them again. You can undo any one, apply your settings from 7:00, or try another weekday.
   Applying from 7:00 replaces the changes so far, and keeps those that are still to come.
+  After a slip, press "Bring back".
 
 The tenants and the timings are invented, and the results aren't a forecast for any real building.
 
@@ -71,8 +72,8 @@ These are proved, for any trips and any changes. The claims are in site/src/rule
 | Your changes never touch the second tower. It's always just what a tower alone would be by then, with those trips and no changes. | study.stet, day.stet |
 | Your tower is always what a tower alone would be, if each listed change were applied once, at its own time. So going back and then forward gives just what you saw before. | study.stet |
 | A change sets just what it names, at once, and joins the list unless it's refused or changes nothing. Moving the clock or changing the trips keeps the list. | study.stet, settings.stet |
-| A parking floor replaces an entry just as described above. At every time of the day, your tower is then what it would have been with both entries. | study.stet, parking.stet |
-| Replacing the list keeps the old one, and "Bring back" restores exactly that, with the same clock and trips. Only using it, or a change that alters the list, ends the offer. | study.stet |
+| A parking floor replaces the entry before it only if that parks the same car at the same second, and goes too if it then changes nothing. At every time of the day, your tower is then what it would have been with both entries. | study.stet, parking.stet |
+| Replacing the list keeps the old one, and "Bring back" restores exactly that, with the same clock and trips. Using it, or making a change that alters the list, ends the offer. Moving the clock or changing the trips keeps it. | study.stet |
 | The changes that "Apply from 7:00" lists for 7:00 add up to your present settings, and those still to come stay as they were. | study.stet |
 | Every car in service bids for a call, and none has a lower total than the winner. A total is the sum of its parts, and each open call is with the car that won it. | dispatch.stet, bid.stet, controller.stet |
 | Nothing that a tower does alters or drops an assignment in its log. Someone who boards keeps the assignment of the call that they were on. | tower.stet |
@@ -94,8 +95,10 @@ These are proved, for any trips and any changes. The claims are in site/src/rule
 - Parking, the movers' shuttle, who may take which car, and the order in which people board.
 - When a call moves because its car is full or another is better, and the reason that's logged.
 - That a change which is marked as skipped is one that the tower really refused.
-- The two averages, and the invented trips of each weekday.
-- That your changes and weekday come back after a reload.
+- The two averages, the count of unfinished trips, and the invented trips of each weekday.
+- That a weekday and a list give the same assignments and waits from one version to the next. One
+  list's are recorded for all five days. The figures above on overlapping trips were only measured.
+- That your changes and weekday come back after a reload, and the offer of "Bring back" doesn't.
 - What each control does, and all that the page draws and says. Page tests read back its figures,
   lists, chart and towers.
 
