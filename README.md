@@ -54,8 +54,34 @@ The tenants and the timings are invented, and the results aren't a forecast for 
 - The clock stops at 19:00. If anyone in your tower is still waiting or riding then, the sentence
   over the towers says how many trips were unfinished.
 - Each tab keeps its own changes and weekday until it's closed. A reload sets the clock to 8:35.
-- "Bring back" reverses the latest Undo, "Undo all" or "Apply from 7:00", and leaves the clock and
-  the weekday alone. It's offered until you use it, make a change that alters the list, or reload.
+- "Bring back" reverses the latest Undo, "Undo all", "Apply from 7:00" or opening of a plan, and
+  leaves the clock and the weekday alone. It's offered until you use it, make a change that alters
+  the list, or reload.
+
+### Saved plans
+
+- A plan is a copy of your whole list, with the changes still to come, and no weekday or clock. An
+  empty list can't be saved. Plans outlast the browser, and every tab shows the same ones.
+- A name is trimmed, and has 1 to 30 characters, counted as a reader would. Case is ignored, and
+  "Unchanged" and "Your changes" are reserved. You can keep eight plans. Every refusal says why.
+- Replacing or deleting a plan asks first, and asks again if another tab has changed that plan
+  meanwhile. A replaced plan takes the new spelling. Nothing else changes or removes a plan.
+- Opening a plan replaces your list, and leaves the clock and the weekday alone. If the lists are
+  the same, nothing changes, not even the offer of "Bring back".
+
+### Comparing the week
+
+- The rows are "Unchanged", each saved plan, and "Your changes" unless your list is empty or the
+  same as a plan's. Comparing pauses the clock, and alters nothing else. The page's keys are off.
+- A weekday's figure is what the Waits tab gives at 19:00. The week's figures are over all of those
+  trips, each counted once. A trip belongs to the part of the day in which it was called.
+- A day is better or worse by its rounded percentage, and 0% is neither.
+- Rows go by fewest complaints, and then by shortest unrounded average wait. In a tie "Unchanged"
+  comes first, and the rest go by name, ignoring case and accents, with "Plan 2" before "Plan 10".
+- A row has no figures, and comes last, until its five days and those of "Unchanged" have been run.
+  Leaving stops the runs. A day that has been run is kept for that list until a reload.
+- Choosing a weekday's figure opens that row's list as a plan is opened, sets the weekday, goes to
+  19:00, and shows the Waits tab on that part of the day.
 
 ## The rules that it keeps
 
