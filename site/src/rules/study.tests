@@ -234,7 +234,7 @@ test "over a real day everyone is delivered, and keypads shorten the morning's w
     mornings.push(summarize(tower, day_start, Period.morning.end) else panic("nobody came"))
   }
 
-  expect mornings[0].mean_wait < mornings[1].mean_wait
+  expect mornings[0].mean_wait() < mornings[1].mean_wait()
 }
 
 test "everyone is delivered even when half the cars are off, and the lobby is swamped" {

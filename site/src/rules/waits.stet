@@ -14,13 +14,19 @@ pub table Period | label: Str     | start: Int              | end: Int {
   whole_day      | "Whole day"    | day_start               | day_end
 }
 
+// It keeps totals and not averages, so that several can be added up exactly. A trip is unfinished
+// while its rider is still riding, as well as while they're still waiting.
 pub data Summary {
   trips: Int,
-  mean_wait: F64,
+  total_wait: Int,
   longest_wait: Int,
-  mean_duration: F64,
+  total_duration: Int,
   complaints: Int,
+  unfinished: Int,
 }
+
+pub fn Summary.mean_wait(self) -> F64 { F64(@total_wait) / F64(@trips) }
+pub fn Summary.mean_duration(self) -> F64 { F64(@total_duration) / F64(@trips) }
 
 spec fn waited(journey: Journey, now: Int) -> Int {
   if journey.boarding is some(boarding) {
@@ -30,10 +36,12 @@ spec fn waited(journey: Journey, now: Int) -> Int {
   }
 }
 
-// This leaves out the two averages, which are floats.
 spec fn sums_up(summary: Summary?, journeys: [Journey], now: Int) -> Bool {
   figures = summary else return journeys.is_empty()
   figures.trips == journeys.size
+    and figures.total_wait == journeys.sum(journey => waited(journey, now))
+    and figures.total_duration == journeys.sum(it => (it.arrived_at else now) - it.trip.time)
+    and figures.unfinished == journeys.count(journey => journey.arrived_at is none)
     and figures.complaints == journeys.count(journey => waited(journey, now) >= 60)
     and journeys.all(journey => waited(journey, now) <= figures.longest_wait)
     and journeys.any(journey => waited(journey, now) == figures.longest_wait)
@@ -60,15 +68,23 @@ fn summary_of(journeys: [Journey], now: Int) -> Summary? {
   Summary {
     trips: waits.size,
     longest_wait: try waits.max(),
-    mean_wait: F64(waits.sum()) / F64(waits.size),
-    mean_duration: F64(journeys.sum(journey => journey.duration(now))) / F64(waits.size),
+    total_wait: waits.sum(),
+    total_duration: journeys.sum(journey => journey.duration(now)),
     complaints: waits.count(wait => wait >= complaint_wait),
+    unfinished: journeys.count(journey => journey.arrived_at is none),
   }
 }
 
-// Someone who is still riding counts, as well as someone who is still waiting.
-pub fn count_unfinished(tower: Tower) -> Int {
-  tower.journeys.count(journey => journey.arrived_at is none)
+// The summary of two sets of trips together.
+pub fn Summary.plus(self, other: Summary) -> Summary {
+  Summary {
+    trips: @trips + other.trips,
+    total_wait: @total_wait + other.total_wait,
+    longest_wait: max(@longest_wait, other.longest_wait),
+    total_duration: @total_duration + other.total_duration,
+    complaints: @complaints + other.complaints,
+    unfinished: @unfinished + other.unfinished,
+  }
 }
 
 // The places of the journeys with the longest waits that drew a complaint, worst first.

@@ -8,13 +8,33 @@ fn journey_at(time: Int, boarded_at: Int?, arrived_at: Int?) -> Journey {
 
 test "a summary counts people who are still waiting or riding" {
   journeys = [journey_at(0, 10, 30), journey_at(20, 79, none), journey_at(40, none, none)]
-  expect summary_of(journeys, 100) == Summary {
+  summary = summary_of(journeys, 100) else panic("there are trips")
+  expect summary == Summary {
     trips: 3,
-    mean_wait: 43.0,
+    total_wait: 129,
     longest_wait: 60,
-    mean_duration: 170.0 / 3.0,
+    total_duration: 170,
     complaints: 1,
+    unfinished: 2,
   }
+
+  expect summary.mean_wait() == 43.0 and summary.mean_duration() == 170.0 / 3.0
+}
+
+test "two summaries add up to that of all their trips" (times: List<(u8, u8?, u8?)>, cut: u8) {
+  journeys = times.map(((time, wait, ride)) => {
+    boarded_at = wait.map(it => Int(time) + it)
+    journey_at(
+      time,
+      boarded_at,
+      if boarded_at is some(at) { ride.map(it => at + it) } else { none },
+    )
+  })
+
+  place = Int(cut) % (journeys.size + 1)
+  first = summary_of(journeys[..place], 800) else return
+  second = summary_of(journeys[place..], 800) else return
+  expect summary_of(journeys, 800) == first.plus(second)
 }
 
 // One car has to fetch a person from the lobby, then one from floor 2, then one from floor 3.
@@ -60,7 +80,7 @@ test "a trip is unfinished until its rider steps out" {
 
   // They step in after 14 s, and out after 27.
   for second in 0..30 {
-    expect count_unfinished(tower) == if second < 27 { 1 } else { 0 }
+    expect summarize(tower, 0, 1)?.unfinished == if second < 27 { 1 } else { 0 }
     tower.tick()
   }
 }

@@ -63,9 +63,9 @@ fn lines_for(yours: Summary?, unchanged: Summary?) -> List<Line> {
   (some(a), some(b)) = (yours, unchanged) else return []
   [
     count_line("Trips", a.trips, b.trips),
-    mean_line("Average wait", a.mean_wait, b.mean_wait),
+    mean_line("Average wait", a.mean_wait(), b.mean_wait()),
     count_line("Longest wait", a.longest_wait, b.longest_wait, unit: " s"),
-    mean_line("Average trip", a.mean_duration, b.mean_duration),
+    mean_line("Average trip", a.mean_duration(), b.mean_duration()),
     count_line("Complaints", a.complaints, b.complaints),
   ]
 }

@@ -1,6 +1,6 @@
 // The running figures over each tower, and a sentence that compares them.
 import ../rules/day { Side }
-import ../rules/waits { Period, Summary, count_unfinished, summarize }
+import ../rules/waits { Period, Summary, summarize }
 import ../rules/workday { day_end }
 import ../session
 import ../words
@@ -18,7 +18,7 @@ pub view Scoreboard(side: Side) {
     <dl>
       <div>
         <dt>"Average wait"</dt>
-        <dd>{@summary.map(it => words.mean_seconds(it.mean_wait)) else "–"}</dd>
+        <dd>{@summary.map(it => words.mean_seconds(it.mean_wait())) else "–"}</dd>
       </div>
       <div><dt>"Waiting now"</dt><dd>{@waiting.with_commas()}</dd></div>
       <div><dt>"Complaints"</dt><dd>{(@summary?.complaints else 0).with_commas()}</dd></div>
@@ -43,7 +43,7 @@ fn verdict() -> Text {
   (some(yours), some(unchanged)) =
     (today(:yours), today(:unchanged)) else return "Nobody has come in yet."
   span = if session.is_over { "Over the day" } else { "So far today" }
-  percent = words.percent_change(yours.mean_wait, unchanged.mean_wait) else 0
+  percent = words.percent_change(yours.mean_wait(), unchanged.mean_wait()) else 0
   if percent == 0 {
     return "{span}, the average wait is about the same in both towers."
   }
@@ -54,7 +54,7 @@ fn verdict() -> Text {
 fn unfinished_text() -> Text {
   if not session.is_over { return "" }
 
-  count = count_unfinished(session.study.day.yours)
+  count = today(:yours)?.unfinished else 0
   if count == 0 { "" } else { " {unfinished_sentence(count)}" }
 }
 

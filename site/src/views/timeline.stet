@@ -127,7 +127,7 @@ fn wait_points(tower: Tower) -> List<Point> {
   for slot in 0..slot_count {
     start = day_start + slot * slot_seconds
     summary = summarize(tower, start, start + slot_seconds) else continue
-    points.push(Point { slot, wait: summary.mean_wait })
+    points.push(Point { slot, wait: summary.mean_wait() })
   }
 
   points
