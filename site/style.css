@@ -25,6 +25,9 @@ h2 {
   text-transform: uppercase;
 }
 
+/* A question may quote a plan's name, which has to keep its spelling. */
+dialog.confirm h2 { color: inherit; font-size: 1rem; letter-spacing: 0; text-transform: none; overflow-wrap: anywhere }
+
 .panel {
   min-width: 0;
   padding: 0.875rem;

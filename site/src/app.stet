@@ -1,5 +1,6 @@
 // The page's frame.
 import icons { Icon }
+import widgets/dialog
 import widgets/shortcuts
 import widgets/toasts
 import widgets/tooltips
@@ -10,6 +11,7 @@ import ./views/findings { Findings }
 import ./views/help { Help }
 import ./views/plan { Plan }
 import ./views/scene { Scene }
+import ./views/shelf { Shelf }
 import ./views/timeline { Timeline }
 import ./views/transport { Transport }
 
@@ -44,11 +46,13 @@ view Page() {
     <aside class="panel controls" aria-label="Controls for your tower">
       <Controls/>
       <Plan/>
+      <Shelf/>
     </aside>
     <Scene/>
     <Timeline/>
     <aside class="panel findings" aria-label="Findings"><Findings/></aside>
     if @shows_help { <Help on.close={@shows_help = false}/> }
+    <dialog.ConfirmDialog/>
     <toasts.ToastList/>
     <tooltips.Tooltips/>
   </main>

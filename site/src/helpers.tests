@@ -1,4 +1,4 @@
-import test_tabs { BrowserTab, css, open_tab, wait }
+import test_tabs { BrowserTab, becomes_true, css, open_tab, wait }
 import ./rules/settings { Change }
 import ./rules/study { Study }
 import ./rules/tower { Tower }
@@ -60,4 +60,20 @@ pub fn move_clock(tab: BrowserTab, hours: Int, minutes: Int) {
 pub fn turn_off_all_day(tab: BrowserTab, letters: [Str]) {
   move_clock(tab, 7, 0)
   for letter in letters { tab.click("Car {letter}: Off") }
+}
+
+// Opens the page as `open_paused` does, once its saved plans have been read.
+pub fn open_with_plans() -> BrowserTab {
+  tab = open_paused()
+  expect becomes_true(5s, () => tab.count(css(".shelf[aria-busy=true]")) == 0)
+  tab
+}
+
+pub fn plan_names(tab: BrowserTab) -> List<Text> { tab.texts(css(".shelf .plan-name")) }
+
+// This leaves any refusal or question on the screen.
+pub fn save_as(tab: BrowserTab, name: Str) {
+  tab.click("Save as plan")
+  tab.type(css("dialog input"), name)
+  tab.press("enter")
 }
