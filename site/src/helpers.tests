@@ -77,3 +77,14 @@ pub fn save_as(tab: BrowserTab, name: Str) {
   tab.type(css("dialog input"), name)
   tab.press("enter")
 }
+
+pub fn list_of(tab: BrowserTab) -> List<Text> { tab.texts(css(".step")) }
+
+// Gives F to the movers from 8:00 to 10:00, and goes to 9:00.
+pub fn book_movers(tab: BrowserTab) {
+  move_clock(tab, 8, 0)
+  tab.click("Car F: Movers")
+  move_clock(tab, 10, 0)
+  tab.click("Car F: Run")
+  move_clock(tab, 9, 0)
+}

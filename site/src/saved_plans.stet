@@ -15,33 +15,49 @@ pub live all = @records.all.values().sorted_by(plan => text_order.sort_key(plan.
 
 pub type Outcome = saved | declined | refused(reason: Text)
 
-// Another tab may alter the plans while she's being asked, so each answer is checked afresh.
 pub fn save(name: Str, steps: [Step]) -> Outcome {
   if @records.is_unavailable { return :refused("This browser won't let the page store plans.") }
   if @is_loading { return :refused("Your plans are still loading. Try again in a moment.") }
 
   plan = SavedPlan { name: unicode.trim(name), steps }
-  var agreed: SavedPlan? = none
-  loop {
-    if refusal_of(plan, @records.all) is some(refusal) { return :refused(refusal_text(refusal)) }
-    taken = copy @records.all.get(key_of(plan.name)) else break
-    if taken == agreed { break }
-    is_sure = await dialog.confirm(
-      "Replace “{taken.name}”?",
-      detail: if agreed is none { "Your list will take the place of its changes." } else { altered_elsewhere },
-      accept: "Replace",
-      decline: "Keep it",
-      is_destructive: true,
-    )
-    if not is_sure { return :declined }
-    agreed = taken
-  }
+  key = key_of(plan.name)
+  if refusal_of(plan, @records.all) is some(refusal) { return :refused(refusal_text(refusal)) }
+  if not await may_lose(key, "Replace", "Your list will take its place.") { return :declined }
 
-  @records.set(key_of(plan.name), plan)
+  // Another tab may have used up the room while she was being asked.
+  if refusal_of(plan, @records.all) is some(refusal) { return :refused(refusal_text(refusal)) }
+  @records.set(key, plan)
   :saved
 }
 
-const altered_elsewhere = "Another tab has just changed this plan."
+pub action delete(name: Text) {
+  skip if running
+
+  key = key_of(name)
+  if await may_lose(key, "Delete", "It will go from every tab. Your list stays as it is.") {
+    @records.remove(key)
+  }
+}
+
+// Whether she agrees to lose the plan that has this key, if there is one. Her answer is about the
+// plan as it was when she was asked, so she's asked again if another tab has changed it since.
+fn may_lose(key: Str, verb: Str, detail: Str) -> Bool {
+  var agreed: SavedPlan? = none
+  loop {
+    plan = copy @records.all.get(key) else return true
+    if plan == agreed { return true }
+
+    is_sure = await dialog.confirm(
+      "{verb} “{plan.name}”?",
+      detail: if agreed is none { detail } else { "Another tab has just changed this plan." },
+      accept: verb,
+      decline: "Keep it",
+      is_destructive: true,
+    )
+    if not is_sure { return false }
+    agreed = plan
+  }
+}
 
 pub fn refusal_text(refusal: Refusal) -> Text {
   match refusal {

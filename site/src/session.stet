@@ -139,6 +139,11 @@ pub fn replace_steps(take steps: List<Step>) {
   @study.replace_steps(steps)
 }
 
+pub fn open(steps: [Step]) {
+  if steps != @study.steps { @picked_decision = none }
+  @study.open(steps)
+}
+
 pub fn remove_step(place: Int) {
   var steps = @study.steps
   _ = steps.remove(place)

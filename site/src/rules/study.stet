@@ -110,6 +110,15 @@ pub fn Study.replace_steps(edit self, steps: [Step]) {
   @go_to(now)
 }
 
+// Replaces the steps with a plan's, unless they're the same already.
+pub fn Study.open(edit self, steps: [Step]) {
+  claim if is_in_order(steps) { @steps == steps }
+  claim @day.now() == old @day.now() and @day.trips == old @day.trips
+  claim if steps == old @steps { identical(self, old self) } else { @earlier_steps == some(old @steps) }
+
+  if steps != @steps { @replace_steps(steps) }
+}
+
 // Takes back the latest replacement of the steps.
 pub fn Study.bring_back(edit self) {
   claim @steps == (old @earlier_steps else old @steps) and @earlier_steps is none

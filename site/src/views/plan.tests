@@ -1,6 +1,6 @@
 import random
 import test_tabs { BrowserTab, css }
-import ../helpers { clock_of, mean, move_clock, open_paused, time_in, waits_in }
+import ../helpers { book_movers, clock_of, mean, move_clock, open_paused, time_in, waits_in }
 import ../rules/study { Study }
 import ../rules/workday { trips_for }
 
@@ -246,14 +246,9 @@ test "a change takes effect even if it can't be saved" {
 
 const movers_list: List<Text> = ["8:00 F goes to the movers", "10:00 F runs as usual (to come)"]
 
-// Gives F to the movers from 8:00 to 10:00, and goes to 9:00.
 fn open_with_movers() -> BrowserTab {
   tab = open_paused()
-  move_clock(tab, 8, 0)
-  tab.click("Car F: Movers")
-  move_clock(tab, 10, 0)
-  tab.click("Car F: Run")
-  move_clock(tab, 9, 0)
+  book_movers(tab)
   tab
 }
 

@@ -1,4 +1,5 @@
-// The saved plans, and the way to add one.
+// The saved plans, with ways to add, open and delete them.
+import icons { Icon }
 import widgets/dialog
 import widgets/toasts
 import ../rules/plans { longest_name }
@@ -31,7 +32,23 @@ pub view Shelf() {
     }
     <ul>
       for plan in saved_plans.all key plan.name {
-        <li><span class="plan-name">{plan.name}</span></li>
+        <li>
+          <span class="plan-name">{plan.name}</span>
+          <button
+            class="small ghost"
+            aria-label="Open {plan.name}"
+            on.click={session.open(plan.steps)}
+          >
+            "Open"
+          </button>
+          <button
+            class="small ghost icon"
+            aria-label="Delete {plan.name}"
+            on.click={saved_plans.delete(plan.name)}
+          >
+            <Icon name={icons.trash_2}/>
+          </button>
+        </li>
       }
     </ul>
     if @is_naming { <NameDialog on.close={@is_naming = false}/> }

@@ -1,5 +1,6 @@
-import test_tabs { becomes_true, css, role, wait }
-import ../helpers { open_with_plans, plan_names, save_as }
+import random
+import test_tabs { BrowserTab, becomes_true, css, role, wait }
+import ../helpers { book_movers, clock_of, list_of, open_with_plans, plan_names, save_as }
 
 with test_tabs
 
@@ -74,4 +75,161 @@ test "the page says so if a plan couldn't be stored, and the others are kept" {
   save_as(tab, "Lost")
   expect becomes_true(5s, () => tab.has_text(css(".shelf [role=alert]"), "couldn't store"))
   expect plan_names(open_with_plans()) == ["Kept"]
+}
+
+fn delete(tab: BrowserTab, name: Str) {
+  tab.click("Delete {name}")
+  tab.click("Delete")
+}
+
+fn comes_to_show(tab: BrowserTab, names: List<Text>) -> Bool {
+  becomes_true(5s, () => plan_names(tab) == names)
+}
+
+test "a plan keeps the changes still to come, and outlasts her edits and the tab" {
+  first = open_with_plans()
+  book_movers(first)
+  save_as(first, "Movers")
+  first.click("Apply from 7:00")
+  first.click("Undo all")
+  first.close()
+
+  tab = open_with_plans()
+  expect list_of(tab).is_empty() and plan_names(tab) == ["Movers"]
+  tab.type("Weekday", "Tuesday")
+  tab.click("Open Movers")
+  expect list_of(tab) == ["8:00 F goes to the movers", "10:00 F runs as usual (to come)"]
+  expect clock_of(tab) == "8:35:00" and tab.value("Weekday") == "tuesday"
+  tab.click("Bring back")
+  expect list_of(tab).is_empty()
+}
+
+test "opening the list that she already has changes nothing, not even the offer" {
+  tab = open_with_plans()
+  tab.click("Lobby keypads")
+  save_as(tab, "Keypads")
+  tab.click(css(".log li:first-child button"))
+  tab.click("Open Keypads")
+  expect not tab.is_visible("Bring back") and tab.is_visible("Latest")
+
+  tab.click("Car A: Off")
+  tab.click("Open Keypads")
+  expect list_of(tab) == ["8:35 Lobby keypads"] and not tab.is_visible("Latest")
+  tab.click("Open Keypads")
+  tab.click("Bring back")
+  expect list_of(tab) == ["8:35 Lobby keypads", "8:35 A goes out of service"]
+}
+
+test "with eight plans she can replace one, and save a ninth once one is deleted" {
+  tab = open_with_plans()
+  tab.click("Lobby keypads")
+  for number in 1..=9 { save_as(tab, "P{number}") }
+  expect tab.texts(css("dialog [role=alert]"))
+    == ["You can keep only 8 plans. Delete one first, or use its name to replace it."]
+  tab.click("Cancel")
+  save_as(tab, "p3")
+  tab.click("Replace")
+  tab.click("Delete P5")
+  tab.click("Keep it")
+  expect plan_names(tab) == ["P1", "P2", "p3", "P4", "P5", "P6", "P7", "P8"]
+
+  delete(tab, "P5")
+  save_as(tab, "P9")
+  expect plan_names(tab) == ["P1", "P2", "p3", "P4", "P6", "P7", "P8", "P9"]
+}
+
+test "tabs share their plans, and each keeps its own list" {
+  (first, second) = (open_with_plans(), open_with_plans())
+  first.click("Lobby keypads")
+  save_as(first, "Keypads")
+  second.click("Park three cars in the lobby")
+  save_as(second, "Lobby")
+  for tab in [first, second] { expect comes_to_show(tab, ["Keypads", "Lobby"]) }
+
+  delete(second, "Keypads")
+  expect comes_to_show(first, ["Lobby"]) and list_of(first) == ["8:35 Lobby keypads"]
+  expect list_of(second) == ["A", "B", "C"].map(car => "8:35 {car} parks at the lobby")
+}
+
+test "she's asked again if another tab changes the plan while she's being asked" {
+  verb = each("Replace", "Delete")
+  (first, second) = (open_with_plans(), open_with_plans())
+  first.click("Lobby keypads")
+  save_as(first, "Mine")
+  if verb == "Replace" { save_as(first, "Mine") } else { first.click("Delete Mine") }
+  expect comes_to_show(second, ["Mine"])
+  second.click("Car A: Off")
+  save_as(second, "MINE")
+  second.click("Replace")
+  expect comes_to_show(first, ["MINE"])
+
+  first.click(verb)
+  expect first.is_visible("Another tab has just changed this plan.")
+  first.click("Keep it")
+  third = open_with_plans()
+  third.click("Open MINE")
+  expect list_of(third) == ["8:35 A goes out of service"]
+}
+
+test "agreeing to replace a plan that has since gone doesn't make a ninth" {
+  (first, second) = (open_with_plans(), open_with_plans())
+  for tab in [first, second] { tab.click("Lobby keypads") }
+  for number in [1, 2, 3, 4, 5, 6, 7, 8, 1] { save_as(first, "P{number}") }
+  expect becomes_true(5s, () => plan_names(second).size == 8)
+  delete(second, "P1")
+  save_as(second, "P9")
+  names = List.filled_by(8, i => "P{i + 2}")
+  expect comes_to_show(first, names)
+
+  first.click("Replace")
+  expect first.has_text(css("dialog [role=alert]"), "only 8 plans") and plan_names(first) == names
+}
+
+test "a damaged plan is left out, and takes no other with it" {
+  tab = open_with_plans()
+  sound = `{"name":"Sound","steps":[{"time":28800,"change":{"duty":[5,{"parked":9}]}}]}`
+  tab.store_file("plans/sound", sound.bytes)
+  tab.store_file("plans/damaged", sound.replace("Sound", "Damaged").replace("[5", "[6").bytes)
+  expect comes_to_show(tab, ["Sound"])
+  tab.click("Open Sound")
+  expect list_of(tab) == ["8:00 F parks at floor 9"]
+}
+
+type Move = save | decline | delete | open | alter | undo | reload
+
+test "whatever she does in two tabs, a plan changes only when she replaces or deletes it" {
+  set_time_limit(5m)
+  tabs = [open_with_plans(), open_with_plans()]
+  var dice = random.new(2), model = Map<Text, List<Text>>()
+  for round in 0..6 * Move.all.size {
+    (tab, name) = (tabs[dice.below(2)], ["A", "B", "C"][dice.below(3)])
+    tab.press("d")
+    match Move.all[round % Move.all.size] {
+      :save => {
+        save_as(tab, name)
+        if model.has(name) { tab.click("Replace") }
+        model[name] = list_of(tab)
+      }
+      :decline => if model.has(name) {
+        save_as(tab, name)
+        for button in ["Keep it", "Cancel"] { tab.click(button) }
+      }
+      :delete => if model.swap_remove(name) is not none { delete(tab, name) }
+      :open => if model.has(name) { tab.click("Open {name}") }
+      :alter => tab.click("Car {name}: Off")
+      :undo => tab.click("Undo all")
+      :reload => {
+        tab.reload()
+        tab.click("Pause")
+      }
+    }
+
+    // The other tab has to have heard of a replacement, which doesn't show in the names.
+    wait(1s)
+    for other in tabs { expect comes_to_show(other, model.keys().sorted()) }
+    for saved_name, steps in model {
+      tab.click("Open {saved_name}")
+      expect list_of(tab) == steps
+    }
+  }
 }
