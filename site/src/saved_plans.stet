@@ -16,8 +16,13 @@ pub live all = @records.all.values().sorted_by(plan => text_order.sort_key(plan.
 pub type Outcome = saved | declined | refused(reason: Text)
 
 pub fn save(name: Str, steps: [Step]) -> Outcome {
-  if @records.is_unavailable { return :refused("This browser won't let the page store plans.") }
-  if @is_loading { return :refused("Your plans are still loading. Try again in a moment.") }
+  if @records.is_unavailable {
+    return :refused("This browser won't let the page store plans.")
+  }
+
+  if @is_loading {
+    return :refused("Your plans are still loading. Try again in a moment.")
+  }
 
   plan = SavedPlan { name: unicode.trim(name), steps }
   key = key_of(plan.name)

@@ -7,7 +7,7 @@ import ./rules/day { Side }
 import ./rules/settings { Change }
 import ./rules/step { Step }
 import ./rules/study { Study }
-import ./rules/workday { day_end, hour, minute, trips_for }
+import ./rules/workday { Weekday, day_end, hour, minute, trips_for }
 
 // How many simulated seconds pass in a real one.
 pub const speeds: List<Int> = [1, 10, 60, 300]
@@ -20,17 +20,6 @@ pub table Finding | label: Str {
   waits           | "Waits"
   complaints      | "Complaints"
 }
-
-// Each has the same tenants, who come and go at different times.
-pub table Weekday | label: Str {
-  monday          | "Monday"
-  tuesday         | "Tuesday"
-  wednesday       | "Wednesday"
-  thursday        | "Thursday"
-  friday          | "Friday"
-}
-
-Weekday is Json
 
 // All that she has made. The rest of a study can be worked out from it.
 data Work { weekday: Weekday = :monday, steps: List<Step> = [] }

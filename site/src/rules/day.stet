@@ -42,6 +42,7 @@ spec fn is_in_order(trips: [Trip]) -> Bool {
 pub fn Day.new(trips: List<Trip>, start: Int) -> Day {
   require trips.all(trip => trip.time >= start)
   claim is_permutation(result.trips, trips)
+  claim result.trips == trips.sorted_by(trip => trip.time)
   claim if is_in_order(trips) { result.trips == trips }
   claim identical(result.yours, Tower(start)) and identical(result.unchanged, Tower(start))
 

@@ -30,6 +30,7 @@ pub fn Study.new(trips: List<Trip>, steps: [Step] = []) -> Study {
   claim is_permutation(result.steps, steps)
   claim if is_in_order(steps) { result.steps == steps }
   claim is_permutation(result.day.trips, trips)
+  claim result.day.trips == trips.sorted_by(trip => trip.time)
 
   from_start(trips, steps.sorted_by(step => step.time), none)
 }
@@ -114,7 +115,11 @@ pub fn Study.replace_steps(edit self, steps: [Step]) {
 pub fn Study.open(edit self, steps: [Step]) {
   claim if is_in_order(steps) { @steps == steps }
   claim @day.now() == old @day.now() and @day.trips == old @day.trips
-  claim if steps == old @steps { identical(self, old self) } else { @earlier_steps == some(old @steps) }
+  claim if steps == old @steps {
+    identical(self, old self)
+  } else {
+    @earlier_steps == some(old @steps)
+  }
 
   if steps != @steps { @replace_steps(steps) }
 }
@@ -133,6 +138,7 @@ pub fn Study.bring_back(edit self) {
 // Runs the day up to the present again, with other people and the same changes.
 pub fn Study.replace_trips(edit self, trips: List<Trip>) {
   claim is_permutation(@day.trips, trips)
+  claim @day.trips == trips.sorted_by(trip => trip.time)
   claim @day.now() == old @day.now() and @steps == old @steps
   claim @earlier_steps == old @earlier_steps
 

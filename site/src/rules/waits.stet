@@ -36,7 +36,7 @@ spec fn waited(journey: Journey, now: Int) -> Int {
   }
 }
 
-spec fn sums_up(summary: Summary?, journeys: [Journey], now: Int) -> Bool {
+pub spec fn sums_up(summary: Summary?, journeys: [Journey], now: Int) -> Bool {
   figures = summary else return journeys.is_empty()
   figures.trips == journeys.size
     and figures.total_wait == journeys.sum(journey => waited(journey, now))

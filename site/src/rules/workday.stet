@@ -1,4 +1,5 @@
 // Invents a day's trips for the tenants. A seed always gives the same day.
+import json { Json }
 import random
 import ./building { Floor, Trip, lobby, top_floor }
 
@@ -12,6 +13,17 @@ pub const population = people_per_floor * top_floor
 
 const share_with_a_meeting = 0.2
 const share_lunching_out = 0.55
+
+// Each has the same tenants, who come and go at different times.
+pub table Weekday | label: Str {
+  monday          | "Monday"
+  tuesday         | "Tuesday"
+  wednesday       | "Wednesday"
+  thursday        | "Thursday"
+  friday          | "Friday"
+}
+
+Weekday is Json
 
 // A time at which someone sets off, and the floor that they set off for.
 type Errand { time: Int, to: Floor }

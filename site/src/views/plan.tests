@@ -2,7 +2,7 @@ import random
 import test_tabs { BrowserTab, css }
 import ../helpers { book_movers, clock_of, mean, move_clock, open_paused, time_in, waits_in }
 import ../rules/study { Study }
-import ../rules/workday { trips_for }
+import ../rules/workday { Weekday, trips_for }
 
 with test_tabs
 
@@ -200,7 +200,7 @@ test "whatever she did last, a reload gives back the same weekday, changes and w
     match Edit.all[round % Edit.all.size] {
       :duty => tab.click("Car B: {["Run", "Park", "Movers", "Off"][dice.below(4)]}")
       :method => tab.press("d")
-      :weekday => tab.type("Weekday", session.Weekday.all[dice.below(5)].label)
+      :weekday => tab.type("Weekday", Weekday.all[dice.below(5)].label)
       :undo => tab.click(css(".plan li:first-child button"))
       :undo_all => tab.click("Undo all")
       :apply_from_start => tab.click("Apply from 7:00")
@@ -312,7 +312,7 @@ test "any button that alters her list can be taken back, until she changes it or
       match detour {
         :nothing => {}
         :clock => for minutes in [7 * 60, 8 * 60 + 20, time / 60] { move_clock(tab, 0, minutes) }
-        :weekday => tab.type("Weekday", session.Weekday.all[weekday].label)
+        :weekday => tab.type("Weekday", Weekday.all[weekday].label)
         :idle_change => tab.click("Car F: Run")
         :real_change => tab.press("d")
         :reload => {

@@ -1,6 +1,7 @@
 // The clock, and the buttons that run it.
 import icons { Icon }
-import ../session { Weekday }
+import ../rules/workday { Weekday }
+import ../session
 import ../words
 
 pub view Transport() {
