@@ -17,7 +17,7 @@ h1 { font-size: 1.125rem }
 
 .controls { grid-area: controls; display: flex; flex-direction: column; gap: 1rem; overflow-y: auto }
 .findings { grid-area: findings; padding-top: 0.25rem; overflow-y: auto; scrollbar-width: thin }
-.about { justify-self: end }
+.more { display: flex; justify-content: space-between; gap: 0.5rem }
 
 @media (width < 75rem) {
   main {
@@ -29,11 +29,15 @@ h1 { font-size: 1.125rem }
 }
 
 @media (width < 62rem) {
-  header { display: grid; grid-template: "title about" "transport transport" / 1fr auto }
+  header { display: grid; grid-template: "title more" "transport transport" / 1fr auto }
   header > :global(.transport) { grid-area: transport }
 }
 
 @media (width < 44rem) {
   main { grid-template: "header" "scene" "timeline" "controls" "findings" / minmax(0, 1fr) }
+  header { grid-template: "title about" "transport transport" "compare compare" / 1fr auto }
+  .more { display: contents }
+  .about { grid-area: about }
+  .compare { grid-area: compare }
   h1 { font-size: 1rem }
 }

@@ -6,6 +6,7 @@ import widgets/toasts
 import widgets/tooltips
 import ./keys { Shortcut }
 import ./session
+import ./views/comparison { Comparison }
 import ./views/controls { Controls }
 import ./views/findings { Findings }
 import ./views/help { Help }
@@ -18,8 +19,17 @@ import ./views/transport { Transport }
 view Page() {
   var listener = shortcuts.Listener()
   var shows_help = false
+  var is_comparing = false
+
+  fn compare() {
+    session.pause()
+    @is_comparing = true
+  }
 
   fn run(shortcut: Shortcut) {
+    // A key can get past the comparison's dialog, from a toast that's showing above it.
+    if @is_comparing { return }
+
     match shortcut {
       :play_or_pause => session.play_or_pause()
       :step => session.step()
@@ -39,9 +49,14 @@ view Page() {
         <h1>"Elevator Bank Console"</h1>
       </div>
       <Transport/>
-      <button class="ghost about" on.click={@shows_help = true}>
-        <Icon name={icons.info}/>"How it works"
-      </button>
+      <div class="more">
+        <button class="compare" on.click={compare()}>
+          <Icon name={icons.calendar_days}/>"Compare the week"
+        </button>
+        <button class="ghost about" on.click={@shows_help = true}>
+          <Icon name={icons.info}/>"How it works"
+        </button>
+      </div>
     </header>
     <aside class="panel controls" aria-label="Controls for your tower">
       <Controls/>
@@ -52,6 +67,7 @@ view Page() {
     <Timeline/>
     <aside class="panel findings" aria-label="Findings"><Findings/></aside>
     if @shows_help { <Help on.close={@shows_help = false}/> }
+    if @is_comparing { <Comparison on.close={@is_comparing = false}/> }
     <dialog.ConfirmDialog/>
     <toasts.ToastList/>
     <tooltips.Tooltips/>

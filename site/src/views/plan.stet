@@ -89,7 +89,7 @@ view BringBack() {
   }
 }
 
-fn change_text(change: Change) -> Text {
+pub fn change_text(change: Change) -> Text {
   match change {
     :method(method) => method.label
     :duty(car, :ordinary) => "{words.letter(car)} runs as usual"

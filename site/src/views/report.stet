@@ -21,13 +21,7 @@ pub view Report() {
   live table = data_table.table(lines_for(@yours, @unchanged), line => line.measure, @columns)
 
   <div class="report">
-    <select aria-label="Part of the day" value={edit @period}>
-      for choice in Period.all {
-        <option value={choice.name}>
-          "{choice.label}, {words.clock(choice.start)} to {words.clock(choice.end)}"
-        </option>
-      }
-    </select>
+    <PeriodChoice period={@period} on.choose={@period = value}/>
     <data_table.Table
       table={@table}
       label="Waits in the two towers"
@@ -53,9 +47,21 @@ pub view Report() {
   </div>
 }
 
-view Change(percent: Int) {
+pub view PeriodChoice(period: Period, on.choose: Period) {
+  <select aria-label="Part of the day" value={period} on.change={on.choose(value)}>
+    for choice in Period.all {
+      <option value={choice.name}>
+        "{choice.label}, {words.clock(choice.start)} to {words.clock(choice.end)}"
+      </option>
+    }
+  </select>
+}
+
+pub view Change(percent: Int) {
+  sign = if percent < 0 { "−" } else if percent > 0 { "+" } else { "" }
+
   <span class="badge" class.success={percent < 0} class.danger={percent > 0}>
-    "{if percent < 0 { "−" } else { "+" }}{percent.abs().with_commas()}%"
+    "{sign}{percent.abs().with_commas()}%"
   </span>
 }
 

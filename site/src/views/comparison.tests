@@ -1,0 +1,180 @@
+import test_tabs { BrowserTab, becomes_true, css, role, wait }
+import ../helpers {
+  clock_of, list_of, move_clock, open_with_plans, save_as, book_movers, turn_off_all_day,
+}
+
+with test_tabs
+
+// Saves these plans with their changes at 7:00, and leaves her list empty.
+fn open_with(names: [Str]) -> BrowserTab {
+  tab = open_with_plans()
+  move_clock(tab, 7, 0)
+  for name in names {
+    tab.click(match name {
+      "Keypads" => "Lobby keypads"
+      "Lobby" => "Park three cars in the lobby"
+      else => "Keypads, with only five cars"
+    })
+
+    save_as(tab, name)
+    tab.click("Undo all")
+  }
+
+  move_clock(tab, 8, 35)
+  tab
+}
+
+fn sentence(tab: BrowserTab) -> Text { tab.texts(css(".fewest")).join("") }
+
+fn finish(tab: BrowserTab) { expect becomes_true(10s, () => sentence(tab) != "") }
+
+fn compare(tab: BrowserTab) {
+  tab.click("Compare the week")
+  finish(tab)
+}
+
+fn names(tab: BrowserTab) -> List<Text> { tab.texts(css(".weeks .row-name")) }
+
+const headings: List<Text> = [
+  "Plan", "Mon", "Tue", "Wed", "Thu", "Fri", "Week", "Average trip", "Longest wait", "Complaints",
+  "Days better, worse", "Unfinished at 19:00",
+]
+
+// What's under one heading, from the top row down.
+fn column(tab: BrowserTab, heading: Str) -> List<Text> {
+  place = tab.texts(css(".weeks thead th")).find(heading) else panic("no such heading")
+  tab.texts(css(".weeks tbody tr > :nth-child({place + 1})"))
+}
+
+const lunch = "Lunch, 11:30 to 14:30"
+const no_winner = "No plan draws fewer complaints than the unchanged tower."
+
+test "three plans are compared over the whole day, over lunch and over the evening" {
+  set_time_limit(5m)
+  tab = open_with(["Keypads", "Lobby", "Five cars"])
+  compare(tab)
+  expect sentence(tab) == "Fewest complaints: Keypads, with 48 against 1,911 unchanged."
+  expect tab.texts(css(".weeks thead th")) == headings[..11]
+  expect tab.texts(css(".weeks tbody tr")) == [
+    "Keypads 1 change 15.4 s −48% 15.6 s −25% 15.1 s −33% 15.3 s −26% 15.3 s −11% 15.3 s −31% 46.4 s 80 s 48 5, 0",
+    "Lobby 3 changes 15.8 s −47% 17.7 s −15% 15.9 s −29% 15.0 s −28% 13.0 s −24% 15.5 s −30% 52.0 s 109 s 421 5, 0",
+    "Five cars 2 changes 19.0 s −36% 18.8 s −10% 20.1 s −11% 18.1 s −13% 17.8 s +4% 18.8 s −15% 52.0 s 148 s 479 4, 1",
+    "Unchanged No changes 29.6 s 20.8 s 22.5 s 20.8 s 17.1 s 22.2 s 59.5 s 208 s 1,911",
+  ]
+  tab.click("2 changes in Five cars")
+  expect tab.texts(css(".weeks li")) == ["7:00 Lobby keypads", "7:00 F goes out of service"]
+
+  tab.type("Part of the day", lunch)
+  expect names(tab) == ["Lobby", "Keypads", "Unchanged", "Five cars"]
+  expect column(tab, "Complaints") == ["5", "5", "6", "100"]
+  expect column(tab, "Week") == ["12.2 s −13%", "16.4 s +18%", "14.0 s", "19.1 s +37%"]
+  expect column(tab, "Days better, worse")[1] == "0, 5"
+  expect sentence(tab) == "Fewest complaints: Lobby, with 5 against 6 unchanged."
+
+  tab.type("Part of the day", "Evening rush, 16:00 to 19:00")
+  expect names(tab) == ["Unchanged", "Keypads", "Lobby", "Five cars"]
+  expect column(tab, "Complaints") == ["23", "23", "23", "266"] and sentence(tab) == no_winner
+  expect column(tab, "Week")[..3] == ["18.0 s", "18.0 s 0%", "18.0 s 0%"]
+  expect column(tab, "Days better, worse")[1] == "0, 0"
+
+  tab.click("Close")
+  expect clock_of(tab) == "8:35:00" and tab.value("Weekday") == "monday"
+  expect tab.is_visible("Bring back")
+}
+
+test "a plan's changes are run at their own times, and her list has no row while it's the same" {
+  set_time_limit(3m)
+  tab = open_with_plans()
+  book_movers(tab)
+  save_as(tab, "Movers")
+  compare(tab)
+  expect names(tab) == ["Unchanged", "Movers"] and column(tab, "Mon")[1].starts_with("52.5 s ")
+  expect column(tab, "Week")[1] == "48.2 s +117%" and column(tab, "Complaints")[1] == "3,716"
+}
+
+test "a row that has been run isn't waited for again, and never has an earlier list's figures" {
+  set_time_limit(5m)
+  tab = open_with(["Keypads"])
+  compare(tab)
+  tab.click("Close")
+  tab.click("Lobby keypads")
+  tab.click("Compare the week")
+  expect names(tab) == ["Keypads", "Unchanged", "Your changes"] and sentence(tab) == ""
+  expect column(tab, "Complaints") == ["48", "1,911", "…"]
+  expect tab.texts(css(".progress")) == ["Running the week: 10 of 15 days done"]
+  finish(tab)
+  expect names(tab) == ["Your changes", "Keypads", "Unchanged"] and tab.count(css(".progress")) == 0
+  expect column(tab, "Complaints") == ["38", "48", "1,911"]
+  expect column(tab, "Week")[0].starts_with("15.2 s ")
+
+  for (answer, rows, complaints) in [
+    ("Keep it", "Your changes, Keypads, Unchanged", "38 48 1,911"),
+    ("Replace", "KEYPADS, Unchanged", "38 1,911"),
+  ] {
+    tab.click("Close")
+    save_as(tab, " KEYPADS ")
+    tab.click(answer)
+    if answer == "Keep it" { tab.click("Cancel") }
+    tab.click("Compare the week")
+    expect names(tab).join(", ") == rows and column(tab, "Complaints").join(" ") == complaints
+  }
+
+  // Another tab replaces the plan while she's looking at it.
+  other = open_with_plans()
+  other.click("Park three cars in the lobby")
+  save_as(other, "keypads")
+  always(
+    () => names(tab).find("keypads").map(place => column(tab, "Complaints")[place]) != "38",
+    () => {
+      other.click("Replace")
+      expect becomes_true(10s, () => names(tab).has("keypads") and sentence(tab) != "")
+    },
+  )
+  expect names(tab) == ["Your changes", "keypads", "Unchanged"]
+}
+
+test "she can leave a slow week at once, and its average is over trips and not days" {
+  set_time_limit(5m)
+  tab = open_with_plans()
+  turn_off_all_day(tab, ["A", "B", "C", "D", "E"])
+  tab.click("Compare the week")
+  expect tab.texts(css(".progress")) == ["Running the week: 0 of 10 days done"]
+  expect column(tab, "Mon") == ["…", "…"]
+  tab.press("escape")
+  expect tab.count(role(:dialog)) == 0 and tab.is_focused("Compare the week")
+
+  compare(tab)
+  expect names(tab) == ["Unchanged", "Your changes"] and sentence(tab) == no_winner
+  expect column(tab, "Week")[1].starts_with("3,570.6 s ")
+  expect column(tab, "Longest wait")[1] == "13,632 s" and column(tab, "Complaints")[1] == "21,100"
+  expect tab.texts(css(".weeks thead th")) == headings
+  expect tab.texts(css(".weeks tbody tr"))[1].ends_with("21,100 0, 5 9")
+  tab.type("Part of the day", lunch)
+  expect tab.texts(css(".weeks thead th")) == headings[..11]
+}
+
+test "comparing pauses the clock, and nothing that she does there alters the page behind" {
+  set_time_limit(3m)
+  tab = open_with_plans()
+  tab.type("Weekday", "Thursday")
+  tab.click("Waits")
+
+  // This leaves an offer of "Bring back", and a toast that says why there's nothing to save.
+  for button in ["Car A: Off", "Undo all", "Save as plan"] { tab.click(button) }
+  before = (clock_of(tab), tab.texts(css(".scene, .controls, .findings")))
+  tab.click("Play")
+  compare(tab)
+  tab.type(css("dialog select"), lunch)
+  for key in ["d", "p", "s", "?"] {
+    tab.press_in("Close", key)
+    tab.press_in(css(".toast:last-child button"), key)
+  }
+
+  wait(1s)
+  tab.click("Close")
+  expect (clock_of(tab), tab.texts(css(".scene, .controls, .findings"))) == before
+  expect tab.is_visible("Play") and tab.count(role(:dialog)) == 0
+  expect tab.value("Weekday") == "thursday" and tab.value("Part of the day") == "whole_day"
+  tab.click("Bring back")
+  expect list_of(tab) == ["8:35 A goes out of service"]
+}

@@ -1,0 +1,11 @@
+.weeks :global(th), .weeks :global(th *) { white-space: normal }
+.row-name { overflow-wrap: anywhere; white-space: pre-wrap }
+p, details { font-size: 0.8125rem; font-weight: 400 }
+details { margin: 0; padding: 0; border: 0 }
+summary { padding: 0; color: var(--muted-foreground); font-weight: 400 }
+ol { padding: 0; list-style: none }
+.wait { display: inline-grid; justify-items: end; gap: 0.125rem }
+
+@media (width < 40rem) {
+  .wait { display: inline-flex; align-items: center; gap: 0.5rem }
+}
