@@ -7,7 +7,8 @@ import ./rules/day { Side }
 import ./rules/settings { Change }
 import ./rules/step { Step }
 import ./rules/study { Study }
-import ./rules/workday { Weekday, day_end, hour, minute, trips_for }
+import ./rules/waits { Period }
+import ./rules/workday { Weekday, day_end, day_start, hour, minute, trips_for }
 
 // How many simulated seconds pass in a real one.
 pub const speeds: List<Int> = [1, 10, 60, 300]
@@ -41,6 +42,7 @@ pub var lag = 0.0
 pub var jumps = 0
 
 pub var finding = Finding.reasoning
+pub var period = Period.whole_day
 pub var inspected_side = Side.yours
 
 // A place in that tower's log. While it's none, the inspector follows the latest decision.
@@ -150,7 +152,24 @@ pub fn set_weekday(chosen: Weekday) {
   @study.replace_trips(trips_for(Int(chosen)))
 }
 
-pub fn show(chosen: Finding) { @finding = chosen }
+// The Waits tab starts on the whole day each time that she comes to it.
+pub fn show(chosen: Finding) {
+  if chosen != @finding { @period = :whole_day }
+  @finding = chosen
+}
+
+pub fn set_period(chosen: Period) { @period = chosen }
+
+// Shows the day behind one figure of the comparison. Going back to its start first means that it's
+// run just once.
+pub fn show_waits(steps: [Step], on_day: Weekday, part: Period) {
+  go_to(day_start)
+  open(steps)
+  set_weekday(on_day)
+  go_to(day_end)
+  @finding = :waits
+  @period = part
+}
 
 // This pauses, so that the picture stays as it is while she reads.
 pub fn inspect(side: Side, decision: Int) {

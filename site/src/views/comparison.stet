@@ -29,6 +29,12 @@ pub view Comparison(on.close) {
     @days.keys().filter(((steps, day)) => not @runs.any(it => it.is_of(steps, day)))
   live is_done = @days_to_run.is_empty() and not saved_plans.is_loading
 
+  fn show_day(steps: [Step], weekday: Weekday) {
+    session.show_waits(steps, weekday, @period)
+    on.close()
+    Window.focus("report")
+  }
+
   <dialog.Dialog class="comparison" aria-label="The week compared" on.close={on.close()}>
     <div class="content" tabindex="-1" autofocus>
       <div class="heading">
@@ -53,12 +59,13 @@ pub view Comparison(on.close) {
           </label>
         }
       </div>
-      <WeekTable rows={@rows}/>
+      <WeekTable rows={@rows} on.choose={show_day(value.0, value.1)}/>
       <p class="muted">
         if @rows.size == 1 {
           "Make some changes or save a plan, and they'll be compared here. "
         }
-        "The days and the week give the average wait, and its percentage against the unchanged tower."
+        "The days and the week give the average wait, and its percentage against the unchanged tower. "
+        "Choose a day's figure to open that row's changes on that day."
       </p>
     </div>
     for (steps, weekday) in @days_to_run key (steps, weekday) {

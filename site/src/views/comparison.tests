@@ -178,3 +178,97 @@ test "comparing pauses the clock, and nothing that she does there alters the pag
   tab.click("Bring back")
   expect list_of(tab) == ["8:35 A goes out of service"]
 }
+
+// The button of one row's figure, where Monday is 0.
+fn figure(tab: BrowserTab, name: Str, day: Int) -> Text {
+  place = names(tab).find(name) else panic("no such row")
+  css(".weeks tbody tr:nth-child({place + 1}) > :nth-child({day + 2}) button")
+}
+
+// The Waits tab's average waits, in her tower and in the other.
+fn average_waits(tab: BrowserTab) -> List<Text> { tab.texts(css(".report tbody td"))[4..6] }
+
+test "choosing a figure opens its list on that day at 19:00, and can be taken back" {
+  set_time_limit(5m)
+  tab = open_with(["Five cars"])
+  tab.click("Car F: Movers")
+  compare(tab)
+  tab.type("Part of the day", lunch)
+  tab.press_in(figure(tab, "Five cars", 4), "enter")
+  expect tab.count(role(:dialog)) == 0 and tab.is_focused(css(".report"))
+  expect tab.value("Weekday") == "friday" and clock_of(tab) == "19:00:00"
+  expect list_of(tab) == ["7:00 Lobby keypads", "7:00 F goes out of service"]
+  expect tab.value("Part of the day") == "lunch"
+  expect average_waits(tab)[0].ends_with(" 18.8 s") and average_waits(tab)[1] == "14.6 s"
+  tab.click("Bring back")
+  expect list_of(tab) == ["8:35 F goes to the movers"] and tab.value("Weekday") == "friday"
+
+  // Her own list is the same already, so there's nothing to bring back.
+  compare(tab)
+  tab.click(figure(tab, "Your changes", 1))
+  expect tab.value("Weekday") == "tuesday" and not tab.is_visible("Bring back")
+  compare(tab)
+  tab.click(figure(tab, "Unchanged", 0))
+  expect list_of(tab).is_empty() and average_waits(tab) == ["29.6 s", "29.6 s"]
+  expect tab.value("Part of the day") == "whole_day" and tab.is_visible("Bring back")
+}
+
+test "each weekday's figure is the one that the Waits tab gives, in each part of the day" {
+  set_time_limit(5m)
+  tab = open_with_plans()
+  book_movers(tab)
+  tab.click("Lobby keypads")
+  move_clock(tab, 12, 10)
+  tab.click("Car A: Off")
+  compare(tab)
+  parts = tab.texts(css("dialog option"))
+  var shown = List<List<Text>>()
+  for part in parts {
+    tab.type("Part of the day", part)
+    for day in 0..5 {
+      // Here the percentage comes second, and it's shown even if it's 0.
+      (seconds, percent) = tab.texts(figure(tab, "Your changes", day))[0].cut_text(" s ")
+      yours = if percent is some(text) and text != "0%" {
+        "{text} {seconds} s"
+      } else {
+        "{seconds} s"
+      }
+
+      shown.push([yours, tab.texts(figure(tab, "Unchanged", day))[0]])
+    }
+  }
+
+  tab.click("Close")
+  tab.click("Waits")
+  move_clock(tab, 19, 0)
+  expect parts.size == 4
+  for day, weekday in Weekday.all {
+    tab.type("Weekday", weekday.label)
+    for place, part in parts {
+      tab.type("Part of the day", part)
+      expect average_waits(tab) == shown[5 * place + day]
+    }
+  }
+}
+
+test "the widest figures and the longest name fit a laptop and a phone" {
+  set_time_limit(8m)
+  tab = open_with_plans()
+  tab.resize(1280, 720)
+  turn_off_all_day(tab, ["A", "B", "C", "D", "E"])
+  save_as(tab, "W".repeat(30))
+  compare(tab)
+  tab.click(css(".weeks summary"))
+  for width in [1280, 390] {
+    tab.resize(width, 720)
+    expect not tab.overflows_horizontally(css("html, .controls, .comparison"))
+    box = tab.bounding_box(css(".comparison"))
+    for cell in tab.bounding_boxes(css(".weeks td, .wait")) {
+      expect 0.0 <= box.x <= cell.x and cell.x + cell.width <= box.x + box.width <= F64(width)
+    }
+  }
+
+  // On a phone the Waits tab is far down the page.
+  tab.click(figure(tab, "Unchanged", 2))
+  expect becomes_true(2s, () => 0.0 <= tab.bounding_box(css(".report table")).y < 600.0)
+}

@@ -9,8 +9,7 @@ data Line { measure: Text, yours: Text, unchanged: Text, change: Int? }
 Line is fields.Fields
 
 pub view Report() {
-  var period = Period.whole_day
-
+  live period = session.period
   live yours = summarize(session.study.day.yours, @period.start, @period.end)
   live unchanged = summarize(session.study.day.unchanged, @period.start, @period.end)
   live columns = [
@@ -20,8 +19,8 @@ pub view Report() {
   ]
   live table = data_table.table(lines_for(@yours, @unchanged), line => line.measure, @columns)
 
-  <div class="report">
-    <PeriodChoice period={@period} on.choose={@period = value}/>
+  <div id="report" class="report" tabindex="-1">
+    <PeriodChoice period={@period} on.choose={session.set_period(value)}/>
     <data_table.Table
       table={@table}
       label="Waits in the two towers"

@@ -44,3 +44,13 @@ test "a part of the day that hasn't begun says so" {
   tab.click("Run ahead to 14:30")
   expect clock_of(tab) == "14:30:00" and tab.is_visible("Longest wait")
 }
+
+test "the tab starts on the whole day each time that she comes to it" {
+  tab = open_paused()
+  tab.click("Waits")
+  tab.type("Part of the day", "Lunch, 11:30 to 14:30")
+  tab.click("Waits")
+  expect tab.value("Part of the day") == "lunch"
+  for finding in ["Why this car?", "Waits"] { tab.click(finding) }
+  expect tab.value("Part of the day") == "whole_day"
+}

@@ -2,6 +2,7 @@
 import fields
 import extra/data_table
 import ../rules/ranking { Row }
+import ../rules/step { Step }
 import ../rules/waits { Summary }
 import ../rules/week { Week }
 import ../rules/workday { Weekday, day_end }
@@ -12,7 +13,7 @@ import ./report { Change }
 data Line { name: Text }
 Line is fields.Fields
 
-pub view WeekTable(rows: List<Row>) {
+pub view WeekTable(rows: List<Row>, on.choose: (List<Step>, Weekday)) {
   live unchanged = rows.first_where(row => row.is_unchanged())?.week
   live has_unfinished = rows.any(row => (row.week?.total.unfinished else 0) > 0)
   live columns = columns_for(@has_unfinished)
@@ -24,7 +25,13 @@ pub view WeekTable(rows: List<Row>) {
       if field == "name" {
         <Name row={row}/>
       } else if row.week is some(week) and @unchanged is some(usual) {
-        <Figure field={field} week={week} usual={if row.is_unchanged() { none } else { usual }}/>
+        <Figure
+          name={row.name}
+          field={field}
+          week={week}
+          usual={if row.is_unchanged() { none } else { usual }}
+          on.choose={on.choose((row.steps, value))}
+        />
       } else {
         <span class="muted">"…"</span>
       }
@@ -75,9 +82,15 @@ view Name(row: Row) {
 }
 
 // `usual` is the unchanged tower's week, which its own row isn't compared with.
-view Figure(field: Str, week: Week, usual: Week?) {
+view Figure(name: Str, field: Str, week: Week, usual: Week?, on.choose: Weekday) {
   if Weekday.from_name(field) is some(weekday) {
-    <Wait summary={week.days[Int(weekday)]} usual={usual.map(it => it.days[Int(weekday)])}/>
+    <button
+      class="plain day"
+      aria-description="Opens {name} on {weekday.label}"
+      on.click={on.choose(weekday)}
+    >
+      <Wait summary={week.days[Int(weekday)]} usual={usual.map(it => it.days[Int(weekday)])}/>
+    </button>
   } else {
     match field {
       "week" => <strong><Wait summary={week.total} usual={usual?.total}/></strong>
@@ -92,7 +105,7 @@ view Figure(field: Str, week: Week, usual: Week?) {
 
 view Wait(summary: Summary, usual: Summary?) {
   <span class="wait">
-    {words.mean_seconds(summary.mean_wait())}
+    <span class="seconds">{words.mean_seconds(summary.mean_wait())}</span>
     if usual is some(other) and wait_change(summary, other) is some(percent) {
       " "<Change percent={percent}/>
     }
