@@ -49,6 +49,14 @@ test "the help words a bid as the inspector does, and says to try parking first"
   }
 }
 
+test "the help explains saving and comparing" {
+  tab = open_paused()
+  tab.click("How it works")
+  for text in ["“Save as plan” keeps a copy", "You can keep 8 plans.", "“Compare the week” runs"] {
+    expect tab.has_text(role(:dialog), text)
+  }
+}
+
 test "the page opens paused for someone who has asked for less motion" {
   tab = open_blank_tab()
   tab.set_reduced_motion(true)

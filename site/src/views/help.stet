@@ -5,6 +5,7 @@ import ../keys
 import ../rules/bid { seconds_per_round_trip, seconds_per_stop }
 import ../rules/car { capacity, steps_per_floor }
 import ../rules/controller { worthwhile_saving }
+import ../rules/plans { most_plans }
 import ../rules/tower { busy_lobby_seconds }
 import ../rules/workday { population }
 
@@ -34,6 +35,25 @@ pub view Help(on.close) {
         "A button calls one car however many people are behind it, so free cars can sit upstairs while the lobby fills. "
         "They come down unasked only for {busy_lobby_seconds} seconds after a car has left it full, or if you park them there. "
         "Try parking cars in the lobby before crediting the keypads."
+      </p>
+      <h2>"Saving plans"</h2>
+      <p>
+        "“Save as plan” keeps a copy of your whole list of changes, with those still to come, but no weekday or clock. "
+        "You can keep {most_plans} plans. They stay in this browser after you close it, and all of its tabs share them. "
+        "Opening one replaces your list, and “Bring back” reverses that. To change a plan, save under its name again."
+      </p>
+      <h2>"Comparing the week"</h2>
+      <p>
+        "One day can mislead. “Compare the week” runs the unchanged tower, each plan and your own list from Monday to Friday, with each change at its own time. "
+        "That takes a while, and you can leave at any moment."
+      </p>
+      <p>
+        "A day's figure is the average wait that the Waits tab gives at 19:00, for the part of the day that you pick. "
+        "The week's figures are over all five days' trips. A day is better or worse by its percentage against the unchanged tower, and 0% is neither. "
+        "The row with the fewest complaints comes first, and a tie goes to the shorter average wait."
+      </p>
+      <p>
+        "Looking changes nothing. Choosing a day's figure opens that row's changes on that day, at 19:00."
       </p>
       <h2>"Keys"</h2>
       <shortcuts.Sheet commands={keys.commands}/>
