@@ -31,10 +31,18 @@ pub fn DayRun.new(steps: List<Step>, weekday: Weekday) -> DayRun {
 
   var study = Study(trips_for(Int(weekday)), steps: steps)
   study.go_to(day_end)
+  prove trips_in_order(weekday) == some(study.day.trips)
+  prove if is_in_order(steps) { identical(tower_at(day_end, study.day.trips, steps), some(study.day.yours)) }
   var summaries = List<Summary>()
-  for period in Period.all {
+  for place, period in Period.all {
+    invariant summaries.size == place
+    invariant every done: Period {
+      if Int(done) < place { is_figure(summaries[Int(done)], steps, weekday, done) }
+    }
+
     summary = summarize(study.day.yours, period.start, period.end)
       else panic("people call in every part of a weekday")
+    prove is_figure(summary, steps, weekday, period)
     summaries.push(summary)
   }
 
