@@ -32,7 +32,10 @@ pub fn DayRun.new(steps: List<Step>, weekday: Weekday) -> DayRun {
   var study = Study(trips_for(Int(weekday)), steps: steps)
   study.go_to(day_end)
   prove trips_in_order(weekday) == some(study.day.trips)
-  prove if is_in_order(steps) { identical(tower_at(day_end, study.day.trips, steps), some(study.day.yours)) }
+  prove if is_in_order(steps) {
+    identical(tower_at(day_end, study.day.trips, steps), some(study.day.yours))
+  }
+
   var summaries = List<Summary>()
   for place, period in Period.all {
     invariant summaries.size == place

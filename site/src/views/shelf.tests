@@ -185,6 +185,28 @@ test "agreeing to replace a plan that has since gone doesn't make a ninth" {
   expect first.has_text(css("dialog [role=alert]"), "only 8 plans") and plan_names(first) == names
 }
 
+test "a double click opens one plan, though the buttons move, and answers no question" {
+  set_time_limit(2m)
+  tab = open_with_plans()
+  tab.resize(1280, 1200)
+  for car in ["A", "B", "C"] {
+    tab.click("Car {car}: Off")
+    save_as(tab, car)
+  }
+
+  tab.click("Undo 8:35 A goes out of service")
+  before = list_of(tab)
+  for (name, size) in [("A", 1), ("C", 3)] {
+    tab.double_click("Open {name}")
+    expect list_of(tab).size == size
+    tab.press_in("Bring back", "enter")
+    expect list_of(tab) == before
+  }
+
+  tab.double_click("Delete B")
+  expect tab.is_visible("Delete “B”?") and plan_names(tab) == ["A", "B", "C"]
+}
+
 test "a damaged plan is left out, and takes no other with it" {
   tab = open_with_plans()
   sound = `{"name":"Sound","steps":[{"time":28800,"change":{"duty":[5,{"parked":9}]}}]}`
