@@ -22,6 +22,8 @@ It's written in Stet, whose pages are experimental. It has been tried only in Ch
   plays them again. You can undo any one, apply your settings from 7:00, or try another weekday.
   Applying from 7:00 replaces the changes so far, and keeps those that are still to come.
   After a slip, press "Bring back".
+- **Save your list as a plan,** below the list, and **compare the week** to see every plan from
+  Monday to Friday. Choose a day's figure there to open that day.
 
 The tenants and the timings are invented, and the results aren't a forecast for any real building.
 
@@ -78,10 +80,12 @@ The tenants and the timings are invented, and the results aren't a forecast for 
 - A day is better or worse by its rounded percentage, and 0% is neither.
 - Rows go by fewest complaints, and then by shortest unrounded average wait. In a tie "Unchanged"
   comes first, and the rest go by name, ignoring case and accents, with "Plan 2" before "Plan 10".
-- A row has no figures, and comes last, until its five days and those of "Unchanged" have been run.
-  Leaving stops the runs. A day that has been run is kept for that list until a reload.
+- A row has no figures until its five days and those of "Unchanged" have been run, and rows that
+  are still running come last. The runs are in workers, and leaving stops them. A day that has been
+  run is kept for that list until a reload.
 - Choosing a weekday's figure opens that row's list as a plan is opened, sets the weekday, goes to
-  19:00, and shows the Waits tab on that part of the day.
+  19:00, and shows the Waits tab on that part of the day. That day is run again on the page, as for
+  any jump to 19:00, which holds it up for about 6 s with keypads and one car.
 
 ## The rules that it keeps
 
@@ -103,12 +107,19 @@ These are proved, for any trips and any changes. The claims are in site/src/rule
 | The changes that "Apply from 7:00" lists for 7:00 add up to your present settings, and those still to come stay as they were. | study.stet |
 | Every car in service bids for a call, and none has a lower total than the winner. A total is the sum of its parts, and each open call is with the car that won it. | dispatch.stet, bid.stet, controller.stet |
 | Nothing that a tower does alters or drops an assignment in its log. Someone who boards keeps the assignment of the call that they were on. | tower.stet |
-| The number of trips, the longest wait and the number of complaints cover just those who called in that part of the day. The list of complaints has the worst ones, worst first. | waits.stet |
+| The number of trips, their total wait and length, the longest wait, and the numbers of complaints and unfinished trips cover just those who called in that part of the day. The list of complaints has the worst ones, worst first. | waits.stet |
+| A plan is refused just if its list is empty, its name is empty, too long or reserved, or it has a new name when there are eight. | plans.stet |
+| Opening a plan sets the list, keeps the old one for "Bring back", and leaves the clock and the trips. If the lists are the same, nothing changes. | study.stet |
+| A weekday's figures sum up the very tower that you'd have at 19:00 with that list and that day's trips. A week has figures just when that same list has been run on all five days, and its totals count each day once. | week.stet, study.stet |
+| The lists to compare are "Unchanged", every plan, and yours unless it's empty or a plan's. Ranking loses no row, and goes by complaints, then total wait, then "Unchanged" first. | ranking.stet |
 
 ### Where the proofs stop
 
 - They cover the calls that return. None says that the code never panics, or that a car ever comes.
-- They end at `Study` and the functions in waits.stet. What the page passes to those is only tested.
+- They end at `Study` and the functions in waits.stet, plans.stet, week.stet and ranking.stet. What
+  the page passes to those is only tested.
+- Those on opening a plan and on a weekday's figures are for lists in order of time, which yours
+  always is. A plan that has been put out of order by hand is sorted when it's used.
 - "A tower alone" is the model in lone_tower.stet. It runs the real `Tower`, so it says when each
   trip and change is taken in, and not that the cars then do well.
 
@@ -121,7 +132,14 @@ These are proved, for any trips and any changes. The claims are in site/src/rule
 - Parking, the movers' shuttle, who may take which car, and the order in which people board.
 - When a call moves because its car is full or another is better, and the reason that's logged.
 - That a change which is marked as skipped is one that the tower really refused.
-- The two averages, the count of unfinished trips, and the invented trips of each weekday.
+- The averages and percentages, the days better and worse, and the invented trips of each weekday.
+- That a saved plan changes only when you replace or delete it. That's tried with two tabs, which
+  also save together and change a plan while the other is asking about it. A tab goes by the plans
+  that it has heard of, so two saves within a few milliseconds could make a ninth plan, which is
+  kept, or share a name without the question.
+- Trimming a name, the order by name, that each row gets its own list's week, and the sentence.
+- That looking at the comparison alters nothing, and that the page shows the same figures there as
+  in the Waits tab. That it keeps answering, and says so if its worker won't load, was tried by hand.
 - That a weekday and a list give the same assignments and waits from one version to the next. One
   list's are recorded for all five days. The figures above on overlapping trips were only measured.
 - That your changes and weekday come back after a reload, and the offer of "Bring back" doesn't.
@@ -130,15 +148,16 @@ These are proved, for any trips and any changes. The claims are in site/src/rule
 
 ### Checked as it runs
 
-A trip goes between two different floors, and no trip or change comes before 7:00. Indexes and sums
-are guarded too, wherever they aren't proved safe.
+A trip goes between two different floors, and no trip or change comes before 7:00. Someone calls in
+each part of every weekday. Indexes and sums are guarded too, wherever they aren't proved safe.
 
 ## The code
 
 In site/src, rules/ has the simulation, with no vars or views. It builds up from a `Car` to a
 `Tower`, a `Day` of two towers, and a `Study` that can be run again. Its lone_tower.stet,
 parking.stet and queue.stet are only for the proofs. session.stet has the page's state and saves it,
-picture/ draws the towers, and views/ has the panels. `stet accept` records the saved types in saved/.
+saved_plans.stet keeps the plans, picture/ draws the towers, and views/ has the panels and the
+comparison. `stet accept` records the saved types in saved/.
 
 The page uses Stet's look, icons, data table, tabs, dialog, toasts, tooltips and shortcuts. It
 leaves out these:
@@ -146,5 +165,5 @@ leaves out these:
 - extra/zoomable, since the point of the picture is to see both towers whole at once.
 - extra/panes, since the side panels gain nothing from more width, and are stacked on a phone.
 - widgets/menus, since the options are plain text, which the browser's own select shows.
-- The data table for the bids, the log and the complaints. The first is a bar chart, and the others
-  are lists of buttons in a fixed order.
+- The data table for the bids, the log, the complaints and the saved plans. The first is a bar
+  chart, and the others are lists of buttons in a fixed order.
