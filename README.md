@@ -14,7 +14,7 @@ It's written in Stet, whose pages are experimental. It has been tried only in Ch
 ## Using it
 
 - **Change your tower** on the left. Switch between up and down buttons and lobby keypads, park a
-  car at a floor, give one to the movers, or turn one off.
+  car at a floor, give one to the movers, turn one off, or send one to the lobby just once.
 - **Ask why.** "Why this car?" shows every car's bid for a call, and what each bid was made of.
   Pick an assignment from the log, click an amber arrow in a shaft, or start from a complaint.
 - **Compare** the figures over the towers, the chart below them, and the Waits tab.
@@ -59,6 +59,22 @@ The tenants and the timings are invented, and the results aren't a forecast for 
 - "Bring back" reverses the latest Undo, "Undo all", "Apply from 7:00" or opening of a plan, and
   leaves the clock and the weekday alone. It's offered until you use it, make a change that alters
   the list, or reload.
+
+### Sending a car to the lobby
+
+- A sent car answers no calls and takes nobody aboard on the way. In the lobby it opens its doors,
+  even if nobody is there, and then carries on with its duty.
+- **A sent car with people aboard doesn't go straight down.** It still lets each of them off at
+  their floor, and takes those who are going up first, since no car may reverse on them or carry
+  them past. Like any car, it turns round only at a floor, and doors that are opening open fully.
+- Its status is "On its way to the lobby" until it's level with the lobby, whoever is aboard.
+- Its calls upstairs are bid for again at once, and it keeps those in the lobby. It bids as an empty
+  car in the lobby would, plus the travel and stops on its way there, and the stop there for a
+  caller upstairs. So it may win a call back, which it answers after the lobby.
+- Withdrawing it cancels the send, and nothing else does. A car can't be sent while it's withdrawn,
+  level with the lobby or already sent. A listed send that finds it so does nothing, and has no mark.
+- A send isn't a setting. "Apply from 7:00" drops those made so far, and keeps those to come. That
+  button is still disabled while you have no setting to apply, even if your list has sends.
 
 ### Saved plans
 
