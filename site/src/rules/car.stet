@@ -1,6 +1,6 @@
 // One car, with its safety interlocks. Other files decide where it should go, but they can move it
 // only through the methods here, which refuse anything that would break its rules.
-import ./building { Direction, Floor, top_floor }
+import ./building { Direction, Floor, lobby, top_floor }
 
 pub const capacity = 12
 
@@ -17,12 +17,14 @@ pub data Rider { journey: Int, to: Floor }
 // What the car did in the latest second.
 pub type Activity = standing | traveling | opening | closing
 
+// `is_sent` is true from a send to the lobby until its doors start to open there, or it's canceled.
 pub type Car {
   pub readonly height: Height,
   pub readonly heading: Direction = :up,
   pub readonly riders: List<Rider> = [],
   pub readonly door_gap: DoorGap = 0,
   pub readonly activity: Activity = :standing,
+  pub readonly is_sent: Bool = false,
 }
   claim @riders.size <= capacity <= 12
   // Nobody is ever carried past their floor, or away from it.
@@ -74,10 +76,18 @@ pub fn Car.travel(edit self) {
 
 pub fn Car.stand(edit self) { @activity = :standing }
 
+pub fn Car.send_to_lobby(edit self) { @is_sent = true }
+pub fn Car.cancel_send(edit self) { @is_sent = false }
+
+pub spec fn differs_only_in_send(before: Car, after: Car) -> Bool {
+  identical(after, Car { ..before, is_sent: after.is_sent })
+}
+
 pub fn Car.open_doors(edit self) {
   if @is_open() or @floor() is none { return }
   @door_gap += 1
   @activity = :opening
+  if @is_at(lobby) { @is_sent = false }
 }
 
 pub fn Car.close_doors(edit self) {
@@ -86,12 +96,14 @@ pub fn Car.close_doors(edit self) {
   @activity = :closing
 }
 
-// Returns false if the doors aren't open, the car is full, or it's going the wrong way for them.
+// Returns false if the doors aren't open, the car is full, it's going the wrong way for them, or it
+// has been sent to the lobby.
 pub fn Car.let_on(edit self, rider: Rider) -> Bool {
-  claim result == old (@is_open() and @riders.size < capacity and @is_heading_for(rider.to))
+  claim result
+    == old (@is_open() and @riders.size < capacity and @is_heading_for(rider.to) and not @is_sent)
   claim @riders == if result { old @riders + [rider] } else { old @riders }
 
-  if not @is_open() or @is_full() or not @is_heading_for(rider.to) { return false }
+  if not @is_open() or @is_full() or not @is_heading_for(rider.to) or @is_sent { return false }
   @riders.push(rider)
   true
 }

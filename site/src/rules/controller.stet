@@ -92,6 +92,7 @@ pub fn Controller.apply(edit self, change: Change, cars: [Car], now: Int) {
   match change {
     :method(method) => @set_method(method, cars, now)
     :duty(car, duty) => @set_duty(car, duty, cars, now)
+    :send(_) => {}
   }
 }
 

@@ -19,7 +19,8 @@ pub fn Duty.takes_calls(self) -> Bool {
   }
 }
 
-pub type Change = method(Method) | duty(car: CarId, duty: Duty)
+// A send to the lobby happens once, and leaves the settings as they are.
+pub type Change = method(Method) | duty(car: CarId, duty: Duty) | send(car: CarId)
 
 Method is Json
 Duty is Json
@@ -58,7 +59,7 @@ pub fn Settings.allows(self, change: Change) -> Bool {
   claim result != (change is :duty(car, :movers | :out_of_service) and not @can_spare(car))
 
   match change {
-    :method(_) => true
+    :method(_) | :send(_) => true
     :duty(car, duty) => duty.takes_calls() or @can_spare(car)
   }
 }
@@ -83,6 +84,7 @@ pub fn Settings.after(take self, change: Change) -> Settings {
   match change {
     :method(method) => changed.method = method
     :duty(car, duty) => changed.duties[car] = duty
+    :send(_) => {}
   }
 
   changed

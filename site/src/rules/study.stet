@@ -57,12 +57,17 @@ pub fn Study.go_to(edit self, time: Int) {
 pub fn Study.make(edit self, change: Change) {
   spec before = old @day.yours.controller.settings
   spec made = Step { time: old @day.now(), change }
+  spec does_something = if change is :send(car) {
+    old @day.yours.can_send(car)
+  } else {
+    before.after(change) != before
+  }
+
   claim @day.yours.controller.settings == before.after(change)
-  claim @steps
-    == if before.after(change) == before { old @steps } else { with_step_merged(old @steps, made) }
+  claim @steps == if does_something { with_step_merged(old @steps, made) } else { old @steps }
 
   // Replacing a parking floor never changes what a car does, at any time of the day.
-  claim if before.after(change) != before {
+  claim if does_something {
     every time in day_start..=day_end {
       identical(
         tower_at(time, @day.trips, @steps),
@@ -79,8 +84,7 @@ pub fn Study.make(edit self, change: Change) {
     has_same_needs(@day.yours.controller.calls, old @day.yours.controller.calls)
   }
 
-  settings = @day.yours.controller.settings
-  if settings.after(change) == settings { return }
+  if not @day.yours.is_altered_by(change) { return }
 
   now = @day.now()
   proof count_finds_place(@steps, Step { time: now, change })

@@ -60,12 +60,19 @@ fn plain_tower(time: Int, trips: [Trip], steps: [Step]) -> Tower {
   }
 }
 
-// The list after a change, going by what a plain tower's settings would be.
+// The list after a change, going by what a plain tower would be.
 fn plain_list(now: Int, trips: [Trip], steps: [Step], change: Change) -> List<Step> {
-  settings = plain_tower(now, trips, steps).controller.settings
+  tower = plain_tower(now, trips, steps)
+  settings = tower.controller.settings
+  var past = steps.filter(step => step.time <= now)
+  if change is :send(car) {
+    is_withdrawn = settings.duties[car] is :movers | :out_of_service
+    if is_withdrawn or tower.cars[car].height == 0 or tower.cars[car].is_sent { return steps }
+    return past + [Step { time: now, change }] + steps.filter(step => step.time > now)
+  }
+
   if settings.after(change) == settings { return steps }
 
-  var past = steps.filter(step => step.time <= now)
   if change is :duty(car, :parked(_)) {
     parkings = List.filled_by(16, floor => Step { time: now, change: :duty(car, :parked(floor)) })
     if past.last() is some(last) and parkings.has(last) { _ = past.pop() }
@@ -214,6 +221,8 @@ test "the changes that are marked as skipped are just those that her tower refus
   for place, change in all {
     study.go_to(day_start + place)
     took_effect = match change {
+      // A send is never marked, even if it does nothing.
+      :send(_) => true
       :method(method) => settings_of(study).method == method
       :duty(car, duty) => settings_of(study).duties[car] == duty
     }
@@ -299,4 +308,22 @@ test "a weekday and a list of changes give the assignments and waits that they a
   }
 
   expect found == [702038759, 589035213, 759174097, 684594049, 240074695]
+}
+
+test "a send is listed once, and not at all for a car that's withdrawn or in the lobby" {
+  var study = short_study()
+  study.make(:send(0))
+  expect study.steps.is_empty()
+
+  study.go_to(day_start + 40)
+  for change in [Change.send(0), :send(0), :duty(0, :movers), :send(0)] { study.make(change) }
+  expect study.steps.map(step => step.change) == [:send(0), :duty(0, :movers)]
+}
+
+test "the steps for a whole day drop the sends so far, and keep those to come" {
+  var study = short_study()
+  sends = [39, 40, 41].map(second => Step { time: day_start + second, change: :send(0) })
+  study.replace_steps(sends)
+  study.go_to(day_start + 40)
+  expect study.steps_for_whole_day() == sends[2..]
 }

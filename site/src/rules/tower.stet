@@ -1,6 +1,6 @@
 // One tower: six cars, their controller, and everyone who has called for them, a second at a time.
 import ./building { CarId, Floor, Trip, car_count, lobby }
-import ./car { Car, Rider, door_steps, steps_per_floor }
+import ./car { Car, Rider, differs_only_in_send, door_steps, steps_per_floor }
 import ./controller { Controller }
 import ./driver { home_of, movers_stop, way_to_work }
 import ./journey { Boarding, Journey }
@@ -79,11 +79,30 @@ pub fn Tower.admit(edit self, trip: Trip) {
   @journeys.push(Journey { trip })
 }
 
+pub fn Tower.can_send(self, id: CarId) -> Bool {
+  @controller.settings.takes_calls(id) and not @cars[id].is_at(lobby) and not @cars[id].is_sent
+}
+
+// Whether a change would do anything now.
+pub fn Tower.is_altered_by(self, change: Change) -> Bool {
+  if change is :send(id) { return @can_send(id) }
+  @controller.settings.after(change) != @controller.settings
+}
+
 pub fn Tower.apply(edit self, change: Change) {
-  claim identical(self, Tower { ..old self, controller: @controller })
+  claim identical(self, Tower { ..old self, controller: @controller, cars: @cars })
   claim keeps_log(old @controller, @controller)
 
+  // A change neither moves a car nor touches its doors or its riders.
+  claim every id in 0..car_count { differs_only_in_send(old @cars[id], @cars[id]) }
+
+  if change is :send(id) {
+    if not @can_send(id) { return }
+    @cars[id].send_to_lobby()
+  }
+
   @controller.apply(change, @cars, @now)
+  if change is :duty(id, _) and not @controller.settings.takes_calls(id) { @cars[id].cancel_send() }
 }
 
 // A car that carries someone bound farther neither turns round nor moves backward.
@@ -181,6 +200,11 @@ fn Tower.stop_or_go(edit self, id: CarId, floor: Floor) {
     return
   }
 
+  if @cars[id].is_sent {
+    @go_to_lobby(id, floor)
+    return
+  }
+
   way = way_to_work(id, @cars[id], floor, @controller.calls) else {
     @go_home(id, floor)
     return
@@ -197,6 +221,16 @@ fn Tower.stop_or_go(edit self, id: CarId, floor: Floor) {
   @cars[id].travel()
   if is_called_here { @controller.leave_behind(id, floor, @cars, @now) }
   if floor == lobby and @cars[id].is_full() { @lobby_busy_until = @now + busy_lobby_seconds }
+}
+
+// The car won't turn while someone aboard is going up, so it takes them to their floor first.
+fn Tower.go_to_lobby(edit self, id: CarId, floor: Floor) {
+  if floor == lobby {
+    @cars[id].open_doors()
+  } else {
+    @cars[id].face(:down)
+    @cars[id].travel()
+  }
 }
 
 fn Tower.go_home(edit self, id: CarId, floor: Floor) {

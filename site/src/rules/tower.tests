@@ -170,6 +170,98 @@ test "a journey's decision follows its call while it waits, and is kept once it 
   expect tower.decision_for(0) == 0 and tower.decision_for(1) == 2
 }
 
+// A stands empty at this floor, on Run, and the others are off.
+fn lone_car_at(floor: Floor) -> Tower {
+  var tower = Tower(0)
+  for car in 1..6 { tower.apply(:duty(car, :out_of_service)) }
+  tower.apply(:duty(0, :parked(floor)))
+  run(edit tower, 30)
+  tower.apply(:duty(0, :ordinary))
+  tower
+}
+
+test "a sent car opens its doors in an empty lobby, and carries on with its duty" {
+  var tower = lone_car_at(13)
+  (duty, end) = each((Duty.ordinary, 0), (Duty.parked(13), 13))
+  tower.apply(:duty(0, duty))
+  tower.apply(:send(0))
+  run(edit tower, 26)
+  expect tower.cars[0].floor() == 0 and tower.cars[0].door_gap == 0
+  run(edit tower, 3)
+  expect tower.cars[0].is_open()
+  run(edit tower, 60)
+  expect tower.cars[0].floor() == end and tower.cars[0].door_gap == 0
+}
+
+test "a sent car passes its callers, and comes back for them after the lobby" {
+  var tower = lone_car_at(10)
+  tower.apply(:method(each(Method.buttons, Method.keypads)))
+  call(edit tower, 5, 0)
+  call(edit tower, 0, 7)
+  tower.apply(:send(0))
+  run(edit tower, 120)
+
+  // It's 20 s down and 4 to board. Then 3 to close, 14 up, 7 to stop at 7, 4 down and 4 to board.
+  expect tower.journeys.map(it => it.wait(tower.now)) == [56, 24]
+}
+
+test "a sent car delivers its riders first, either way, and nobody boards as they get off" {
+  var tower = lone_car_at(6)
+  (to, seconds_to_lobby) = each((9, 34), (3, 22))
+  call(edit tower, 6, to)
+  run(edit tower, 4)
+  expect tower.cars[0].riders.size == 1
+
+  // These are going its way, from where it stands open and from where it will.
+  tower.apply(:send(0))
+  call(edit tower, 6, to)
+  call(edit tower, to, 0)
+  run(edit tower, seconds_to_lobby)
+  expect tower.cars[0].floor() == 0 and tower.journeys[0].duration(tower.now) == 17
+  expect tower.journeys[1..].all(it => it.boarding is none)
+  expect_all_delivered(edit tower)
+}
+
+test "withdrawing a car cancels its send for good, and no other change does" {
+  (change, end) = each(
+    (Change.duty(0, :out_of_service), 8),
+    (Change.duty(0, :movers), 8),
+    (Change.duty(0, :ordinary), 0),
+    (Change.duty(0, :parked(15)), 0),
+    (Change.duty(1, :movers), 0),
+    (Change.method(:keypads), 0),
+  )
+  var tower = lone_car_at(13)
+  tower.apply(:duty(1, :ordinary))
+  tower.apply(:send(0))
+  run(edit tower, 10)
+  tower.apply(change)
+  if end == 8 { tower.apply(:duty(0, :ordinary)) }
+  run(edit tower, 16)
+  expect tower.cars[0].floor() == end
+}
+
+test "a withdrawal that's refused cancels nothing" {
+  var tower = lone_car_at(13)
+  tower.apply(:send(0))
+  tower.apply(:duty(0, :out_of_service))
+  run(edit tower, 26)
+  expect tower.cars[0].floor() == 0
+}
+
+test "sending a car that's sent, withdrawn or in the lobby does nothing" {
+  var tower = lone_car_at(13)
+  tower.apply(:duty(1, :parked(4)))
+  tower.apply(:duty(2, :ordinary))
+  run(edit tower, 10)
+  tower.apply(:duty(1, :movers))
+  tower.apply(:send(0))
+  for floor in [1, 15] { call(edit tower, floor, 0) }
+  before = copy tower
+  tower.apply(:send(each(0..3)))
+  expect tower == before
+}
+
 type Count = Int where 1 <= it <= 30
 type Event = crowd(from: Floor, to: Floor, size: Count) | change(Change) | pause(seconds: Count)
 
@@ -183,7 +275,7 @@ fn watched_tick(edit tower: Tower) {
       expect (2 * rider.to - after.height).abs() <= (2 * rider.to - before[id].height).abs()
     }
 
-    if not tower.controller.settings.takes_calls(id) {
+    if not tower.controller.settings.takes_calls(id) or before[id].is_sent {
       expect after.riders.size <= before[id].riders.size
     }
   }
@@ -210,6 +302,42 @@ test "whatever the crowds and the manager do, everyone gets to their floor" (
   }
 
   expect_all_delivered(edit tower)
+}
+
+test "however busy the tower, a sent car reaches the lobby with no stop but its riders'" (
+  method: Method,
+  crowds: List<(Floor, Floor, Count)>,
+  id: CarId,
+) {
+  var tower = Tower(0)
+  tower.apply(:method(method))
+  tower.apply(:duty(id, :parked(9)))
+  for (from, to, size) in crowds {
+    if from != to and tower.journeys.size + size <= population {
+      for _ in 0..size { call(edit tower, from, to) }
+    }
+
+    run(edit tower, size)
+  }
+
+  while tower.cars[id].height == 0 { tower.tick() }
+  tower.apply(:send(id))
+  start = copy tower.cars[id]
+
+  // It may have a stop to finish and the whole shaft to go up and down, and a stop for each rider.
+  deadline = tower.now + 6 + 60 + 7 * start.riders.size
+  while tower.cars[id].height > 0 {
+    expect tower.now < deadline
+    watched_tick(edit tower)
+    car = tower.cars[id]
+    expect car.riders.all(rider => start.riders.has(rider))
+    if car.activity == :opening and car.door_gap == 1 {
+      expect car.riders.any(rider => 2 * rider.to == car.height)
+    }
+  }
+
+  for _ in 0..3 { tower.tick() }
+  expect tower.cars[id].is_open() and not tower.cars[id].is_sent
 }
 
 test "a single car delivers the whole building, even if everyone calls in the same second" {

@@ -96,5 +96,6 @@ pub fn change_text(change: Change) -> Text {
     :duty(car, :parked(floor)) => "{words.letter(car)} parks at {words.floor_name(floor)}"
     :duty(car, :movers) => "{words.letter(car)} goes to the movers"
     :duty(car, :out_of_service) => "{words.letter(car)} goes out of service"
+    :send(car) => "{words.letter(car)} is sent to the lobby"
   }
 }
