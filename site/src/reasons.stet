@@ -26,6 +26,7 @@ pub fn cause_text(decision: Decision, log: [Decision]) -> Text {
     :new_call => "A new call"
     :method_changed => "The method was switched"
     :car_withdrawn => "Car {previous} was withdrawn"
+    :car_sent => "Car {previous} was sent to the lobby"
     :car_full => "Car {previous} was full"
     :better_car => "Car {previous} was outbid"
   }
@@ -74,9 +75,8 @@ pub fn may_board_sooner(decision: Decision) -> Bool {
 pub fn parts_of(bid: Bid) -> List<Part> {
   claim result.sum(part => part.seconds) == bid.total
 
-  var parts: List<Part> = [
-    Part { kind: :travel, fact: distance_text(bid.route.steps), seconds: bid.costs.travel },
-  ]
+  way = distance_text(bid.route.steps) + (if bid.route.is_detour { " via the lobby" } else { "" })
+  var parts: List<Part> = [Part { kind: :travel, fact: way, seconds: bid.costs.travel }]
   if bid.costs.stops != 0 {
     fact = "{bid.route.stops.size.with_noun("stop", "stops")} first"
     parts.push(Part { kind: :stops, fact, seconds: bid.costs.stops })

@@ -2,7 +2,7 @@ import ./rules/bid { bid_for }
 import ./rules/car { Rider }
 import ./rules/controller { Controller }
 import ./rules/dispatch { choose }
-import ./rules/helpers { free_cars, loaded_car }
+import ./rules/helpers { free_cars, loaded_car, sent }
 import ./rules/settings { Settings }
 
 fn lines(bid: Bid) -> List<Text> { parts_of(bid).map(part => "{part.fact} {part.seconds}") }
@@ -19,6 +19,11 @@ test "a bid is told as its facts, each with its cost" {
   full = loaded_car(0, :up, [8; 12])
   expect lines(bid_for(:keypad(8), full, []))
     == ["already here 0", "12 others to carry 90", "starts a group 20"]
+}
+
+test "a sent car's bid says why it has so far to go" {
+  expect lines(bid_for(:button(9, :up), sent(loaded_car(8, :up, [])), []))
+    == ["17 floors via the lobby 34", "1 stop first 7"]
 }
 
 expect distance_text(1) == "½ floor" and distance_text(7) == "3½ floors"

@@ -3,7 +3,7 @@
 import ./building { Floor, lobby }
 import ./call { Request }
 import ./car { Car, capacity, door_steps, steps_per_floor }
-import ./route { Route, likely_destination, route_to, sweep_of }
+import ./route { Route, likely_destination, route_by_lobby, route_to, sweep_of }
 
 // The doors open, one person steps through, and they close.
 pub const seconds_per_stop = 2 * door_steps + 1
@@ -32,14 +32,19 @@ pub type Bid {
 
 // `promised` has the calls that the car has already been given, oldest first.
 pub fn bid_for(request: Request, car: Car, promised: [Request]) -> Bid {
-  ahead = destinations_ahead(request, car, promised)
+  // A sent car will start on its calls from the lobby, with nobody aboard.
+  (route, ahead) = if car.is_sent {
+    (route_by_lobby(request, car, promised), destinations_ahead(request, Car(lobby), promised))
+  } else {
+    (route_to(request, car, promised), destinations_ahead(request, car, promised))
+  }
+
   fit: Fit = match request {
     :button(_, _) => :unknown
     // Whole carloads leave first, and the caller rides with whoever is left over.
     :keypad(to) => fit_with(ahead[ahead.size - ahead.size % capacity..], to)
   }
 
-  route = route_to(request, car, promised)
   costs = Costs {
     travel: route.steps,
     stops: route.stops.size * seconds_per_stop,

@@ -1,4 +1,5 @@
-import ./helpers { loaded_car }
+import ./building { Direction }
+import ./helpers { loaded_car, sent }
 
 fn keyed(floors: [Floor]) -> List<Request> { floors.map(to => Request.keypad(to)) }
 
@@ -23,4 +24,29 @@ test "a caller is grouped with those who are left over, and not with a load that
   expect bid_for(:keypad(5), Car(0), full_load).fit == :first
   expect bid_for(:keypad(5), Car(0), full_load + keyed([9])).fit == :new_stop(1, 4)
   expect bid_for(:keypad(9), Car(0), full_load + keyed([9])).fit == :shared
+}
+
+test "a sent car counts its journey to the lobby first, even for a caller at its own floor" {
+  car = sent(Car(10))
+  expect bid_for(:button(0, :up), car, []).total == 20
+  for direction in [Direction.up, Direction.down] {
+    expect bid_for(:button(10, direction), car, []).costs
+      == Costs { travel: 40, stops: 7, crowding: 0, grouping: 0 }
+  }
+}
+
+test "a sent car counts its riders' stops, the lobby's once, and its calls only after that" {
+  promised: List<Request> = [:button(5, :down), :keypad(7)]
+  expect bid_for(:button(3, :down), sent(loaded_car(6, :up, [9])), promised).route
+    == Route { steps: 6 + 18 + 14 + 8, stops: [9, 0, 7, 5], is_detour: true }
+  expect bid_for(:button(3, :down), sent(loaded_car(6, :down, [4, 0])), []).route
+    == Route { steps: 12 + 6, stops: [4, 0], is_detour: true }
+  expect bid_for(:keypad(3), sent(loaded_car(6, :down, [4, 0])), promised).route
+    == Route { steps: 12, stops: [4] }
+}
+
+test "a sent car's load is whoever will board from the lobby on, and not its riders" {
+  full = sent(loaded_car(9, :down, [0; 12]))
+  expect bid_for(:button(8, :down), full, []).load == 0
+  expect bid_for(:button(2, :up), full, keyed([5; 12])).costs.crowding == 90
 }

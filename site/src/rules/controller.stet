@@ -14,7 +14,7 @@ import ./settings { Change, Duty, Method, Settings }
 pub const worthwhile_saving = 10
 
 // Why a call needed a car.
-pub type Cause = new_call | car_withdrawn | car_full | better_car | method_changed
+pub type Cause = new_call | car_withdrawn | car_sent | car_full | better_car | method_changed
 
 // `replaces` is the place in the log of the call's previous decision.
 pub data Decision { time: Int, request: Request, cause: Cause, choice: Choice, replaces: Int? }
@@ -85,14 +85,14 @@ pub fn Controller.receive(
 pub fn Controller.apply(edit self, change: Change, cars: [Car], now: Int) {
   claim @settings == old @settings.after(change)
 
-  // Withdrawing a car strands nobody: every call is still there, with all of its people.
-  claim if change is :duty(_, _) { has_same_needs(@calls, old @calls) }
+  // Withdrawing or sending a car strands nobody: every call is still there, with all of its people.
+  claim if change is not :method(_) { has_same_needs(@calls, old @calls) }
   claim has_same_queues(@calls, old @calls)
 
   match change {
     :method(method) => @set_method(method, cars, now)
     :duty(car, duty) => @set_duty(car, duty, cars, now)
-    :send(_) => {}
+    :send(car) => @release_upstairs(car, cars, now)
   }
 }
 
@@ -146,6 +146,17 @@ fn Controller.set_duty(edit self, car: CarId, duty: Duty, cars: [Car], now: Int)
   prove is_permutation(regrouped, old @calls)
   @settings = settings
   @reassign(orphans, :car_withdrawn, cars, now)
+}
+
+// A car has been sent to the lobby, so its calls above it are bid for again. It bids too.
+fn Controller.release_upstairs(edit self, car: CarId, cars: [Car], now: Int) {
+  claim has_same_needs(@calls, old @calls)
+  claim @settings == old @settings
+
+  released = @remove_calls(call => call.car == car and call.request.floor() != lobby)
+  spec regrouped = @calls + released
+  prove is_permutation(regrouped, old @calls)
+  @reassign(released, :car_sent, cars, now)
 }
 
 // A full car has left or passed a floor, so the calls that it had there need another.

@@ -1,4 +1,4 @@
-import ./helpers { free_cars, loaded_car }
+import ./helpers { free_cars, loaded_car, sent }
 
 // A controller that has received one caller for each (from, to).
 fn with_callers(callers: [(Floor, Floor)], cars: [Car], method: Method = :buttons) -> Controller {
@@ -42,6 +42,28 @@ test "a withdrawn car's calls are bid for one by one, so they don't all go to th
   expect controller.calls.map(call => call.car) == [0, 0]
   controller.apply(:duty(0, :movers), free_cars([0; 6]), 7)
   expect controller.calls.map(call => call.car) == [1, 2]
+}
+
+test "a sent car's calls upstairs are bid for again at once, and no others are" {
+  var cars = free_cars([5, 15, 15, 15, 15, 15])
+  var controller = with_callers([(0, 3), (7, 9), (15, 0)], cars)
+  expect controller.calls.map(call => call.car) == [0, 0, 1]
+
+  cars[0] = sent(cars[0])
+  controller.apply(:send(0), cars, 7)
+  expect summary(controller)
+    == [(:button(0, :up), 0, [0]), (:button(15, :down), 1, [2]), (:button(7, :up), 2, [1])]
+  expect controller.decisions[3..].map(it => (it.time, it.cause, it.replaces))
+    == [(7, :car_sent, some(1))]
+}
+
+test "a sent car wins its call back if it's still the cheapest" {
+  var cars = free_cars([1, 15, 15, 15, 15, 15])
+  var controller = with_callers([(2, 0)], cars)
+  cars[0] = sent(cars[0])
+  controller.apply(:send(0), cars, 7)
+  expect controller.calls.map(call => (call.car, call.decision)) == [(0, 1)]
+  expect controller.decisions[1].choice.offers[0].cost() == 2 + 7 + 4
 }
 
 test "a parked car keeps its calls" {

@@ -12,3 +12,8 @@ pub fn loaded_car(floor: Floor, heading: Direction, destinations: [Floor]) -> Ca
 }
 
 pub fn free_cars(floors: [Floor]) -> List<Car> { floors.map(floor => Car(floor)) }
+
+pub fn sent(take car: Car) -> Car {
+  car.send_to_lobby()
+  car
+}

@@ -6,8 +6,9 @@ import ./car { Car, steps_per_floor }
 
 const floor_count = top_floor + 1
 
-// The distance to a caller, and the floors at which the car would stop first.
-pub data Route { steps: Int, stops: List<Floor> }
+// The distance to a caller, and the floors at which the car would stop first. A detour is a sent
+// car's way to a caller upstairs, by the lobby.
+pub data Route { steps: Int, stops: List<Floor>, is_detour: Bool = false }
 
 // 0 is the sweep that the car is on, 1 is its way back, and 2 is the one after that.
 pub fn sweep_of(car: Car, request: Request) -> Int {
@@ -40,6 +41,16 @@ pub fn route_to(request: Request, car: Car, promised: [Request]) -> Route {
 
   // The last floor is the caller's own.
   Route { steps, stops: floors[..floors.size - 1] }
+}
+
+// A sent car answers no call until it has delivered its riders and opened its doors in the lobby.
+pub fn route_by_lobby(request: Request, car: Car, promised: [Request]) -> Route {
+  down = route_to(:button(lobby, :up), car, [])
+  if request.floor() == lobby { return down }
+
+  onward = route_to(request, Car(lobby), promised)
+  stops = if onward.stops.first() == lobby { onward.stops } else { [lobby] + onward.stops }
+  Route { steps: down.steps + onward.steps, stops: down.stops + stops, is_detour: true }
 }
 
 // This has a place for every floor of the three sweeps, in the order that the car comes to them,

@@ -79,8 +79,8 @@ pub fn Study.make(edit self, change: Change) {
   claim @day.now() == old @day.now() and @day.trips == old @day.trips
   claim @earlier_steps == if @steps == old @steps { old @earlier_steps } else { none }
 
-  // A withdrawal keeps every call. This is claimed again here, since it's what the page calls.
-  claim if change is :duty(_, _) {
+  // A withdrawal or a send keeps every call. This is claimed again here, since the page calls it.
+  claim if change is not :method(_) {
     has_same_needs(@day.yours.controller.calls, old @day.yours.controller.calls)
   }
 

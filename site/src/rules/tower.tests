@@ -222,6 +222,19 @@ test "a sent car delivers its riders first, either way, and nobody boards as the
   expect_all_delivered(edit tower)
 }
 
+test "a sent car that wins a call comes when its bid said" (start: Floor, from: Floor, to: Floor) {
+  if start == lobby or from == to { return }
+  var tower = lone_car_at(start)
+  tower.apply(:send(0))
+  call(edit tower, from, to)
+  run(edit tower, 100)
+
+  // A bid leaves out the 4 s to open the doors and step in. On the way to a caller upstairs, it
+  // allows 1 s for someone to board in the lobby, where there's nobody.
+  expect tower.controller.decisions[0].choice.offers[0].cost()
+    == tower.journeys[0].wait(tower.now) - 4 + (if from == lobby { 0 } else { 1 })
+}
+
 test "withdrawing a car cancels its send for good, and no other change does" {
   (change, end) = each(
     (Change.duty(0, :out_of_service), 8),
