@@ -15,13 +15,13 @@ header { grid-area: header; display: grid; grid-template-columns: subgrid; align
 .title { display: flex; align-items: center; gap: 0.625rem }
 h1 { font-size: 1.125rem }
 
-.controls { grid-area: controls; display: flex; flex-direction: column; gap: 1rem; overflow-y: auto }
+.controls { grid-area: controls; display: flex; flex-direction: column; gap: 1rem; overflow-y: auto; scrollbar-width: thin }
 .findings { grid-area: findings; padding-top: 0.25rem; overflow-y: auto; scrollbar-width: thin }
 .more { display: flex; justify-content: space-between; gap: 0.5rem }
 
 @media (width < 75rem) {
   main {
-    grid-template: "header header" "scene scene" "timeline timeline" "controls findings" / minmax(0, 2fr) minmax(0, 3fr);
+    grid-template: "header header" "scene scene" "timeline timeline" "controls findings" / minmax(18.5rem, 2fr) minmax(0, 3fr);
     height: auto;
   }
 

@@ -15,7 +15,7 @@ section { display: grid; gap: 0.5rem }
 .method[aria-pressed="true"] { border-color: var(--yours); background: rgb(242 181 68 / 0.12) }
 .method small { display: block; color: var(--muted-foreground); font-size: 0.75rem }
 
-.car { display: grid; grid-template-columns: 1.875rem 1fr; gap: 0.125rem 0.5rem }
+.car { display: grid; grid-template-columns: 1.5rem 1fr auto; gap: 0.125rem 0.375rem }
 
 .letter {
   grid-row: span 2;
@@ -28,9 +28,10 @@ section { display: grid; gap: 0.5rem }
 }
 
 .withdrawn .letter { background: #5c2a2e }
-.facts { display: flex; align-items: center; justify-content: space-between; height: 1.375rem }
-.doing { color: var(--muted-foreground); font-size: 0.78rem; font-variant-numeric: tabular-nums }
-select { width: auto; height: 1.375rem; min-height: 0; padding-block: 0; font-size: 0.75rem }
+.facts { grid-column: span 2; display: flex; align-items: center; justify-content: space-between; height: 1.375rem }
+.doing { color: var(--muted-foreground); font-size: 0.78rem; line-height: 1; font-variant-numeric: tabular-nums }
+select { flex: none; width: auto; height: 1.375rem; min-height: 0; padding-block: 0; font-size: 0.75rem }
 .segmented { display: flex; width: 100% }
-.segmented button { flex: 1 }
-.last { grid-column: 2; color: var(--yours); font-size: 0.78rem }
+.segmented button { flex: auto; padding-inline: 0.25rem }
+.send { align-self: center; padding-inline: 0.375rem }
+.last { grid-column: 2 / -1; color: var(--yours); font-size: 0.78rem }

@@ -1,4 +1,4 @@
-// The manager's switches: the dispatch method, and each car's duty.
+// The manager's switches: the dispatch method, each car's duty, and sending a car to the lobby.
 import icons { Icon }
 import ../rules/building { CarId, Floor, car_count, lobby, top_floor }
 import ../rules/car { Car, capacity, steps_per_floor }
@@ -72,6 +72,15 @@ view CarControls(id: CarId) {
         hint="Drops off its riders, and then goes out of service"
       />
     </div>
+    <button
+      class="small send"
+      aria-label="Car {words.letter(id)}: To lobby"
+      data-tip="Goes to the lobby once, answering no calls on the way"
+      disabled={not session.study.day.yours.can_send(id)}
+      on.click={session.make(:send(id))}
+    >
+      "To lobby"
+    </button>
     if not session.settings.can_spare(id) {
       <p class="last" role="status">
         "This is the last car taking calls, so it can't be withdrawn."
@@ -112,6 +121,8 @@ fn status_of(car: Car, duty: Duty) -> Text {
   if not duty.takes_calls() and not car.riders.is_empty() {
     return "Dropping off {car.riders.size.with_noun("rider", "riders")} first"
   }
+
+  if car.is_sent and not car.is_at(lobby) { return "On its way to the lobby" }
 
   match duty {
     :ordinary | :parked(_) =>

@@ -1,5 +1,5 @@
-import test_tabs { css, wait }
-import ../helpers { clock_of, move_clock, open_paused, play, study_at }
+import test_tabs { BrowserTab, css, wait }
+import ../helpers { clock_of, list_of, move_clock, open_paused, play, study_at }
 
 with test_tabs
 
@@ -99,5 +99,136 @@ test "each arrow key on a parking floor pauses the clock, and Tab doesn't" {
     tab.press_in(floor_of_a, key)
     wait(300ms)
     expect (clock_of(tab) == "8:35:00") == (key != "tab")
+  }
+}
+
+const on_its_way = "On its way to the lobby"
+
+fn status(tab: BrowserTab, id: CarId) -> Text { tab.texts(css(".car-{id} .doing")).join("") }
+
+fn step_on(tab: BrowserTab, seconds: Int) {
+  for _ in 0..seconds { tab.press("s") }
+}
+
+// These two go by the picture.
+fn is_drawn_at(tab: BrowserTab, side: Str, id: CarId, floor: Floor) -> Bool {
+  y = if floor == 0 { 606 } else { 586 - 34 * floor }
+  tab.attribute(css(".{side} .cab-{id}"), "transform") == "translate({219 + 31 * id}.5 {y})"
+}
+
+fn door_width(tab: BrowserTab, id: CarId) -> Text? {
+  tab.attribute(css(".yours .cab-{id} .door:last-child"), "width")
+}
+
+// Steps on, and checks that the car is on its way with its doors shut until it's level.
+fn expect_straight_down(tab: BrowserTab, id: CarId, seconds: Int) {
+  for _ in 0..seconds {
+    expect status(tab, id) == on_its_way and door_width(tab, id) == "13.5"
+    step_on(tab, 1)
+  }
+
+  expect is_drawn_at(tab, "yours", id, 0) and status(tab, id) == "At L, 0/12 aboard"
+  step_on(tab, 3)
+  expect door_width(tab, id) == "0"
+}
+
+test "a sent car goes down, opens its doors and stays, in her tower alone" {
+  set_time_limit(2m)
+  tab = open_paused()
+  move_clock(tab, 9, 45)
+  expect status(tab, 0) == "At 13, 0/12 aboard"
+  tab.click("Car A: To lobby")
+  expect list_of(tab) == ["9:45 A is sent to the lobby"] and tab.is_disabled("Car A: To lobby")
+  expect_straight_down(tab, 0, 26)
+  move_clock(tab, 9, 50)
+  expect is_drawn_at(tab, "yours", 0, 0) and is_drawn_at(tab, "unchanged", 0, 13)
+  expect tab.texts(css(".car-0 [aria-pressed=true]")) == ["Run"]
+}
+
+test "a car that's sent in the rush takes twelve people up" {
+  set_time_limit(2m)
+  tab = open_paused()
+  move_clock(tab, 8, 51)
+  expect status(tab, 1) == "At 15, 0/12 aboard"
+  tab.click("Car B: To lobby")
+  expect_straight_down(tab, 1, 30)
+  step_on(tab, 17)
+  expect status(tab, 1) == "At 1, 12/12 aboard"
+}
+
+test "a sent car's call goes to another at once, and the log says why" {
+  set_time_limit(2m)
+  tab = open_paused()
+  move_clock(tab, 17, 2)
+  expect tab.count(css(".yours .lamp-3-15-down")) == 1
+  tab.click("Car D: To lobby")
+  expect tab.count(css(".yours .lamp-3-15-down")) == 0
+  expect tab.texts(css(".log li:first-child"))
+    == ["17:02:00 Down from floor 15 Car D was sent to the lobby → F"]
+  expect tab.texts(css(".bids li:nth-child(4) .parts > span"))
+    == ["24½ floors via the lobby: 49 s", "1 stop first: 7 s"]
+  expect_straight_down(tab, 3, 21)
+}
+
+test "a parked car that's sent goes back to its floor" {
+  set_time_limit(2m)
+  tab = open_paused()
+  move_clock(tab, 9, 45)
+  tab.click("Car A: Park")
+  tab.type(floor_of_a, "Parks at 13")
+  tab.click("Car A: To lobby")
+  expect_straight_down(tab, 0, 26)
+  move_clock(tab, 9, 47)
+  expect is_drawn_at(tab, "yours", 0, 13) and tab.value(floor_of_a) == "13"
+}
+
+test "turning a car off cancels its send, and no car can be sent from the lobby" {
+  set_time_limit(2m)
+  tab = open_paused()
+  move_clock(tab, 9, 45)
+  tab.click("Car A: To lobby")
+  step_on(tab, 10)
+  tab.click("Car A: Off")
+  move_clock(tab, 9, 46)
+  expect is_drawn_at(tab, "yours", 0, 8) and tab.is_disabled("Car A: To lobby")
+  tab.click("Car A: Run")
+  move_clock(tab, 9, 50)
+  expect status(tab, 0) == "At 8, 0/12 aboard" and tab.is_enabled("Car A: To lobby")
+
+  move_clock(tab, 7, 0)
+  for id in 0..car_count {
+    expect is_drawn_at(tab, "yours", id, 0) and tab.is_disabled("Car {words.letter(id)}: To lobby")
+  }
+}
+
+test "a car can be sent by keyboard, and the keys go on working once its button is disabled" {
+  set_time_limit(2m)
+  tab = open_paused()
+  tab.resize(1280, 720)
+  tab.press_in("Car A: Off", "tab")
+  expect tab.is_focused("Car A: To lobby")
+  tab.press(each("enter", "space"))
+  expect list_of(tab) == ["8:35 A is sent to the lobby"]
+  wait(200ms)
+  tab.press("s")
+  tab.press("tab")
+  expect clock_of(tab) == "8:35:01" and tab.is_focused("Car B: Run")
+}
+
+test "a sent car's buttons, status and parking floor fit a laptop and a phone" {
+  set_time_limit(2m)
+  tab = open_paused()
+  tab.click("Car A: Park")
+  tab.type(floor_of_a, "Parks at 13")
+  tab.click("Car A: To lobby")
+  for width in [1280, 720, 390] {
+    tab.resize(width, 720)
+    for part in ["html", ".controls", ".car-0", ".car-0 .facts", ".car-0 .segmented"] {
+      expect not tab.overflows_horizontally(css(part))
+    }
+
+    boxes = tab.bounding_boxes(css(".car-0 :is(button, select, .doing)"))
+    expect boxes.size == 7 and tab.bounding_box(css(".car-0 .doing")).height < 20.0
+    for i, box in boxes { expect not boxes[..i].any(other => other.overlaps(box)) }
   }
 }
