@@ -1,4 +1,5 @@
 import test_tabs { BrowserTab, becomes_true, css, open_tab, wait }
+import ./rules/building { CarId, Floor }
 import ./rules/settings { Change }
 import ./rules/study { Study }
 import ./rules/tower { Tower }
@@ -87,4 +88,9 @@ pub fn book_movers(tab: BrowserTab) {
   move_clock(tab, 10, 0)
   tab.click("Car F: Run")
   move_clock(tab, 9, 0)
+}
+
+pub fn is_drawn_at(tab: BrowserTab, side: Str, id: CarId, floor: Floor) -> Bool {
+  y = if floor == 0 { 606 } else { 586 - 34 * floor }
+  tab.attribute(css(".{side} .cab-{id}"), "transform") == "translate({219 + 31 * id}.5 {y})"
 }

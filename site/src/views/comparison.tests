@@ -1,6 +1,7 @@
 import test_tabs { BrowserTab, becomes_true, css, role, wait }
 import ../helpers {
-  clock_of, list_of, move_clock, open_with_plans, save_as, book_movers, turn_off_all_day,
+  clock_of, list_of, move_clock, open_with_plans, plan_names, save_as, book_movers,
+  turn_off_all_day,
 }
 
 with test_tabs
@@ -249,6 +250,39 @@ test "each weekday's figure is the one that the Waits tab gives, in each part of
       expect average_waits(tab) == shown[5 * place + day]
     }
   }
+}
+
+test "a send is saved and compared like any change, beside a plan from before there were sends" {
+  set_time_limit(5m)
+  tab = open_with_plans()
+  earlier = `{"name":"Keypads","steps":[{"time":25200,"change":{"method":"keypads"}}]}`
+  tab.store_file("plans/keypads", earlier.bytes)
+  move_clock(tab, 8, 51)
+  tab.click("Car B: To lobby")
+  save_as(tab, "Call B")
+  expect becomes_true(5s, () => plan_names(tab) == ["Call B", "Keypads"])
+  tab.reload()
+  tab.click("Pause")
+  expect becomes_true(5s, () => plan_names(tab) == ["Call B", "Keypads"])
+  expect list_of(tab) == ["8:51 B is sent to the lobby (to come)"]
+
+  compare(tab)
+  tab.click("1 change in Call B")
+  expect tab.texts(css(".weeks li")) == ["8:51 B is sent to the lobby"]
+  for (name, week, complaints) in [
+    ("Keypads", "15.3 s −31%", "48"), ("Unchanged", "22.2 s", "1,911"),
+  ] {
+    row = names(tab).find(name) else panic("no such row")
+    expect column(tab, "Week")[row] == week and column(tab, "Complaints")[row] == complaints
+  }
+
+  (monday, _) = tab.texts(figure(tab, "Call B", 0))[0].cut(' ')
+  tab.click("Close")
+  tab.click("Waits")
+  move_clock(tab, 19, 0)
+  expect monday != "29.6" and average_waits(tab)[0].ends_with(" {monday} s")
+  tab.click("Open Keypads")
+  expect list_of(tab) == ["7:00 Lobby keypads"]
 }
 
 test "the widest figures and the longest name fit a laptop and a phone" {

@@ -1,5 +1,5 @@
 import test_tabs { BrowserTab, css, wait }
-import ../helpers { clock_of, list_of, move_clock, open_paused, play, study_at }
+import ../helpers { clock_of, is_drawn_at, list_of, move_clock, open_paused, play, study_at }
 
 with test_tabs
 
@@ -108,12 +108,6 @@ fn status(tab: BrowserTab, id: CarId) -> Text { tab.texts(css(".car-{id} .doing"
 
 fn step_on(tab: BrowserTab, seconds: Int) {
   for _ in 0..seconds { tab.press("s") }
-}
-
-// These two go by the picture.
-fn is_drawn_at(tab: BrowserTab, side: Str, id: CarId, floor: Floor) -> Bool {
-  y = if floor == 0 { 606 } else { 586 - 34 * floor }
-  tab.attribute(css(".{side} .cab-{id}"), "transform") == "translate({219 + 31 * id}.5 {y})"
 }
 
 fn door_width(tab: BrowserTab, id: CarId) -> Text? {

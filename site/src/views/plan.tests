@@ -1,6 +1,8 @@
 import random
 import test_tabs { BrowserTab, css }
-import ../helpers { book_movers, clock_of, mean, move_clock, open_paused, time_in, waits_in }
+import ../helpers {
+  book_movers, clock_of, is_drawn_at, list_of, mean, move_clock, open_paused, time_in, waits_in,
+}
 import ../rules/study { Study }
 import ../rules/workday { Weekday, trips_for }
 
@@ -290,6 +292,44 @@ test "Bring back reverses only the latest Undo, until she alters the list" {
   expect tab.is_visible("Bring back")
   tab.click("Lobby keypads")
   expect not tab.is_visible("Bring back")
+}
+
+test "a send does nothing if its car has since been turned off, until that's undone" {
+  set_time_limit(2m)
+  tab = open_paused()
+  move_clock(tab, 9, 45)
+  tab.click("Car A: To lobby")
+  move_clock(tab, 9, 40)
+  expect list_of(tab) == ["9:45 A is sent to the lobby (to come)"]
+  tab.click("Car A: Off")
+  move_clock(tab, 9, 50)
+  expect list_of(tab) == ["9:40 A goes out of service", "9:45 A is sent to the lobby"]
+  expect is_drawn_at(tab, "yours", 0, 13)
+  tab.click("Undo 9:40 A goes out of service")
+  expect is_drawn_at(tab, "yours", 0, 0) and tab.is_disabled("Apply from 7:00")
+  tab.click("Undo 9:45 A is sent to the lobby")
+  expect is_drawn_at(tab, "yours", 0, 13)
+}
+
+test "applying the settings from 7:00 drops the sends so far, and keeps those to come" {
+  set_time_limit(2m)
+  tab = open_paused()
+  for (minutes, button) in [
+    (40, "Lobby keypads"), (45, "Car A: To lobby"), (50, "Car B: To lobby"),
+  ] {
+    move_clock(tab, 9, minutes)
+    tab.click(button)
+  }
+
+  move_clock(tab, 9, 47)
+  tab.click("Apply from 7:00")
+  expect list_of(tab) == ["7:00 Lobby keypads", "9:50 B is sent to the lobby (to come)"]
+  tab.click("Bring back")
+  expect list_of(tab) == [
+    "9:40 Lobby keypads",
+    "9:45 A is sent to the lobby",
+    "9:50 B is sent to the lobby (to come)",
+  ]
 }
 
 // What she does between a slip and noticing it.
