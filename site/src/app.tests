@@ -57,6 +57,14 @@ test "the help explains saving and comparing" {
   }
 }
 
+test "the help explains sending a car to the lobby" {
+  tab = open_paused()
+  tab.click("How it works")
+  for text in ["“To lobby” calls a car down", "lets its riders off", "cancels a send"] {
+    expect tab.has_text(role(:dialog), text)
+  }
+}
+
 test "the page opens paused for someone who has asked for less motion" {
   tab = open_blank_tab()
   tab.set_reduced_motion(true)

@@ -27,7 +27,7 @@ pub view Help(on.close) {
         <li>"At a keypad, a charge for a floor that its group isn't already going to."</li>
       </ul>
       <p>
-        "A call is bid again if its car is withdrawn or leaves full. "
+        "A call is bid again if its car is withdrawn or leaves full, or is sent to the lobby while the call is upstairs. "
         "A keypad's caller then keeps their place in line, so they may board sooner than the bid says. "
         "A lit button also moves to any car that has become {worthwhile_saving} s cheaper."
       </p>
@@ -35,6 +35,16 @@ pub view Help(on.close) {
         "A button calls one car however many people are behind it, so free cars can sit upstairs while the lobby fills. "
         "They come down unasked only for {busy_lobby_seconds} seconds after a car has left it full, or if you park them there. "
         "Try parking cars in the lobby before crediting the keypads."
+      </p>
+      <h2>"Sending a car to the lobby"</h2>
+      <p>
+        "“To lobby” calls a car down just once. It answers no calls and takes nobody aboard on the way, but it still lets its riders off, and takes any who are going up to their floors first. "
+        "In the lobby it opens its doors, and then carries on with its duty. "
+        "Meanwhile it still bids, counting its journey to the lobby first."
+      </p>
+      <p>
+        "“Movers” or “Off” cancels a send. You can't send a car that's withdrawn, level with the lobby or already sent, and a send in your list does nothing if it finds the car so. "
+        "A send isn't a setting, so “Apply from 7:00” drops those made so far, and keeps those still to come."
       </p>
       <h2>"Saving plans"</h2>
       <p>
