@@ -82,12 +82,27 @@ pub fn Controller.receive(
   @assign(Decision { time: now, request, cause, choice, replaces: none }, [rider])
 }
 
+// Any call upstairs that this car has was won in a new round of bids, at this time and because of
+// its send. Its calls in the lobby, and every other car's, are as they were.
+pub spec fn is_released(car: CarId, before: Controller, after: Controller, now: Int) -> Bool {
+  (every call in after.calls {
+    if call.car == car and call.request.floor() != lobby { call.decision >= before.decisions.size }
+  })
+    and (every place in before.decisions.size..after.decisions.size {
+      after.decisions[place].cause == :car_sent and after.decisions[place].time == now
+    })
+    and every call in before.calls {
+      if call.car != car or call.request.floor() == lobby { after.calls.has(call) }
+    }
+}
+
 pub fn Controller.apply(edit self, change: Change, cars: [Car], now: Int) {
   claim @settings == old @settings.after(change)
 
   // Withdrawing or sending a car strands nobody: every call is still there, with all of its people.
   claim if change is not :method(_) { has_same_needs(@calls, old @calls) }
   claim has_same_queues(@calls, old @calls)
+  claim if change is :send(car) { is_released(car, old self, self, now) }
 
   match change {
     :method(method) => @set_method(method, cars, now)
@@ -152,6 +167,7 @@ fn Controller.set_duty(edit self, car: CarId, duty: Duty, cars: [Car], now: Int)
 fn Controller.release_upstairs(edit self, car: CarId, cars: [Car], now: Int) {
   claim has_same_needs(@calls, old @calls)
   claim @settings == old @settings
+  claim is_released(car, old self, self, now)
 
   released = @remove_calls(call => call.car == car and call.request.floor() != lobby)
   spec regrouped = @calls + released

@@ -157,6 +157,9 @@ pub fn Study.steps_for_whole_day(self) -> List<Step> {
   claim every step in result { step.time == day_start or step.time > @day.now() }
   claim settings_after(steps_at(day_start, result)) == @day.yours.controller.settings
 
+  // The sends so far are dropped.
+  claim every step in result { step.change is not :send(_) or step.time > @day.now() }
+
   // Nothing that she has planned for later is lost, moved or added to.
   claim result.filter(it => it.time > @day.now()) == @steps.filter(it => it.time > @day.now())
 
@@ -164,7 +167,7 @@ pub fn Study.steps_for_whole_day(self) -> List<Step> {
 }
 
 fn opening_steps(settings: Settings) -> List<Step> {
-  claim every step in result { step.time == day_start }
+  claim every step in result { step.time == day_start and step.change is not :send(_) }
   claim settings_after(result) == settings
 
   var steps = List<Step>()

@@ -1,7 +1,7 @@
 // One tower: six cars, their controller, and everyone who has called for them, a second at a time.
 import ./building { CarId, Floor, Trip, car_count, lobby }
 import ./car { Car, Rider, differs_only_in_send, door_steps, steps_per_floor }
-import ./controller { Controller }
+import ./controller { Controller, is_released }
 import ./driver { home_of, movers_stop, way_to_work }
 import ./journey { Boarding, Journey }
 import ./queue { times_waiting }
@@ -20,6 +20,10 @@ pub type Tower {
   lobby_busy_until: Int = 0,
 }
   claim @cars.size == car_count
+  // A withdrawn car is never left with a send.
+  claim every id in 0..car_count {
+    if @cars[id].is_sent { @controller.settings.takes_calls(id) }
+  }
   // The journeys are in the order that they began, which `summarize` relies on.
   claim every journey in @journeys { journey.trip.time <= @now }
   claim every later in 0..@journeys.size {
@@ -80,6 +84,11 @@ pub fn Tower.admit(edit self, trip: Trip) {
 }
 
 pub fn Tower.can_send(self, id: CarId) -> Bool {
+  claim result
+    == (@controller.settings.duties[id] is :ordinary | :parked(_)
+      and @cars[id].height > 0
+      and not @cars[id].is_sent)
+
   @controller.settings.takes_calls(id) and not @cars[id].is_at(lobby) and not @cars[id].is_sent
 }
 
@@ -95,6 +104,24 @@ pub fn Tower.apply(edit self, change: Change) {
 
   // A change neither moves a car nor touches its doors or its riders.
   claim every id in 0..car_count { differs_only_in_send(old @cars[id], @cars[id]) }
+
+  // Only a send starts a car's journey to the lobby, and only withdrawing that car cancels it.
+  claim every id in 0..car_count {
+    @cars[id].is_sent
+      == if old @cars[id].is_sent {
+        @controller.settings.takes_calls(id)
+      } else {
+        change == :send(id) and old @can_send(id)
+      }
+  }
+
+  claim if change is :send(id) {
+    if old @can_send(id) {
+      is_released(id, old @controller, @controller, @now)
+    } else {
+      identical(self, old self)
+    }
+  }
 
   if change is :send(id) {
     if not @can_send(id) { return }
@@ -112,6 +139,24 @@ spec fn holds_course(before: Car, after: Car) -> Bool {
       after.heading == before.heading and (after.height - before.height) * before.heading.sign >= 0
     }
   }
+}
+
+// A sent car takes nobody aboard, and stays sent until it's in the lobby with its doors opening. On
+// the way it starts to open them only for a rider, and leaves a floor upward only with one aboard.
+// No other car becomes sent.
+spec fn obeys_send(before: Car, after: Car) -> Bool {
+  if not before.is_sent { return not after.is_sent }
+
+  (every rider: Rider {
+    after.riders.count_of(rider) <= before.riders.count_of(rider)
+  })
+    and (after.is_sent or (after.height == 0 and after.activity == :opening))
+    and (if before.height > 0 and before.door_gap == 0 and after.door_gap > 0 {
+      any rider in before.riders { rider.to * steps_per_floor == before.height }
+    })
+    and (if before.height % steps_per_floor == 0 and after.height > before.height {
+      any rider in before.riders { rider.to * steps_per_floor > before.height }
+    })
 }
 
 spec fn has_same_people(a: Tower, b: Tower) -> Bool {
@@ -150,6 +195,7 @@ spec fn is_open_at(car: Car, floor: Floor) -> Bool {
 
 pub fn Tower.tick(edit self) {
   claim every id in 0..car_count { holds_course(old @cars[id], @cars[id]) }
+  claim every id in 0..car_count { obeys_send(old @cars[id], @cars[id]) }
   claim @now == old @now + 1 and has_same_people(self, old self)
   claim records_truly(old @journeys, self, 0, car_count)
   claim keeps_log(old @controller, @controller)
@@ -169,6 +215,7 @@ pub fn Tower.tick(edit self) {
 // In a second, a car travels a step, slides its doors a step, or lets one person through them.
 fn Tower.run_car(edit self, id: CarId) {
   claim holds_course(old @cars[id], @cars[id])
+  claim obeys_send(old @cars[id], @cars[id])
   claim every other in 0..car_count { other == id or identical(@cars[other], old @cars[other]) }
   claim @now == old @now and has_same_people(self, old self)
   claim records_truly(old @journeys, self, id, id + 1)
