@@ -112,6 +112,8 @@ These are proved, for any trips and any changes. The claims are in site/src/rule
 | A car never turns round or moves backward while it carries someone bound farther, and never carries anyone past their floor. | car.stet, tower.stet |
 | A car never holds more than twelve people, and its doors are never open between floors. | car.stet |
 | No call is ever assigned to a withdrawn car, and nobody boards one. Withdrawing one keeps every call, with all of its people, and is never refused while another car is in service. | controller.stet, tower.stet, settings.stet, study.stet |
+| A sent car takes nobody aboard until it's in the lobby with its doors opening, or it's withdrawn. Nothing else ends a send, and only a send starts one. On the way it starts to open its doors only for a rider, and leaves a floor upward only with a rider who is going up. | car.stet, tower.stet |
+| A send does nothing just if the car is withdrawn, level with the lobby or already sent. Otherwise every call keeps its people, any call upstairs that's still that car's has been won again in that second, and its lobby calls and other cars' calls stay as they were. | tower.stet, controller.stet, study.stet |
 | No trip goes missing, or is in two places. Its rider is on one call from their own floor until they board, and then in that car until they arrive. | tower.stet |
 | The times at which someone boards and arrives are written once, as they step through open doors at the right floor. | tower.stet |
 | Both towers receive the same trips, in the same order, each at its own second, and none is skipped. | day.stet, tower.stet |
@@ -120,7 +122,7 @@ These are proved, for any trips and any changes. The claims are in site/src/rule
 | A change sets just what it names, at once, and joins the list unless it's refused or changes nothing. Moving the clock or changing the trips keeps the list. | study.stet, settings.stet |
 | A parking floor replaces the entry before it only if that parks the same car at the same second, and goes too if it then changes nothing. At every time of the day, your tower is then what it would have been with both entries. | study.stet, parking.stet |
 | Replacing the list keeps the old one, and "Bring back" restores exactly that, with the same clock and trips. Using it, or making a change that alters the list, ends the offer. Moving the clock or changing the trips keeps it. | study.stet |
-| The changes that "Apply from 7:00" lists for 7:00 add up to your present settings, and those still to come stay as they were. | study.stet |
+| The changes that "Apply from 7:00" lists for 7:00 add up to your present settings, the sends so far are dropped, and the changes still to come stay as they were. | study.stet |
 | Every car in service bids for a call, and none has a lower total than the winner. A total is the sum of its parts, and each open call is with the car that won it. | dispatch.stet, bid.stet, controller.stet |
 | Nothing that a tower does alters or drops an assignment in its log. Someone who boards keeps the assignment of the call that they were on. | tower.stet |
 | The number of trips, their total wait and length, the longest wait, and the numbers of complaints and unfinished trips cover just those who called in that part of the day. The list of complaints has the worst ones, worst first. | waits.stet |
@@ -145,6 +147,8 @@ These are proved, for any trips and any changes. The claims are in site/src/rule
   whole days, on a day with three cars off, and on one car with all 1,200 people calling at once.
   The clock still stops at 19:00, whoever is left waiting.
 - The routes, loads and costs that go into a bid, which are estimates, and which calls it counts.
+  That includes a sent car's journey to the lobby.
+- That a sent car does reach the lobby, opens its doors fully, and then carries on with its duty.
 - Parking, the movers' shuttle, who may take which car, and the order in which people board.
 - When a call moves because its car is full or another is better, and the reason that's logged.
 - That a change which is marked as skipped is one that the tower really refused.
@@ -157,7 +161,8 @@ These are proved, for any trips and any changes. The claims are in site/src/rule
 - That looking at the comparison alters nothing, and that the page shows the same figures there as
   in the Waits tab. That it keeps answering, and says so if its worker won't load, was tried by hand.
 - That a weekday and a list give the same assignments and waits from one version to the next. One
-  list's are recorded for all five days. The figures above on overlapping trips were only measured.
+  list's, from before there were sends, are recorded for all five days, and a plan in the form that
+  was saved then is opened. The figures above on overlapping trips were only measured, with no sends.
 - That your changes and weekday come back after a reload, and the offer of "Bring back" doesn't.
 - What each control does, and all that the page draws and says. Page tests read back its figures,
   lists, chart and towers.
