@@ -111,35 +111,41 @@ These are proved, for any trips and any changes. The claims are in site/src/rule
 |-|-|
 | A car never turns round or moves backward while it carries someone bound farther, and never carries anyone past their floor. | car.stet, tower.stet |
 | A car never holds more than twelve people, and its doors are never open between floors. | car.stet |
-| No call is ever assigned to a withdrawn car, and nobody boards one. Withdrawing one keeps every call, with all of its people, and is never refused while another car is in service. | controller.stet, tower.stet, settings.stet, study.stet |
-| A sent car takes nobody aboard until it's in the lobby with its doors opening, or it's withdrawn. Nothing else ends a send, and only a send starts one. On the way it starts to open its doors only for a rider, and leaves a floor upward only with a rider who is going up. | car.stet, tower.stet |
-| A send does nothing just if the car is withdrawn, level with the lobby or already sent. Otherwise every call keeps its people, any call upstairs that's still that car's has been won again in that second, and its lobby calls and other cars' calls stay as they were. | tower.stet, controller.stet, study.stet |
+| A withdrawn car never has a call, and nobody boards it. Withdrawing a car keeps every call, with all of its people, and is never refused while another car is in service. | controller.stet, tower.stet, settings.stet, study.stet |
+| A sent car takes nobody aboard until its doors start to open in the lobby, or it's withdrawn. Nothing else ends a send, and no car is ever sent by itself. | car.stet, tower.stet |
+| On its way, a sent car starts to open its doors only at a rider's floor, and sets off upward only with a rider who is going up. | tower.stet |
+| A send takes effect unless the car is withdrawn, level with the lobby or already sent. The car's calls upstairs are assigned again in that second, perhaps to it. No other call moves, and every call keeps its people. | tower.stet, controller.stet, study.stet |
 | No trip goes missing, or is in two places. Its rider is on one call from their own floor until they board, and then in that car until they arrive. | tower.stet |
 | The times at which someone boards and arrives are written once, as they step through open doors at the right floor. | tower.stet |
 | Both towers receive the same trips, in the same order, each at its own second, and none is skipped. | day.stet, tower.stet |
-| Your changes never touch the second tower. It's always just what a tower alone would be by then, with those trips and no changes. | study.stet, day.stet |
-| Your tower is always what a tower alone would be, if each listed change were applied once, at its own time. So going back and then forward gives just what you saw before. | study.stet |
-| A change sets just what it names, at once, and joins the list unless it's refused or changes nothing. Moving the clock or changing the trips keeps the list. | study.stet, settings.stet |
-| A parking floor replaces the entry before it only if that parks the same car at the same second, and goes too if it then changes nothing. At every time of the day, your tower is then what it would have been with both entries. | study.stet, parking.stet |
-| Replacing the list keeps the old one, and "Bring back" restores exactly that, with the same clock and trips. Using it, or making a change that alters the list, ends the offer. Moving the clock or changing the trips keeps it. | study.stet |
-| The changes that "Apply from 7:00" lists for 7:00 add up to your present settings, the sends so far are dropped, and the changes still to come stay as they were. | study.stet |
+| Your changes never touch the second tower. It depends only on the day's trips and the time. | study.stet, day.stet |
+| Your tower is always what you'd get by running the day straight through, with each listed change made once, at its own time. So going back and then forward gives just what you saw before. | study.stet |
+| A change sets just what it names, at once, and joins the list unless it's refused or changes nothing. Moving the clock or changing the weekday keeps the list. | study.stet, settings.stet |
+| A parking floor replaces the entry before it only if that parks the same car at the same second. If it then changes nothing, it goes too. Either way, the day runs as it would have with both entries. | study.stet, parking.stet |
+| "Bring back" restores exactly the list that was last replaced, and leaves the clock and the weekday alone. The offer ends when you use it or make a change that alters the list, and not when you move the clock or change the weekday. | study.stet |
+| "Apply from 7:00" lists changes at 7:00 that add up to your present settings. It drops the sends so far, and leaves the changes still to come as they were. | study.stet |
 | Every car in service bids for a call, and none has a lower total than the winner. A total is the sum of its parts, and each open call is with the car that won it. | dispatch.stet, bid.stet, controller.stet |
-| Nothing that a tower does alters or drops an assignment in its log. Someone who boards keeps the assignment of the call that they were on. | tower.stet |
-| The number of trips, their total wait and length, the longest wait, and the numbers of complaints and unfinished trips cover just those who called in that part of the day. The list of complaints has the worst ones, worst first. | waits.stet |
-| A plan is refused just if its list is empty, its name is empty, too long or reserved, or it has a new name when there are eight. | plans.stet |
-| Opening a plan sets the list, keeps the old one for "Bring back", and leaves the clock and the trips. If the lists are the same, nothing changes. | study.stet |
-| A weekday's figures sum up the very tower that you'd have at 19:00 with that list and that day's trips. A week has figures just when that same list has been run on all five days, and its totals count each day once. | week.stet, study.stet |
-| The lists to compare are "Unchanged", every plan, and yours unless it's empty or a plan's. Ranking loses no row, and goes by complaints, then total wait, then "Unchanged" first. | ranking.stet |
+| As the day runs, no assignment in the log is altered or dropped. Someone who boards keeps the assignment of the call that they were on. | tower.stet |
+| For any span of the day, these are right for the people who called in it: the number of trips, their total wait and total length, the longest wait, the complaints and the unfinished trips. | waits.stet |
+| The list of complaints has the longest waits, worst first. | waits.stet |
+| A plan passes the check for saving unless its list is empty, its name is empty, too long or reserved, or it would be a ninth. | plans.stet |
+| Opening a plan sets the list, keeps the old one for "Bring back", and leaves the clock and the weekday alone. If the lists are the same, nothing changes. | study.stet |
+| A weekday's figures are those of the tower that you'd have at 19:00, with that list on that day. A week has figures once that same list has been run on all five days, and not before. Its totals count each day once. | week.stet, study.stet |
+| The lists to compare are "Unchanged", every plan, and yours unless it's empty or a plan's. Sorting the rows loses none. They go by fewest complaints, and then by least total wait, with "Unchanged" first in a tie. | ranking.stet |
 
 ### Where the proofs stop
 
-- They cover the calls that return. None says that the code never panics, or that a car ever comes.
-- They end at `Study` and the functions in waits.stet, plans.stet, week.stet and ranking.stet. What
-  the page passes to those is only tested.
+- They're about code that runs to its end. None says that the page never panics or hangs, or that a
+  car ever comes.
+- They cover the rules, and not the page that uses them. What the page passes to the rules, such as
+  a weekday's trips or the list after an Undo, is only tested. So is what it does with their
+  answers.
+- A plan that passes the check is still refused while the plans are loading, or if the browser won't
+  store them.
 - Those on opening a plan and on a weekday's figures are for lists in order of time, which yours
   always is. A plan that has been put out of order by hand is sorted when it's used.
-- "A tower alone" is the model in lone_tower.stet. It runs the real `Tower`, so it says when each
-  trip and change is taken in, and not that the cars then do well.
+- "Running the day straight through" is the model in lone_tower.stet. It runs the real `Tower`, so
+  it says when each trip and change is taken in, and not that the cars then do well.
 
 ### Only tested
 
@@ -148,6 +154,8 @@ These are proved, for any trips and any changes. The claims are in site/src/rule
   The clock still stops at 19:00, whoever is left waiting.
 - The routes, loads and costs that go into a bid, which are estimates, and which calls it counts.
   That includes a sent car's journey to the lobby.
+- That the bids in the log were made for that very call, from where the cars then stood, and that a
+  complaint opens its own assignment.
 - That a sent car does reach the lobby, opens its doors fully, and then carries on with its duty.
 - Parking, the movers' shuttle, who may take which car, and the order in which people board.
 - When a call moves because its car is full or another is better, and the reason that's logged.
@@ -157,7 +165,8 @@ These are proved, for any trips and any changes. The claims are in site/src/rule
   also save together and change a plan while the other is asking about it. A tab goes by the plans
   that it has heard of, so two saves within a few milliseconds could make a ninth plan, which is
   kept, or share a name without the question.
-- Trimming a name, the order by name, that each row gets its own list's week, and the sentence.
+- Trimming a plan's name, the order by name, and the sentence that names the best plan.
+- That each list to compare gets a row, with its own week, and that those rows are then sorted.
 - That looking at the comparison alters nothing, and that the page shows the same figures there as
   in the Waits tab. That it keeps answering, and says so if its worker won't load, was tried by hand.
 - That a weekday and a list give the same assignments and waits from one version to the next. One
