@@ -53,3 +53,53 @@ README.md allows each of these, but each could hurt a user. All were seen.
   the browser, and names such as `__proto__`, `a/b` and `<b>x</b>`.
 - **The largest comparison:** eight plans and her list, all with keypads, one car and sends. It took
   31 s, and opening one of its days took 3 s.
+
+## 2027-01-08, a second look at the same code (ba8a173)
+
+One new bug was found, in the clock's slider. No wrong figure, wrong explanation or lost plan was
+found. The code hasn't changed, so the bug and the questions above are still open.
+
+### Bug: going back with the slider's arrow key freezes the page, at worst for minutes
+
+- **Input.** On a fresh page, pause and go to 7:00. Choose "Lobby keypads", and turn B to F off. Go
+  to 18:00. With the focus on the slider ("Move the clock"), hold the left arrow for one second,
+  which was sent as 30 key presses, 33 ms apart.
+- **Right answer.** The clock reads 17:30 within a few seconds. Dragging the slider from 18:00 to
+  17:30 takes 5 s and gives the same figures, and the right arrow goes forward again as fast as it
+  repeats. README.md allows "about 6 s" for a jump with this list.
+- **What it did.** It reached 17:30 after 159 s, and after 181 s in a like run. It drew three frames
+  in that time, with no sign that it was working. Tapping is no better: 15 taps in 3 s left the page
+  unable to answer for 79 s.
+- **It's there with any list.** The same second on the key took 6 s with no changes, where a drag
+  takes 0.3 s, and 11 s with keypads and three cars.
+
+### For the owner to decide
+
+Both were seen, and neither breaks a stated rule.
+
+1. **The list hides a change's seconds, and the slider stops only on whole minutes.** Turn B off at
+   8:51:30, and go back to 8:51. The clock reads 8:51:00, and the list reads "8:51 B goes out of
+   service (to come)". Nearly every change that's made while playing is like this, so she can't
+   tell from the list when it happens, or make the same list again from what it says.
+2. **Holding D lists a switch of method for each repeat of the key.** One second of it, while
+   paused, added 30 entries at 8:35. They have to be undone one by one, or with all the rest.
+
+### What was tried
+
+The page was tried in Chromium, on the released site, and the rules in a test that isn't committed.
+
+- **The dispatch rules that are only tested,** on 20 whole days: each weekday with no changes, with
+  keypads, with three cars parked, and with three withdrawn and two switches of method. No car with
+  room passed its own call, or left behind someone who was at a button for its direction. Everyone
+  who boarded kept an assignment for their own floor and direction, and keypad callers took only
+  their own car.
+- **"Why this car?":** each of the 42 lamps that were lit at five busy times opened its own call, in
+  its own tower. Complaints were opened in both towers, and one by keyboard.
+- **The slider** by mouse, keys and touch. Scrolling a phone from the chart leaves the clock alone.
+- **Eight window sizes** from 320 to 1920 px wide, with a name of 30 Ws and one in Hebrew. None
+  scrolled sideways.
+- **Plans and the browser:** Back to a tab that had been left, and a frozen tab, both showed what
+  another had saved meanwhile. A reload during a save asked first, and the plan was kept. Saving
+  still worked after the site's data was cleared under an open tab.
+- **Keypads with one car,** with 817 people waiting: switching the method and pausing at 300× each
+  took under half a second.
