@@ -214,6 +214,26 @@ test "choosing a figure opens its list on that day at 19:00, and can be taken ba
   expect tab.value("Part of the day") == "whole_day" and tab.is_visible("Bring back")
 }
 
+test "looking at two days of the comparison doesn't lose her unsaved list" {
+  set_time_limit(5m)
+  tab = open_with_plans()
+  move_clock(tab, 8, 51)
+  tab.click("Car B: To lobby")
+  save_as(tab, "Call B")
+  move_clock(tab, 9, 45)
+  tab.click("Car F: Off")
+  for day, name in ["Call B", "Unchanged"] {
+    compare(tab)
+    tab.click(figure(tab, name, day))
+  }
+
+  expect list_of(tab).is_empty()
+  tab.click("Bring back")
+  expect list_of(tab) == ["8:51 B is sent to the lobby", "9:45 F goes out of service"]
+  expect clock_of(tab) == "19:00:00" and tab.value("Weekday") == "tuesday"
+  expect not tab.is_visible("Bring back")
+}
+
 test "each weekday's figure is the one that the Waits tab gives, in each part of the day" {
   set_time_limit(5m)
   tab = open_with_plans()

@@ -1,6 +1,8 @@
 import random
 import test_tabs { BrowserTab, becomes_true, css, role, wait }
-import ../helpers { book_movers, clock_of, list_of, open_with_plans, plan_names, save_as }
+import ../helpers {
+  book_movers, clock_of, list_of, move_clock, open_with_plans, plan_names, save_as,
+}
 
 with test_tabs
 
@@ -118,6 +120,55 @@ test "opening the list that she already has changes nothing, not even the offer"
   tab.click("Open Keypads")
   tab.click("Bring back")
   expect list_of(tab) == ["8:35 Lobby keypads", "8:35 A goes out of service"]
+}
+
+// Saves "Call B" and "Keypads", and leaves her at 7:00 with just the keypads.
+fn open_with_two_plans() -> BrowserTab {
+  tab = open_with_plans()
+  move_clock(tab, 8, 51)
+  tab.click("Car B: To lobby")
+  save_as(tab, "Call B")
+  tab.click("Undo all")
+  move_clock(tab, 7, 0)
+  tab.click("Lobby keypads")
+  save_as(tab, "Keypads")
+  tab
+}
+
+test "openings in a row count as one, though she moves the clock, saves or deletes between them" {
+  set_time_limit(2m)
+  tab = open_with_two_plans()
+  tab.click("Car F: Off")
+  tab.click("Open Call B")
+  move_clock(tab, 8, 0)
+  tab.click("Open Keypads")
+  tab.type("Weekday", "Tuesday")
+  save_as(tab, "Copy")
+  delete(tab, "Keypads")
+  tab.click("Open Call B")
+  tab.click("Bring back")
+  expect list_of(tab) == ["7:00 Lobby keypads", "7:00 F goes out of service"]
+}
+
+test "nothing is offered once she has opened her way back to her own list" {
+  set_time_limit(2m)
+  tab = open_with_two_plans()
+  tab.click("Open Call B")
+  expect tab.is_visible("Bring back")
+  tab.click("Open Keypads")
+  expect list_of(tab) == ["7:00 Lobby keypads"] and not tab.is_visible("Bring back")
+}
+
+test "a change between two openings starts a new row" {
+  set_time_limit(2m)
+  tab = open_with_two_plans()
+  tab.click("Car F: Off")
+  tab.click("Open Call B")
+  move_clock(tab, 10, 0)
+  tab.click("Car E: Off")
+  tab.click("Open Keypads")
+  tab.click("Bring back")
+  expect list_of(tab) == ["8:51 B is sent to the lobby", "10:00 E goes out of service"]
 }
 
 test "with eight plans she can replace one, and save a ninth once one is deleted" {
