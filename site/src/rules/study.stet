@@ -128,6 +128,22 @@ pub fn Study.open(edit self, steps: [Step]) {
   if steps != @steps { @replace_steps(steps) }
 }
 
+// Once she has opened a plan, opening another never alters the list that she can get back to. This
+// holds for any study, and so for a row of any length.
+pub proof fn openings_count_as_one(study: Study, first: [Step], second: [Step]) {
+  claim if after_opening(study, first) is some(once)
+      and once.steps != study.steps
+      and after_opening(once, second) is some(twice) {
+    (twice.earlier_steps else twice.steps) == (once.earlier_steps else once.steps)
+  }
+}
+
+// A claim can't edit a study, so this edits a copy.
+fn after_opening(take study: Study, steps: [Step]) -> Study? {
+  study.open(steps)
+  study
+}
+
 // Takes back the latest replacement of the steps.
 pub fn Study.bring_back(edit self) {
   claim @steps == (old @earlier_steps else old @steps) and @earlier_steps is none

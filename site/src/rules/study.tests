@@ -87,18 +87,23 @@ fn plain_list(now: Int, trips: [Trip], steps: [Step], change: Change) -> List<St
 type Mark = Int where 0 <= it <= 5
 type Few = Int where 0 <= it <= 2
 type Floors = List<Few> where it.size <= 3
+type Plans = List<Few> where it.size <= 3
 
 type Move =
   | make(Change)
   | park(car: Few, floors: Floors)
   | go_to(Mark)
   | undo(place: u8)
+  | open(plans: Plans)
   | bring_back
   | turn_trips_round
 
 test "whatever she does, each tower matches one that's run straight through" (moves: List<Move>) {
   var study = short_study(), steps = List<Step>(), now = day_start
   var trips = copy study.day.trips, offer: List<Step>? = none
+
+  // The list that she last came to in some other way than by opening it.
+  var own = List<Step>()
   for move in moves {
     before = copy steps
     match move {
@@ -109,7 +114,11 @@ test "whatever she does, each tower matches one that's run straight through" (mo
       }
       :park(car, floors) => for floor in floors {
         listed = plain_list(now, trips, steps, :duty(car, :parked(floor)))
-        if listed != steps { offer = none }
+        if listed != steps {
+          offer = none
+          own = listed
+        }
+
         steps = listed
         study.make(:duty(car, :parked(floor)))
       }
@@ -122,6 +131,20 @@ test "whatever she does, each tower matches one that's run straight through" (mo
         offer = before
         study.replace_steps(steps)
       }
+      :open(plans) => for plan in plans {
+        opened: List<Step> = match plan {
+          0 => []
+          1 => [Step { time: day_start + 40, change: :method(:keypads) }]
+          2 => own
+        }
+
+        if opened != steps {
+          offer = if opened == own { none } else { own }
+        }
+
+        steps = opened
+        study.open(opened)
+      }
       :bring_back => {
         steps = offer.take() else before
         study.bring_back()
@@ -132,6 +155,7 @@ test "whatever she does, each tower matches one that's run straight through" (mo
       }
     }
 
+    if move is not :open(_) and steps != before { own = steps }
     expect study.steps == steps and study.earlier_steps == offer
     expect study.day.yours == plain_tower(now, trips, steps)
     expect study.day.unchanged == plain_tower(now, trips, [])
