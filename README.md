@@ -56,7 +56,7 @@ The tenants and the timings are invented, and the results aren't a forecast for 
 - The clock stops at 19:00. If anyone in your tower is still waiting or riding then, the sentence
   over the towers says how many trips were unfinished.
 - Each tab keeps its own changes and weekday until it's closed. A reload sets the clock to 8:35.
-- "Bring back" reverses the latest Undo, "Undo all", "Apply from 7:00" or opening of a plan, and
+- "Bring back" reverses the latest Undo, "Undo all", "Apply from 7:00" or row of openings, and
   leaves the clock and the weekday alone. It's offered until you use it, make a change that alters
   the list, or reload.
 
@@ -86,6 +86,10 @@ The tenants and the timings are invented, and the results aren't a forecast for 
   meanwhile. A replaced plan takes the new spelling. Nothing else changes or removes a plan.
 - Opening a plan replaces your list, and leaves the clock and the weekday alone. If the lists are
   the same, nothing changes, not even the offer of "Bring back".
+- Openings in a row count as one, whether of plans or of the comparison's days. "Bring back" gives
+  the list that you had before the first, and isn't offered if you've opened your way back to it.
+  The row lasts until that offer ends or is replaced, so moving the clock, changing the weekday,
+  comparing, and saving or deleting a plan don't break it.
 
 ### Comparing the week
 
@@ -129,7 +133,8 @@ These are proved, for any trips and any changes. The claims are in site/src/rule
 | For any span of the day, these are right for the people who called in it: the number of trips, their total wait and total length, the longest wait, the complaints and the unfinished trips. | waits.stet |
 | The list of complaints has the longest waits, worst first. | waits.stet |
 | A plan passes the check for saving unless its list is empty, its name is empty, too long or reserved, or it would be a ninth. | plans.stet |
-| Opening a plan sets the list, keeps the old one for "Bring back", and leaves the clock and the weekday alone. If the lists are the same, nothing changes. | study.stet |
+| Opening a plan sets the list, and leaves the clock and the weekday alone. If the lists are the same, nothing changes. | study.stet |
+| However many lists you open in a row, "Bring back" gives the one that you had before the first, or isn't offered if you have that one again. Moving the clock or changing the weekday doesn't break the row. An Undo, "Apply from 7:00", "Bring back" or a change that alters the list does. | study.stet |
 | A weekday's figures are those of the tower that you'd have at 19:00, with that list on that day. A week has figures once that same list has been run on all five days, and not before. Its totals count each day once. | week.stet, study.stet |
 | The lists to compare are "Unchanged", every plan, and yours unless it's empty or a plan's. Sorting the rows loses none. They go by fewest complaints, and then by least total wait, with "Unchanged" first in a tie. | ranking.stet |
 
@@ -172,6 +177,7 @@ These are proved, for any trips and any changes. The claims are in site/src/rule
 - That a weekday and a list give the same assignments and waits from one version to the next. One
   list's, from before there were sends, are recorded for all five days, and a plan in the form that
   was saved then is opened. The figures above on overlapping trips were only measured, with no sends.
+- That comparing, and saving or deleting a plan, don't break a row of openings.
 - That your changes and weekday come back after a reload, and the offer of "Bring back" doesn't.
 - What each control does, and all that the page draws and says. Page tests read back its figures,
   lists, chart and towers.

@@ -52,7 +52,12 @@ test "the help words a bid as the inspector does, and says to try parking first"
 test "the help explains saving and comparing" {
   tab = open_paused()
   tab.click("How it works")
-  for text in ["“Save as plan” keeps a copy", "You can keep 8 plans.", "“Compare the week” runs"] {
+  for text in [
+    "“Save as plan” keeps a copy",
+    "You can keep 8 plans.",
+    "several plans or days in a row",
+    "“Compare the week” runs",
+  ] {
     expect tab.has_text(role(:dialog), text)
   }
 }

@@ -11,22 +11,25 @@ import ./step {
 }
 import ./workday { day_end, day_start }
 
-// `earlier_steps` is the list as it was before it was last replaced, while it can be brought back.
+// A list that has been replaced, by a row of openings or by a single edit such as an Undo.
+pub data Replaced { steps: List<Step>, is_by_opening: Bool }
+
+// `earlier` is the list that was last replaced, while it can be brought back.
 pub type Study {
   pub readonly day: Day,
   pub readonly steps: List<Step>,
-  pub readonly earlier_steps: List<Step>?,
+  pub readonly earlier: Replaced?,
 }
   claim day_start <= @day.now() <= day_end
   claim is_in_order(@steps)
-  claim if @earlier_steps is some(earlier) { is_in_order(earlier) }
+  claim if @earlier is some(earlier) { is_in_order(earlier.steps) }
   // However she got here, her tower has had each step so far just once, at its own time.
   claim identical(tower_at(@day.now(), @day.trips, @steps), some(@day.yours))
   // The second tower depends on nothing but the trips and the time.
   claim identical(tower_at(@day.now(), @day.trips, []), some(@day.unchanged))
 
 pub fn Study.new(trips: List<Trip>, steps: [Step] = []) -> Study {
-  claim result.day.now() == day_start and result.earlier_steps is none
+  claim result.day.now() == day_start and result.earlier is none
   claim is_permutation(result.steps, steps)
   claim if is_in_order(steps) { result.steps == steps }
   claim is_permutation(result.day.trips, trips)
@@ -39,10 +42,10 @@ pub fn Study.new(trips: List<Trip>, steps: [Step] = []) -> Study {
 pub fn Study.go_to(edit self, time: Int) {
   claim @day.now() == min(max(time, day_start), day_end)
   claim @steps == old @steps and @day.trips == old @day.trips
-  claim @earlier_steps == old @earlier_steps
+  claim @earlier == old @earlier
 
   goal = time.clamp(day_start, day_end)
-  if goal < @day.now() { self = from_start(copy @day.trips, @steps, @earlier_steps) }
+  if goal < @day.now() { self = from_start(copy @day.trips, @steps, @earlier) }
   while @day.now() < goal {
     invariant identical(tower_at(@day.now(), @day.trips, @steps), some(@day.yours))
     invariant identical(tower_at(@day.now(), @day.trips, []), some(@day.unchanged))
@@ -77,7 +80,7 @@ pub fn Study.make(edit self, change: Change) {
   }
 
   claim @day.now() == old @day.now() and @day.trips == old @day.trips
-  claim @earlier_steps == if @steps == old @steps { old @earlier_steps } else { none }
+  claim @earlier == if @steps == old @steps { old @earlier } else { none }
 
   // A withdrawal or a send keeps every call. This is claimed again here, since the page calls it.
   claim if change is not :method(_) {
@@ -92,7 +95,7 @@ pub fn Study.make(edit self, change: Change) {
   @steps.insert(place, Step { time: now, change })
   proof if now > day_start { later_steps_wait(now - 1, @day.trips, @steps, old @steps) }
   @day.apply(change)
-  @earlier_steps = none
+  @earlier = none
   if place > 0 and @steps[place].replaces(@steps[place - 1]) {
     proof merged_list(old @steps, made, place)
     proof merging_keeps_the_day(@day.trips, old @steps, made, place)
@@ -108,24 +111,42 @@ pub fn Study.replace_steps(edit self, steps: [Step]) {
   claim is_permutation(@steps, steps)
   claim if is_in_order(steps) { @steps == steps }
   claim @day.now() == old @day.now() and @day.trips == old @day.trips
-  claim @earlier_steps == some(old @steps)
+  claim @earlier == some(Replaced { steps: old @steps, is_by_opening: false })
 
   now = @day.now()
-  self = from_start(@day.trips, steps.sorted_by(step => step.time), @steps)
+  earlier = Replaced { steps: @steps, is_by_opening: false }
+  self = from_start(@day.trips, steps.sorted_by(step => step.time), earlier)
   @go_to(now)
 }
 
-// Replaces the steps with a plan's, unless they're the same already.
+// Replaces the steps with a plan's, unless they're the same already. Openings in a row count as
+// one, so what she can bring back is the list that she had before the first.
 pub fn Study.open(edit self, steps: [Step]) {
+  spec before_row = if old @earlier is some(earlier) and earlier.is_by_opening {
+    earlier.steps
+  } else {
+    old @steps
+  }
+
   claim if is_in_order(steps) { @steps == steps }
   claim @day.now() == old @day.now() and @day.trips == old @day.trips
   claim if steps == old @steps {
     identical(self, old self)
+  } else if @steps == before_row {
+    @earlier is none
   } else {
-    @earlier_steps == some(old @steps)
+    @earlier == some(Replaced { steps: before_row, is_by_opening: true })
   }
 
-  if steps != @steps { @replace_steps(steps) }
+  if steps == @steps { return }
+  own = copy if @earlier is some(earlier) and earlier.is_by_opening {
+    earlier.steps
+  } else {
+    @steps
+  }
+
+  @replace_steps(steps)
+  @earlier = if @steps == own { none } else { Replaced { steps: own, is_by_opening: true } }
 }
 
 // Once she has opened a plan, opening another never alters the list that she can get back to. This
@@ -134,7 +155,7 @@ pub proof fn openings_count_as_one(study: Study, first: [Step], second: [Step]) 
   claim if after_opening(study, first) is some(once)
       and once.steps != study.steps
       and after_opening(once, second) is some(twice) {
-    (twice.earlier_steps else twice.steps) == (once.earlier_steps else once.steps)
+    (twice.earlier?.steps else twice.steps) == (once.earlier?.steps else once.steps)
   }
 }
 
@@ -146,10 +167,10 @@ fn after_opening(take study: Study, steps: [Step]) -> Study? {
 
 // Takes back the latest replacement of the steps.
 pub fn Study.bring_back(edit self) {
-  claim @steps == (old @earlier_steps else old @steps) and @earlier_steps is none
+  claim @steps == (old @earlier?.steps else old @steps) and @earlier is none
   claim @day.now() == old @day.now() and @day.trips == old @day.trips
 
-  earlier = @earlier_steps else return
+  earlier = @earlier?.steps else return
   now = @day.now()
   self = from_start(copy @day.trips, earlier, none)
   @go_to(now)
@@ -160,10 +181,10 @@ pub fn Study.replace_trips(edit self, trips: List<Trip>) {
   claim is_permutation(@day.trips, trips)
   claim @day.trips == trips.sorted_by(trip => trip.time)
   claim @day.now() == old @day.now() and @steps == old @steps
-  claim @earlier_steps == old @earlier_steps
+  claim @earlier == old @earlier
 
   now = @day.now()
-  self = from_start(trips, @steps, @earlier_steps)
+  self = from_start(trips, @steps, @earlier)
   @go_to(now)
 }
 
@@ -224,13 +245,13 @@ fn settings_from(steps: [Step]) -> Settings {
   settings
 }
 
-fn from_start(trips: List<Trip>, take steps: List<Step>, take earlier_steps: List<Step>?) -> Study {
+fn from_start(trips: List<Trip>, take steps: List<Step>, take earlier: Replaced?) -> Study {
   proved require is_in_order(steps)
-  proved require if earlier_steps is some(earlier) { is_in_order(earlier) }
+  proved require if earlier is some(replaced) { is_in_order(replaced.steps) }
 
   var day = Day(trips, day_start)
   apply_due_steps(edit day, steps)
-  Study { day, steps, earlier_steps }
+  Study { day, steps, earlier }
 }
 
 fn apply_due_steps(edit day: Day, steps: [Step]) {

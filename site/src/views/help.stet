@@ -50,7 +50,9 @@ pub view Help(on.close) {
       <p>
         "“Save as plan” keeps a copy of your whole list of changes, with those still to come, but no weekday or clock. "
         "You can keep {most_plans} plans. They stay in this browser after you close it, and all of its tabs share them. "
-        "Opening one replaces your list, and “Bring back” reverses that. To change a plan, save under its name again."
+        "Opening one replaces your list, and “Bring back” reverses that. "
+        "If you open several plans or days in a row, it gives the list that you had before the first. "
+        "To change a plan, save under its name again."
       </p>
       <h2>"Comparing the week"</h2>
       <p>
