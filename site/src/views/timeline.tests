@@ -1,5 +1,5 @@
-import test_tabs { css, open_tab, role, wait }
-import ../helpers { clock_of, mean, move_clock, open_paused, study_at }
+import test_tabs { BrowserTab, becomes_true, css, open_tab, role, wait }
+import ../helpers { clock_of, list_of, mean, move_clock, open_paused, study_at, turn_off_all_day }
 
 with test_tabs
 
@@ -64,4 +64,50 @@ test "a drag isn't pulled back by the running clock, and takes effect when it's 
   expect tab.has_text(css(".playhead"), "13:") and clock_of(tab).starts_with("8:")
   tab.pointer_up()
   expect clock_of(tab).starts_with("13:")
+}
+
+const slider_name = "Move the clock"
+
+// Holds a key on the slider for 30 presses.
+fn hold(tab: BrowserTab, key: Str) {
+  tab.focus(slider_name)
+  tab.key_down(key)
+  for _ in 1..30 {
+    wait(33ms)
+    tab.key_repeat(key)
+  }
+
+  tab.key_up(key)
+}
+
+test "holding the left arrow moves the playhead, and the day is run again just for where it stops" {
+  set_time_limit(2m)
+  tab = open_paused()
+  move_clock(tab, 18, 0)
+  hold(tab, "left")
+  expect tab.texts(css(".playhead")) == ["17:30"] and clock_of(tab) == "18:00:00"
+  expect becomes_true(1s, () => clock_of(tab) == "17:30:00")
+  expect tab.texts(css(".scoreboard dd")) == ["30.7 s", "5", "625", "30.7 s", "5", "625"]
+}
+
+test "a change straight after the last press is made at the time that she chose" {
+  set_time_limit(2m)
+  tab = open_paused()
+  move_clock(tab, 18, 0)
+  hold(tab, "left")
+  tab.click("Car F: Off")
+  expect list_of(tab) == ["17:30 F goes out of service"]
+  hold(tab, "right")
+  expect clock_of(tab) == "18:00:00"
+}
+
+test "with keypads and one car, holding the left arrow gives the figures that a drag does" {
+  set_time_limit(3m)
+  tab = open_paused()
+  turn_off_all_day(tab, ["B", "C", "D", "E", "F"])
+  tab.click("Lobby keypads")
+  move_clock(tab, 18, 0)
+  hold(tab, "left")
+  expect becomes_true(1s, () => clock_of(tab) == "17:30:00")
+  expect tab.texts(css(".yours dd")) == ["3,299.5 s", "533", "3,962"]
 }
