@@ -9,6 +9,8 @@ both. You change one, and the other shows what would have happened if you hadn't
     stet test           # runs the tests, a few of them in Chromium
     stet release        # writes the site to site/dist
 
+    SITE=site/dist slow/slider_keys.mjs    # times the slider's keys, in about five minutes
+
 It's written in Stet, whose pages are experimental. It has been tried only in Chromium.
 
 ## Using it
@@ -53,6 +55,9 @@ The tenants and the timings are invented, and the results aren't a forecast for 
   may board sooner.
 - A wait runs from calling to stepping in. Someone who is still waiting counts for their wait so
   far. A wait of a minute or more is a complaint.
+- Going back runs the day again. With the slider's keys the playhead moves at once, and the clock
+  and the towers follow when that run is done, which takes about as long as one drag. A running
+  clock waits meanwhile. Whatever you do next happens at the time that you chose, and waits for it.
 - The clock stops at 19:00. If anyone in your tower is still waiting or riding then, the sentence
   over the towers says how many trips were unfinished.
 - Each tab keeps its own changes and weekday until it's closed. A reload sets the clock to 8:35.
@@ -144,7 +149,8 @@ These are proved, for any trips and any changes. The claims are in site/src/rule
   car ever comes.
 - They cover the rules, and not the page that uses them. What the page passes to the rules, such as
   a weekday's trips or the list after an Undo, is only tested. So is what it does with their
-  answers.
+  answers. The one exception is in app.stet, which claims that the page calls `catch_up` before it
+  alters your list or your weekday.
 - A plan that passes the check is still refused while the plans are loading, or if the browser won't
   store them.
 - Those on opening a plan and on a weekday's figures are for lists in order of time, which yours
@@ -177,6 +183,8 @@ These are proved, for any trips and any changes. The claims are in site/src/rule
 - That a weekday and a list give the same assignments and waits from one version to the next. One
   list's, from before there were sends, are recorded for all five days, and a plan in the form that
   was saved then is opened. The figures above on overlapping trips were only measured, with no sends.
+- That the slider's keys lose no press, and leave the page as a drag would, whatever you do next.
+  How soon it catches up is timed by the script in slow/, which `stet test` doesn't run.
 - That comparing, and saving or deleting a plan, don't break a row of openings.
 - That your changes and weekday come back after a reload, and the offer of "Bring back" doesn't.
 - What each control does, and all that the page draws and says. Page tests read back its figures,

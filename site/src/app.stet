@@ -5,6 +5,7 @@ import widgets/shortcuts
 import widgets/toasts
 import widgets/tooltips
 import ./keys { Shortcut }
+import ./rules/study { Study }
 import ./session
 import ./views/comparison { Comparison }
 import ./views/controls { Controls }
@@ -15,6 +16,14 @@ import ./views/scene { Scene }
 import ./views/shelf { Shelf }
 import ./views/timeline { Timeline }
 import ./views/transport { Transport }
+
+// Nothing alters her list or her weekday while the clock is still on its way to a time that she has
+// chosen.
+claim before Study.make() { session.catch_up called }
+claim before Study.replace_steps() { session.catch_up called }
+claim before Study.open() { session.catch_up called }
+claim before Study.bring_back() { session.catch_up called }
+claim before Study.replace_trips() { session.catch_up called }
 
 view Page() {
   var listener = shortcuts.Listener()
@@ -30,6 +39,7 @@ view Page() {
     // A key can get past the comparison's dialog, from a toast that's showing above it.
     if @is_comparing { return }
 
+    session.catch_up()
     match shortcut {
       :play_or_pause => session.play_or_pause()
       :step => session.step()

@@ -38,6 +38,9 @@ pub var speed = 10
 // smoothly.
 pub var lag = 0.0
 
+// An earlier time that the slider's keys have chosen, while the clock has yet to get there.
+pub var goal: Int? = none
+
 // How many times the clock has been moved by hand, for views that only follow it now and then.
 pub var jumps = 0
 
@@ -67,7 +70,7 @@ task save_work {
 }
 
 task run_clock {
-  run while @is_playing
+  run while @is_playing and @goal is none
 
   var last_frame = await Window.next_frame()
   while not @is_over {
@@ -94,12 +97,14 @@ pub fn pause() {
 
 // Playing a day that's over starts it again.
 pub fn play_or_pause() {
+  catch_up()
   if @is_playing { return pause() }
   if @is_over { go_to(opening_time) }
   @is_playing = true
 }
 
 pub fn step() {
+  catch_up()
   pause()
   go_to(@now + 1)
 }
@@ -108,12 +113,46 @@ pub fn set_speed(chosen: Int) { @speed = chosen }
 
 pub fn go_to(time: Int) {
   if time < @now { @picked_decision = none }
+  @goal = none
   @study.go_to(time)
   @jumps += 1
   if @is_over { pause() }
 }
 
+// Going back runs the day again, which takes far longer than a key does to repeat. So this leaves
+// that to `reach_goal`, which the next press interrupts.
+pub fn head_for(time: Int) {
+  if time < @now { @goal = time } else { go_to(time) }
+}
+
+task reach_goal {
+  restart on @goal
+
+  time = @goal else return
+
+  // A key that's held down repeats sooner than this.
+  await sleep(50ms)
+  var rerun = @study.rewound(), rested_at = Clock.monotonic()
+  while rerun.day.now() < time {
+    rerun.go_to(min(rerun.day.now() + minute, time))
+    if Clock.monotonic() - rested_at > 100ms {
+      await sleep(1ms)
+      rested_at = Clock.monotonic()
+    }
+  }
+
+  @picked_decision = none
+  @study = rerun
+  go_to(time)
+}
+
+// Whatever she does after the keys has to happen at the time that they chose.
+pub fn catch_up() {
+  if @goal is some(time) { go_to(time) }
+}
+
 pub fn make(change: Change) {
+  catch_up()
   logged = @study.day.yours.controller.decisions.size
   @study.make(change)
 
@@ -126,11 +165,18 @@ pub fn make(change: Change) {
 
 // Running the day again writes a new log, so a decision that was picked from the old one is let go.
 pub fn replace_steps(take steps: List<Step>) {
+  catch_up()
   @picked_decision = none
   @study.replace_steps(steps)
 }
 
+pub fn apply_from_start() {
+  catch_up()
+  replace_steps(@study.steps_for_whole_day())
+}
+
 pub fn open(steps: [Step]) {
+  catch_up()
   if steps != @study.steps { @picked_decision = none }
   @study.open(steps)
 }
@@ -142,11 +188,13 @@ pub fn remove_step(place: Int) {
 }
 
 pub fn bring_back() {
+  catch_up()
   @picked_decision = none
   @study.bring_back()
 }
 
 pub fn set_weekday(chosen: Weekday) {
+  catch_up()
   @weekday = chosen
   @picked_decision = none
   @study.replace_trips(trips_for(Int(chosen)))

@@ -38,6 +38,14 @@ pub fn Study.new(trips: List<Trip>, steps: [Step] = []) -> Study {
   from_start(trips, steps.sorted_by(step => step.time), none)
 }
 
+// This study at the start of its day. It's quicker than a copy, which has all of the day so far.
+pub fn Study.rewound(self) -> Study {
+  claim result.day.now() == day_start
+  claim result.steps == @steps and result.day.trips == @day.trips and result.earlier == @earlier
+
+  from_start(@day.trips, @steps, @earlier)
+}
+
 // Moves the clock, in either direction.
 pub fn Study.go_to(edit self, time: Int) {
   claim @day.now() == min(max(time, day_start), day_end)

@@ -69,6 +69,10 @@ pub view Help(on.close) {
       </p>
       <h2>"Keys"</h2>
       <shortcuts.Sheet commands={keys.commands}/>
+      <p>
+        "On the chart's slider, an arrow key moves the clock by a minute. "
+        "Going back runs the day again, so the towers follow once you stop pressing. Whatever you do next happens at the time that you chose."
+      </p>
       <button class="primary" on.click={on.close()}>"Close"</button>
     </div>
   </dialog.Dialog>

@@ -50,7 +50,7 @@ view Steps() {
       class="small"
       data-tip="Replaces the changes so far with the present settings, and runs the day again"
       disabled={@steps == @for_whole_day or session.settings == Settings()}
-      on.click={session.replace_steps(@for_whole_day)}
+      on.click={session.apply_from_start()}
     >
       "Apply from {words.clock(day_start)}"
     </button>

@@ -89,11 +89,21 @@ view Scrubber() {
   // Going back runs the day again, so the clock moves only when the slider is let go.
   var held: Int? = none
 
-  live minutes = @held else (session.now / minute)
+  // Whether a key is down. The browser takes each of its repeats for letting go.
+  var is_keyed = false
+
+  live minutes = @held else ((session.goal else session.now) / minute)
 
   fn let_go(chosen: Int) {
     @held = none
-    session.go_to(chosen * minute)
+    if @is_keyed { session.head_for(chosen * minute) } else { session.go_to(chosen * minute) }
+  }
+
+  // The control that she's turning to has to show the time that she chose.
+  fn leave() {
+    @held = none
+    @is_keyed = false
+    session.catch_up()
   }
 
   <input
@@ -107,7 +117,9 @@ view Scrubber() {
     on.change={let_go(value)}
     on.pointerup={if @held is some(chosen) { let_go(chosen) }}
     on.pointercancel={@held = none}
-    on.blur={@held = none}
+    on.keydown={@is_keyed = true}
+    on.keyup={@is_keyed = false}
+    on.blur={leave()}
   />
   <div class="playhead" style.left="{percent_of_day(@minutes * minute)}%" aria-hidden="true">
     <span>{words.clock(@minutes * minute)}</span>

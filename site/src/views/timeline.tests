@@ -105,8 +105,18 @@ test "a change straight after the last press is made at the time that she chose"
   expect clock_of(tab) == "18:00:00"
 }
 
+test "a running clock waits while a key goes back, and then runs on from there" {
+  set_time_limit(2m)
+  tab = open_tab("/")
+  tab.click("300×")
+  hold(tab, "left")
+  expect tab.texts(css(".playhead")) == ["8:05"] and clock_of(tab) == "8:35:00"
+  wait(1s)
+  expect clock_of(tab).starts_with("8:09:") and tab.is_visible("Pause")
+}
+
 test "with keypads and one car, holding the left arrow gives the figures that a drag does" {
-  set_time_limit(3m)
+  set_time_limit(12m)
   tab = open_paused()
   turn_off_all_day(tab, ["B", "C", "D", "E", "F"])
   tab.click("Lobby keypads")
@@ -132,7 +142,7 @@ fn shown(tab: BrowserTab) -> List<Text> {
 type Next = rest | key(Text) | click(Text) | press_from_afar(Text) | weekday | drag
 
 test "no key runs the day again at once, and whatever she does next is as it is after a drag" {
-  set_time_limit(8m)
+  set_time_limit(12m)
   (keyed, dragged) = (open_with_plans(), open_with_plans())
   keyed.click("Car A: Off")
   save_as(keyed, "Mine")
@@ -148,7 +158,10 @@ test "no key runs the day again at once, and whatever she does next is as it is 
     // Her settings at 9:00 aren't those of any earlier time, and there's a list to bring back.
     for tab in [keyed, dragged] {
       move_clock(tab, 7, 0)
-      for button in ["Open Mine", "Undo all", "Car C: Movers"] { tab.press_in(button, "enter") }
+      for button in ["Open Mine", "Undo all", "Car C: Movers", "Car C: Off"] {
+        tab.press_in(button, "enter")
+      }
+
       move_clock(tab, 9, 0)
       for button in ["Lobby keypads", "Car E: Off", "Undo 9:00 E goes out of service"] {
         tab.press_in(button, "enter")
