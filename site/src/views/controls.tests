@@ -102,6 +102,30 @@ test "each arrow key on a parking floor pauses the clock, and Tab doesn't" {
   }
 }
 
+fn open_parked_at_13() -> BrowserTab {
+  tab = open_paused()
+  move_clock(tab, 9, 45)
+  tab.click("Car A: Park")
+  tab.type(floor_of_a, "Parks at 13")
+  tab.focus(floor_of_a)
+  tab
+}
+
+test "on a parking floor P plays and pauses, S steps, and End pauses before it chooses the lobby" {
+  set_time_limit(2m)
+  tab = open_parked_at_13()
+  tab.press("p")
+  expect list_of(tab) == ["9:45 A parks at floor 13"] and tab.is_visible("Pause")
+  tab.press("p")
+  expect tab.is_visible("Play")
+  tab.press("s")
+  expect list_of(tab) == ["9:45 A parks at floor 13"] and clock_of(tab) == "9:45:01"
+
+  tab.press("p")
+  tab.press("end")
+  expect tab.is_visible("Play") and tab.value(floor_of_a) == "0"
+}
+
 const on_its_way = "On its way to the lobby"
 
 fn status(tab: BrowserTab, id: CarId) -> Text { tab.texts(css(".car-{id} .doing")).join("") }
