@@ -126,6 +126,39 @@ test "on a parking floor P plays and pauses, S steps, and End pauses before it c
   expect tab.is_visible("Play") and tab.value(floor_of_a) == "0"
 }
 
+test "on a parking floor, every key that types something does just what it does elsewhere" {
+  set_time_limit(8m)
+  (on_floor, elsewhere) = (open_parked_at_13(), open_parked_at_13())
+  typed = List.filled_by(94, i => "{Char(u8(33 + i))}")
+  for key in typed + ["é", "shift+p", "alt+p", "ctrl+p", "backspace", "delete", "escape"] {
+    for (tab, target) in [(on_floor, floor_of_a), (elsewhere, "Car A: Park")] {
+      // Leaving a select makes the browser forget what has been typed there.
+      tab.focus("Car A: Run")
+      tab.press_in(target, key)
+    }
+
+    parts = css(".clock, .play, .step, .help h2")
+    expect on_floor.texts(parts) == elsewhere.texts(parts) and on_floor.value(floor_of_a) == "13"
+    for tab in [on_floor, elsewhere] {
+      for button in ["Close", "Pause"] {
+        if tab.is_visible(button) { tab.press_in(button, "enter") }
+      }
+    }
+  }
+}
+
+test "each key that chooses a parking floor pauses the clock first" {
+  set_time_limit(2m)
+  tab = open_parked_at_13()
+  for key in ["home", "pagedown", "end", "pageup", "up", "down", "left", "right"] {
+    before = tab.value(floor_of_a)
+    tab.press_in("Play", "enter")
+    tab.press_in(floor_of_a, key)
+    expect tab.is_visible("Play") and tab.value(floor_of_a) != before
+    expect list_of(tab).size == 1 and clock_of(tab) == "9:45:00"
+  }
+}
+
 const on_its_way = "On its way to the lobby"
 
 fn status(tab: BrowserTab, id: CarId) -> Text { tab.texts(css(".car-{id} .doing")).join("") }
