@@ -42,8 +42,9 @@ The tenants and the timings are invented, and the results aren't a forecast for 
 - A parked car still answers calls, and goes back to its floor when it's free. Only the movers'
   cars and those that are off count as withdrawn.
 - A new parking floor replaces the entry just before it, if that parks the same car at the same
-  second, and goes from the list if it then changes nothing. An arrow key on the parking floor first
-  pauses the clock.
+  second, and goes from the list if it then changes nothing.
+- While a parking floor's menu is closed, only the arrows, Home, End and the Page keys choose a
+  floor, and they first pause the clock. The page's own keys work there as they do elsewhere.
 - A withdrawn car first delivers whoever is aboard. The last car in service can't be withdrawn,
   since its calls would have nowhere to go.
 - Only the lobby has keypads. When the method is switched, everyone in the lobby calls again. Those

@@ -69,7 +69,7 @@ view Page() {
       </div>
     </header>
     <aside class="panel controls" aria-label="Controls for your tower">
-      <Controls/>
+      <Controls on.shortcut={run(value)}/>
       <Plan/>
       <Shelf/>
     </aside>

@@ -1,5 +1,7 @@
 // The manager's switches: the dispatch method, each car's duty, and sending a car to the lobby.
 import icons { Icon }
+import widgets/shortcuts
+import ../keys { Shortcut }
 import ../rules/building { CarId, Floor, car_count, lobby, top_floor }
 import ../rules/car { Car, capacity, steps_per_floor }
 import ../rules/driver { movers_floor }
@@ -7,14 +9,14 @@ import ../rules/settings { Duty, Method }
 import ../session
 import ../words
 
-pub view Controls() {
+pub view Controls(on.shortcut: Shortcut) {
   <section>
     <h2>"Dispatch in your tower"</h2>
     for method in Method.all { <MethodButton method={method}/> }
   </section>
   <section>
     <h2>"Your cars"</h2>
-    for id in 0..car_count { <CarControls id={id}/> }
+    for id in 0..car_count { <CarControls id={id} on.shortcut={on.shortcut(value)}/> }
   </section>
 }
 
@@ -35,7 +37,7 @@ view MethodButton(method: Method) {
   </button>
 }
 
-view CarControls(id: CarId) {
+view CarControls(id: CarId, on.shortcut: Shortcut) {
   live duty = session.settings.duties[id]
   live status = status_of(session.study.day.yours.cars[id], @duty)
   name = "car {words.letter(id)}"
@@ -44,7 +46,9 @@ view CarControls(id: CarId) {
     <span class="letter">{words.letter(id)}</span>
     <div class="facts">
       <span class="doing">{@status}</span>
-      if @duty is :parked(floor) { <ParkingFloor id={id} floor={floor}/> }
+      if @duty is :parked(floor) {
+        <ParkingFloor id={id} floor={floor} on.shortcut={on.shortcut(value)}/>
+      }
     </div>
     <div class="segmented" role="group" aria-label="Duty of {name}">
       <DutyButton
@@ -102,13 +106,28 @@ view DutyButton(id: CarId, duty: Duty, label: Str, hint: Str) {
   </button>
 }
 
-// An arrow key pauses, so that the floors that she passes fall in one second and replace each
-// other.
-view ParkingFloor(id: CarId, floor: Floor) {
+view ParkingFloor(id: CarId, floor: Floor, on.shortcut: Shortcut) {
+  var listener = shortcuts.Listener()
+
+  fn press(event: KeyEvent) {
+    // These pause, so that the floors that she passes fall in one second and replace each other.
+    if event.key.starts_with("Arrow") or event.key is "Home" | "End" | "PageUp" | "PageDown" {
+      session.pause()
+    }
+
+    // The browser would choose the next floor whose name starts with a letter that's typed, and
+    // the page's own listener leaves a select its letters. Space opens the menu.
+    is_typed = event.key.char_count() == 1 and not (event.ctrl or event.alt or event.meta)
+    if not is_typed or event.key == " " { return }
+    event.prevent_default()
+    elsewhere = KeyEvent { ..event, in_text_field: false }
+    if @listener.press(elsewhere, keys.commands) is some(shortcut) { on.shortcut(shortcut) }
+  }
+
   <select
     aria-label="Parking floor of car {words.letter(id)}"
     value={floor}
-    on.keydown={if event.key.starts_with("Arrow") { session.pause() }}
+    on.keydown={press(event)}
     on.change={session.make(:duty(id, :parked(value)))}
   >
     for choice in reverse lobby..=top_floor {

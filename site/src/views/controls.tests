@@ -159,6 +159,13 @@ test "each key that chooses a parking floor pauses the clock first" {
   }
 }
 
+test "Space still opens a parking floor's menu, where the page's keys are off" {
+  set_time_limit(2m)
+  tab = open_parked_at_13()
+  for key in ["space", "d", "down", "enter"] { tab.press(key) }
+  expect list_of(tab) == ["9:45 A parks at floor 12"]
+}
+
 const on_its_way = "On its way to the lobby"
 
 fn status(tab: BrowserTab, id: CarId) -> Text { tab.texts(css(".car-{id} .doing")).join("") }

@@ -73,6 +73,9 @@ pub view Help(on.close) {
         "On the chart's slider, an arrow key moves the clock by a minute. "
         "Going back runs the day again, so the towers follow once you stop pressing. Whatever you do next happens at the time that you chose."
       </p>
+      <p>
+        "The keys above work on a parking floor too. There the arrows, Home, End and the Page keys pause the clock and choose a floor, and no letter does."
+      </p>
       <button class="primary" on.click={on.close()}>"Close"</button>
     </div>
   </dialog.Dialog>
