@@ -1,5 +1,7 @@
 import test_tabs { BrowserTab, css, wait }
-import ../helpers { clock_of, is_drawn_at, list_of, move_clock, open_paused, play, study_at }
+import ../helpers {
+  clock_of, is_drawn_at, list_of, move_clock, open_paused, play, study_at, time_in,
+}
 
 with test_tabs
 
@@ -226,6 +228,36 @@ test "a sent car's call goes to another at once, and the log says why" {
   expect tab.texts(css(".bids li:nth-child(4) .parts > span"))
     == ["24½ floors via the lobby: 49 s", "1 stop first: 7 s"]
   expect_straight_down(tab, 3, 21)
+}
+
+test "a sent car counts down its riders, and only then is on its way" {
+  set_time_limit(2m)
+  tab = open_paused()
+  move_clock(tab, 8, 51)
+  step_on(tab, 11)
+  tab.click("Car D: To lobby")
+  expect status(tab, 3) == "12 to drop, then lobby"
+  for (time, text) in [
+    ("8:51:16", "11 to drop, then lobby"), ("8:52:34", "1 to drop, then lobby"),
+    ("8:52:35", on_its_way), ("8:53:05", on_its_way), ("8:53:06", "At L, 0/12 aboard"),
+  ] {
+    step_on(tab, time_in(time) - time_in(clock_of(tab)))
+    expect status(tab, 3) == text
+  }
+}
+
+test "a sent car whose riders are all going to the lobby is on its way at once" {
+  set_time_limit(2m)
+  tab = open_paused()
+  move_clock(tab, 17, 12)
+  expect status(tab, 0).ends_with(", 11/12 aboard")
+  tab.click("Car A: To lobby")
+  for _ in 0..23 {
+    expect status(tab, 0) == on_its_way
+    step_on(tab, 1)
+  }
+
+  expect status(tab, 0) == "At L, 11/12 aboard"
 }
 
 test "a parked car that's sent goes back to its floor" {
