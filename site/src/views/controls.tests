@@ -2,6 +2,8 @@ import test_tabs { BrowserTab, css, wait }
 import ../helpers {
   clock_of, is_drawn_at, list_of, move_clock, open_paused, play, study_at, time_in,
 }
+import ../rules/building { Trip }
+import ../rules/tower { Tower }
 
 with test_tabs
 
@@ -258,6 +260,34 @@ test "a sent car whose riders are all going to the lobby is on its way at once" 
   }
 
   expect status(tab, 0) == "At L, 11/12 aboard"
+}
+
+test "a sent car's status counts just the people who then step out before the lobby" (
+  rides: List<(Floor, Floor)>,
+) {
+  var tower = Tower(0)
+  for person, (from, to) in rides {
+    if from != to { tower.admit(Trip { person, time: 0, from, to }) }
+  }
+
+  for _ in 0..12 {
+    for _ in 0..7 { tower.tick() }
+    for id in 0..car_count {
+      if not tower.can_send(id) { continue }
+      var sent = copy tower, on_the_way = List<Car>()
+      sent.apply(:send(id))
+      while not sent.cars[id].is_at(lobby) {
+        on_the_way.push(sent.cars[id])
+        sent.tick()
+      }
+
+      for car in on_the_way {
+        dropped = car.riders.size - sent.cars[id].riders.size
+        expect status_of(car, :ordinary)
+          == if dropped == 0 { on_its_way } else { "{dropped} to drop, then lobby" }
+      }
+    }
+  }
 }
 
 test "a parked car that's sent goes back to its floor" {
