@@ -73,7 +73,8 @@ The tenants and the timings are invented, and the results aren't a forecast for 
 - **A sent car with people aboard doesn't go straight down.** It still lets each of them off at
   their floor, and takes those who are going up first, since no car may reverse on them or carry
   them past. Like any car, it turns round only at a floor, and doors that are opening open fully.
-- Its status is "On its way to the lobby" until it's level with the lobby, whoever is aboard.
+- While it has riders for any floor but the lobby, its status counts them, as in "12 to drop, then
+  lobby". Otherwise it's "On its way to the lobby", until it's level with the lobby.
 - Its calls upstairs are bid for again at once, and it keeps those in the lobby. It bids as an empty
   car in the lobby would, plus the travel and stops on its way there, and the stop there for a
   caller upstairs. So it may win a call back, which it answers after the lobby.

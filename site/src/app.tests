@@ -65,7 +65,12 @@ test "the help explains saving and comparing" {
 test "the help explains sending a car to the lobby" {
   tab = open_paused()
   tab.click("How it works")
-  for text in ["“To lobby” calls a car down", "lets its riders off", "cancels a send"] {
+  for text in [
+    "“To lobby” calls a car down",
+    "lets its riders off",
+    "12 to drop, then lobby",
+    "cancels a send",
+  ] {
     expect tab.has_text(role(:dialog), text)
   }
 }

@@ -141,7 +141,11 @@ fn status_of(car: Car, duty: Duty) -> Text {
     return "Dropping off {car.riders.size.with_noun("rider", "riders")} first"
   }
 
-  if car.is_sent and not car.is_at(lobby) { return "On its way to the lobby" }
+  if car.is_sent {
+    to_drop = car.riders.count(rider => rider.to != lobby)
+    if to_drop > 0 { return "{to_drop} to drop, then lobby" }
+    if not car.is_at(lobby) { return "On its way to the lobby" }
+  }
 
   match duty {
     :ordinary | :parked(_) =>

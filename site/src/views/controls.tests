@@ -338,17 +338,22 @@ test "a car can be sent by keyboard, and the keys go on working once its button 
 test "a sent car's buttons, status and parking floor fit a laptop and a phone" {
   set_time_limit(2m)
   tab = open_paused()
-  tab.click("Car A: Park")
-  tab.type(floor_of_a, "Parks at 13")
-  tab.click("Car A: To lobby")
-  for width in [1280, 720, 390] {
-    tab.resize(width, 720)
-    for part in ["html", ".controls", ".car-0", ".car-0 .facts", ".car-0 .segmented"] {
-      expect not tab.overflows_horizontally(css(part))
-    }
+  move_clock(tab, 8, 51)
+  step_on(tab, 11)
+  for (id, text) in [(1, on_its_way), (3, "12 to drop, then lobby")] {
+    (letter, car) = (words.letter(id), ".car-{id}")
+    tab.click("Car {letter}: Park")
+    tab.type("Parking floor of car {letter}", "Parks at 13")
+    tab.click("Car {letter}: To lobby")
+    expect status(tab, id) == text
+    for width in [1280, 720, 390] {
+      tab.resize(width, 720)
+      expect not tab.overflows_horizontally(css("html, .controls, {car}"))
+      expect not tab.overflows_horizontally(css("{car} :is(.facts, .doing, .segmented)"))
 
-    boxes = tab.bounding_boxes(css(".car-0 :is(button, select, .doing)"))
-    expect boxes.size == 7 and tab.bounding_box(css(".car-0 .doing")).height < 20.0
-    for i, box in boxes { expect not boxes[..i].any(other => other.overlaps(box)) }
+      boxes = tab.bounding_boxes(css("{car} :is(button, select, .doing)"))
+      expect boxes.size == 7 and tab.bounding_box(css("{car} .doing")).height < 20.0
+      for i, box in boxes { expect not boxes[..i].any(other => other.overlaps(box)) }
+    }
   }
 }

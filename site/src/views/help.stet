@@ -39,6 +39,7 @@ pub view Help(on.close) {
       <h2>"Sending a car to the lobby"</h2>
       <p>
         "“To lobby” calls a car down just once. It answers no calls and takes nobody aboard on the way, but it still lets its riders off, and takes any who are going up to their floors first. "
+        "Until they're off, its status counts them, as in “12 to drop, then lobby”. "
         "In the lobby it opens its doors, and then carries on with its duty. "
         "Meanwhile it still bids, counting its journey to the lobby first."
       </p>
