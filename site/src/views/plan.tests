@@ -53,6 +53,25 @@ test "a change lies ahead once she goes back before it" {
   expect tab.texts(css(".step")) == ["8:35 F goes to the movers"] and tab.count(css(".banner")) == 1
 }
 
+test "a change's seconds are shown, unless they're zero" {
+  set_time_limit(2m)
+  tab = open_paused()
+  move_clock(tab, 8, 51)
+  for _ in 0..30 { tab.press("s") }
+  tab.click("Car B: Off")
+  for minutes in [50, 51] { move_clock(tab, 8, minutes) }
+  expect list_of(tab) == ["8:51:30 B goes out of service (to come)"]
+  expect tab.texts(css(".verdict")) == ["The towers match until your first change, at 8:51:30."]
+  tab.click("Car F: Off")
+  expect list_of(tab) == ["8:51 F goes out of service", "8:51:30 B goes out of service (to come)"]
+  expect tab.is_visible("Undo 8:51:30 B goes out of service")
+
+  tab.click("Compare the week")
+  tab.click("2 changes in Your changes")
+  expect tab.texts(css(".weeks li"))
+    == ["8:51 F goes out of service", "8:51:30 B goes out of service"]
+}
+
 test "applying the settings from 7:00 changes the waits so far, and leaves the clock" {
   tab = open_paused()
   tab.click("Lobby keypads")
