@@ -1,5 +1,5 @@
 import random
-import test_tabs { BrowserTab, css }
+import test_tabs { BrowserTab, css, open_blank_tab }
 import ../helpers {
   book_movers, clock_of, is_drawn_at, list_of, mean, move_clock, open_paused, time_in, waits_in,
 }
@@ -70,6 +70,35 @@ test "a change's seconds are shown, unless they're zero" {
   tab.click("2 changes in Your changes")
   expect tab.texts(css(".weeks li"))
     == ["8:51 F goes out of service", "8:51:30 B goes out of service"]
+}
+
+test "wherever a change's time is given, it's the very second at which it's made" {
+  set_time_limit(4m)
+
+  // There's a change at each second of a minute, and these are spread from 9:00 to 18:50.
+  times = List.filled_by(60, i => 9 * 3600 + 601 * i)
+  steps = times.map(time => `{"time":TIME,"change":{"send":0}}`.replace("TIME", "{time}"))
+  tab = open_blank_tab()
+  tab.store(
+    :session,
+    "work",
+    `{"weekday":"monday","steps":[LIST]}`.replace("LIST", steps.join(",")),
+  )
+  tab.visit("/")
+
+  // The big clock's form is the one to match, less any ":00" at its end.
+  written =
+    times.map(time => words.exact_clock(time)).map(it => Text(it.strip_suffix(":00") else it))
+  entries = written.map(time => "{time} A is sent to the lobby")
+  tab.click("Compare the week")
+  tab.click("60 changes in Your changes")
+  expect tab.texts(css(".weeks li")) == entries
+  tab.click("Close")
+  expect list_of(tab) == entries.map(entry => "{entry} (to come)")
+  for place, time in written {
+    expect tab.texts(css(".verdict")) == ["The towers match until your first change, at {time}."]
+    tab.press_in("Undo {entries[place]}", "enter")
+  }
 }
 
 test "applying the settings from 7:00 changes the waits so far, and leaves the clock" {
