@@ -45,6 +45,7 @@ The tenants and the timings are invented, and the results aren't a forecast for 
   second, and goes from the list if it then changes nothing.
 - While a parking floor's menu is closed, only the arrows, Home, End and the Page keys choose a
   floor, and they first pause the clock. The page's own keys work there as they do elsewhere.
+- Wherever a change's time is given, it has its seconds unless they're zero.
 - A withdrawn car first delivers whoever is aboard. The last car in service can't be withdrawn,
   since its calls would have nowhere to go.
 - Only the lobby has keypads. When the method is switched, everyone in the lobby calls again. Those

@@ -31,8 +31,13 @@ pub fn floor_name(floor: Floor) -> Text {
   if floor == lobby { "the lobby" } else { "floor {floor}" }
 }
 
-pub fn clock(time: Int) -> Text { "{time / hour}:{(time % hour / minute).zero_pad(2)}" }
-pub fn exact_clock(time: Int) -> Text { "{clock(time)}:{(time % minute).zero_pad(2)}" }
+// A time, with its seconds unless they're zero.
+pub fn clock(time: Int) -> Text {
+  if time % minute == 0 { minute_clock(time) } else { exact_clock(time) }
+}
+
+pub fn minute_clock(time: Int) -> Text { "{time / hour}:{(time % hour / minute).zero_pad(2)}" }
+pub fn exact_clock(time: Int) -> Text { "{minute_clock(time)}:{(time % minute).zero_pad(2)}" }
 
 expect exact_clock(13 * hour + 5 * minute + 9) == "13:05:09"
 

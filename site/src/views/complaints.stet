@@ -35,7 +35,7 @@ view Complaint(side: Side, place: Int) {
       class="plain entry"
       on.click={if tower.decision_for(place) is some(decision) { session.inspect(side, decision) }}
     >
-      <span class="muted">{words.clock(trip.time)}</span>
+      <span class="muted">{words.minute_clock(trip.time)}</span>
       <span>
         <span class="who">
           "{words.person_name(trip.person)}, from {words.floor_sign(trip.from)} to {words.floor_sign(trip.to)}"

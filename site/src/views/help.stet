@@ -49,6 +49,7 @@ pub view Help(on.close) {
       </p>
       <h2>"Saving plans"</h2>
       <p>
+        "Each change is listed with its time, which has seconds unless they're zero. "
         "“Save as plan” keeps a copy of your whole list of changes, with those still to come, but no weekday or clock. "
         "You can keep {most_plans} plans. They stay in this browser after you close it, and all of its tabs share them. "
         "Opening one replaces your list, and “Bring back” reverses that. "
