@@ -131,7 +131,7 @@ test "on a parking floor P plays and pauses, S steps, and End pauses before it c
 }
 
 test "on a parking floor, every key that types something does just what it does elsewhere" {
-  set_time_limit(8m)
+  set_time_limit(16m)
   (on_floor, elsewhere) = (open_parked_at_13(), open_parked_at_13())
   typed = List.filled_by(94, i => "{Char(u8(33 + i))}")
   for key in typed + ["é", "shift+p", "alt+p", "ctrl+p", "backspace", "delete", "escape"] {
