@@ -9,7 +9,7 @@ both. You change one, and the other shows what would have happened if you hadn't
     stet test           # runs the tests, a few of them in Chromium
     stet release        # writes the site to site/dist
 
-    SITE=site/dist slow/slider_keys.mjs    # times the slider's keys, in about five minutes
+    SITE=site/dist slow/slider_keys.mjs    # times the slider's keys, in about two minutes
 
 It's written in Stet, whose pages are experimental. It has been tried only in Chromium.
 
