@@ -1,9 +1,12 @@
+// What the page's tests share. Those of the rules have rules/helpers.tests.
 import test_tabs { BrowserTab, becomes_true, css, open_tab, wait }
 import ./rules/building { CarId, Floor }
 import ./rules/settings { Change }
 import ./rules/study { Study }
 import ./rules/tower { Tower }
 import ./rules/workday { trips_for }
+
+// Opening the page
 
 // Opens the page, and stops its clock at 8:35.
 pub fn open_paused() -> BrowserTab {
@@ -12,15 +15,60 @@ pub fn open_paused() -> BrowserTab {
   tab
 }
 
+// The same, and then waits until the page has read whatever plans the browser has.
+pub fn open_ready_to_save() -> BrowserTab {
+  tab = open_paused()
+  expect becomes_true(5s, () => tab.count(css(".shelf[aria-busy=true]")) == 0)
+  tab
+}
+
+// The same, and then saves these plans with their changes at 7:00. Her list is left empty.
+pub fn open_with_saved_plans(names: [Str]) -> BrowserTab {
+  tab = open_ready_to_save()
+  move_clock(tab, 7, 0)
+  for name in names {
+    tab.click(match name {
+      "Keypads" => "Lobby keypads"
+      "Lobby" => "Park three cars in the lobby"
+      "Five cars" => "Keypads, with only five cars"
+      else => panic("no such plan")
+    })
+
+    save_as(tab, name)
+    tab.click("Undo all")
+  }
+
+  move_clock(tab, 8, 35)
+  tab
+}
+
+pub fn reload_paused(tab: BrowserTab) {
+  tab.reload()
+  tab.click("Pause")
+}
+
+// The clock
+
 pub fn clock_of(tab: BrowserTab) -> Text { tab.texts(css(".clock")).join("") }
 
-// The day that the page opens with, run without the page. The changes are made at 8:35.
-pub fn study_at(hours: Int, minutes: Int, changes: [Change] = []) -> Study {
-  var study = Study(trips_for(0))
-  study.go_to(8 * 3600 + 35 * 60)
-  for change in changes { study.make(change) }
-  study.go_to(hours * 3600 + minutes * 60)
-  study
+// Reads a time such as "8:35:00".
+pub fn time_in(text: Str) -> Int {
+  [hours, minutes, seconds] =
+    text.split(':').list().filter_map(part => part.to_int()) else panic("not a time")
+  hours * 3600 + minutes * 60 + seconds
+}
+
+pub fn move_clock(tab: BrowserTab, hours: Int, minutes: Int) {
+  move_clock_to_minute(tab, hours * 60 + minutes)
+}
+
+// The slider counts in minutes since midnight.
+pub fn move_clock_to_minute(tab: BrowserTab, minute_of_day: Int) {
+  tab.type("Move the clock", "{minute_of_day}")
+}
+
+pub fn advance_seconds(tab: BrowserTab, seconds: Int) {
+  for _ in 0..seconds { tab.press("s") }
 }
 
 // Plays about this much of the day, and pauses again.
@@ -32,54 +80,15 @@ pub fn play(tab: BrowserTab, time: Duration) {
   tab.click("Pause")
 }
 
-// Each person's wait so far, worked out here so that the page's own sums can be checked.
-pub fn waits_in(tower: Tower) -> List<Int> {
-  tower.journeys.map(journey => (journey.boarding?.time else tower.now) - journey.trip.time)
-}
+// Her list and her plans
 
-pub fn mean(numbers: [Int]) -> F64 { F64(numbers.sum()) / F64(numbers.size) }
-
-// Reads a time such as "8:35:00".
-pub fn time_in(text: Str) -> Int {
-  [hours, minutes, seconds] =
-    text.split(':').list().filter_map(part => part.to_int()) else panic("not a time")
-  hours * 3600 + minutes * 60 + seconds
-}
-
-// The same day as `study_at` gives, run to the time on the page's clock.
-pub fn study_on(tab: BrowserTab, changes: [Change]) -> Study {
-  var study = study_at(8, 35, changes: changes)
-  study.go_to(time_in(clock_of(tab)))
-  study
-}
-
-pub fn move_clock(tab: BrowserTab, hours: Int, minutes: Int) {
-  tab.type("Move the clock", "{hours * 60 + minutes}")
-}
+pub fn list_of(tab: BrowserTab) -> List<Text> { tab.texts(css(".step")) }
 
 // Turns these cars off at 7:00, and leaves the clock there.
 pub fn turn_off_all_day(tab: BrowserTab, letters: [Str]) {
   move_clock(tab, 7, 0)
   for letter in letters { tab.click("Car {letter}: Off") }
 }
-
-// Opens the page as `open_paused` does, once its saved plans have been read.
-pub fn open_with_plans() -> BrowserTab {
-  tab = open_paused()
-  expect becomes_true(5s, () => tab.count(css(".shelf[aria-busy=true]")) == 0)
-  tab
-}
-
-pub fn plan_names(tab: BrowserTab) -> List<Text> { tab.texts(css(".shelf .plan-name")) }
-
-// This leaves any refusal or question on the screen.
-pub fn save_as(tab: BrowserTab, name: Str) {
-  tab.click("Save as plan")
-  tab.type(css("dialog input"), name)
-  tab.press("enter")
-}
-
-pub fn list_of(tab: BrowserTab) -> List<Text> { tab.texts(css(".step")) }
 
 // Gives F to the movers from 8:00 to 10:00, and goes to 9:00.
 pub fn book_movers(tab: BrowserTab) {
@@ -90,7 +99,50 @@ pub fn book_movers(tab: BrowserTab) {
   move_clock(tab, 9, 0)
 }
 
+// This leaves any refusal or question on the screen.
+pub fn save_as(tab: BrowserTab, name: Str) {
+  tab.click("Save as plan")
+  tab.type(css("dialog input"), name)
+  tab.press("enter")
+}
+
+pub fn plan_names(tab: BrowserTab) -> List<Text> { tab.texts(css(".shelf .plan-name")) }
+
+// A tab takes a moment to hear of plans that were saved elsewhere.
+pub fn comes_to_show_plans(tab: BrowserTab, names: List<Text>) -> Bool {
+  becomes_true(5s, () => plan_names(tab) == names)
+}
+
+// The towers and the log
+
 pub fn is_drawn_at(tab: BrowserTab, side: Str, id: CarId, floor: Floor) -> Bool {
   y = if floor == 0 { 606 } else { 586 - 34 * floor }
   tab.attribute(css(".{side} .cab-{id}"), "transform") == "translate({219 + 31 * id}.5 {y})"
 }
+
+pub fn pick_newest_assignment(tab: BrowserTab) { tab.click(css(".log li:first-child button")) }
+
+// Answers that are worked out without the page
+
+// The day that the page opens with. The changes are made at 8:35.
+pub fn study_at(hours: Int, minutes: Int, changes: [Change] = []) -> Study {
+  var study = Study(trips_for(0))
+  study.go_to(8 * 3600 + 35 * 60)
+  for change in changes { study.make(change) }
+  study.go_to(hours * 3600 + minutes * 60)
+  study
+}
+
+// The same day as `study_at` gives, run to the time on the page's clock.
+pub fn study_on(tab: BrowserTab, changes: [Change]) -> Study {
+  var study = study_at(8, 35, changes: changes)
+  study.go_to(time_in(clock_of(tab)))
+  study
+}
+
+// Each person's wait so far, worked out here so that the page's own sums can be checked.
+pub fn waits_in(tower: Tower) -> List<Int> {
+  tower.journeys.map(journey => (journey.boarding?.time else tower.now) - journey.trip.time)
+}
+
+pub fn mean(numbers: [Int]) -> F64 { F64(numbers.sum()) / F64(numbers.size) }

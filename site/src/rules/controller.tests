@@ -1,4 +1,4 @@
-import ./helpers { free_cars, loaded_car, sent }
+import ./helpers { free_cars, leaving_only_a, loaded_car, sent }
 
 // A controller that has received one caller for each (from, to).
 fn with_callers(callers: [(Floor, Floor)], cars: [Car], method: Method = :buttons) -> Controller {
@@ -117,7 +117,7 @@ test "a full car gives up only the calls that it missed, and no other car's" {
 test "a full car's calls are all assigned again, however many it missed" {
   var cars = free_cars([0; 6]), controller = Controller()
   controller.apply(:method(:keypads), cars, 0)
-  for car in 1..6 { controller.apply(:duty(car, :out_of_service), cars, 0) }
+  for change in leaving_only_a() { controller.apply(change, cars, 0) }
   for journey in 0..300 { controller.receive(Rider { journey, to: 5 }, 0, cars, 0) }
 
   before = summary(controller)

@@ -1,4 +1,5 @@
 import ./car { capacity }
+import ./helpers { tower_with_only_a }
 import ./settings { Duty, Method }
 import ./workday { population }
 
@@ -65,8 +66,7 @@ test "the movers' car stands open at each end of its shuttle" {
 }
 
 test "people board in the order that they came, even if the method is switched meanwhile" {
-  var tower = Tower(0)
-  for car in 1..6 { tower.apply(:duty(car, :out_of_service)) }
+  var tower = tower_with_only_a()
   tower.apply(:method(each(Method.buttons, Method.keypads)))
   for to in [9, 3, 6] { call(edit tower, 0, to) }
   tower.apply(:method(each(Method.buttons, Method.keypads)))
@@ -122,8 +122,7 @@ test "the movers don't hold a car's doors while a tenant is aboard" {
 }
 
 test "a full car that passes an upper floor hands its call on" {
-  var tower = Tower(0)
-  for car in 1..6 { tower.apply(:duty(car, :out_of_service)) }
+  var tower = tower_with_only_a()
   for _ in 0..12 { call(edit tower, 0, 9) }
   call(edit tower, 1, 9)
 
@@ -172,8 +171,7 @@ test "a journey's decision follows its call while it waits, and is kept once it 
 
 // A stands empty at this floor, on Run, and the others are off.
 fn lone_car_at(floor: Floor) -> Tower {
-  var tower = Tower(0)
-  for car in 1..6 { tower.apply(:duty(car, :out_of_service)) }
+  var tower = tower_with_only_a()
   tower.apply(:duty(0, :parked(floor)))
   run(edit tower, 30)
   tower.apply(:duty(0, :ordinary))
@@ -355,9 +353,8 @@ test "however busy the tower, a sent car reaches the lobby with no stop but its 
 
 test "a single car delivers the whole building, even if everyone calls in the same second" {
   set_time_limit(2m)
-  var tower = Tower(0)
+  var tower = tower_with_only_a()
   tower.apply(:method(each(Method.buttons, Method.keypads)))
-  for car in 1..6 { tower.apply(:duty(car, :out_of_service)) }
   for person in 0..population { call(edit tower, 0, 1 + person % 15) }
   expect_all_delivered(edit tower)
 }

@@ -1,4 +1,5 @@
 import ./building { Trip }
+import ./helpers { tower_with_only_a }
 import ./journey { Boarding }
 
 fn journey_at(time: Int, boarded_at: Int?, arrived_at: Int?) -> Journey {
@@ -39,8 +40,7 @@ test "two summaries add up to that of all their trips" (times: List<(u8, u8?, u8
 
 // One car has to fetch a person from the lobby, then one from floor 2, then one from floor 3.
 fn overworked_tower() -> Tower {
-  var tower = Tower(0)
-  for car in 1..6 { tower.apply(:duty(car, :out_of_service)) }
+  var tower = tower_with_only_a()
   for second in 0..200 {
     if second == 0 {
       tower.admit(Trip { person: 0, time: tower.now, from: 0, to: 14 })

@@ -1,29 +1,10 @@
 import test_tabs { BrowserTab, becomes_true, css, role, wait }
 import ../helpers {
-  clock_of, list_of, move_clock, open_with_plans, plan_names, save_as, book_movers,
-  turn_off_all_day,
+  book_movers, clock_of, comes_to_show_plans, list_of, move_clock, open_ready_to_save,
+  open_with_saved_plans, reload_paused, save_as, turn_off_all_day,
 }
 
 with test_tabs
-
-// Saves these plans with their changes at 7:00, and leaves her list empty.
-fn open_with(names: [Str]) -> BrowserTab {
-  tab = open_with_plans()
-  move_clock(tab, 7, 0)
-  for name in names {
-    tab.click(match name {
-      "Keypads" => "Lobby keypads"
-      "Lobby" => "Park three cars in the lobby"
-      else => "Keypads, with only five cars"
-    })
-
-    save_as(tab, name)
-    tab.click("Undo all")
-  }
-
-  move_clock(tab, 8, 35)
-  tab
-}
 
 fn sentence(tab: BrowserTab) -> Text { tab.texts(css(".fewest")).join("") }
 
@@ -52,7 +33,7 @@ const no_winner = "No plan draws fewer complaints than the unchanged tower."
 
 test "three plans are compared over the whole day, over lunch and over the evening" {
   set_time_limit(5m)
-  tab = open_with(["Keypads", "Lobby", "Five cars"])
+  tab = open_with_saved_plans(["Keypads", "Lobby", "Five cars"])
   compare(tab)
   expect sentence(tab) == "Fewest complaints: Keypads, with 48 against 1,911 unchanged."
   expect tab.texts(css(".weeks thead th")) == headings[..11]
@@ -85,7 +66,7 @@ test "three plans are compared over the whole day, over lunch and over the eveni
 
 test "a plan's changes are run at their own times, and her list has no row while it's the same" {
   set_time_limit(3m)
-  tab = open_with_plans()
+  tab = open_ready_to_save()
   book_movers(tab)
   save_as(tab, "Movers")
   compare(tab)
@@ -95,7 +76,7 @@ test "a plan's changes are run at their own times, and her list has no row while
 
 test "a row that has been run isn't waited for again, and never has an earlier list's figures" {
   set_time_limit(5m)
-  tab = open_with(["Keypads"])
+  tab = open_with_saved_plans(["Keypads"])
   compare(tab)
   tab.click("Close")
   tab.click("Lobby keypads")
@@ -121,7 +102,7 @@ test "a row that has been run isn't waited for again, and never has an earlier l
   }
 
   // Another tab replaces the plan while she's looking at it.
-  other = open_with_plans()
+  other = open_ready_to_save()
   other.click("Park three cars in the lobby")
   save_as(other, "keypads")
   always(
@@ -136,7 +117,7 @@ test "a row that has been run isn't waited for again, and never has an earlier l
 
 test "she can leave a slow week at once, and its average is over trips and not days" {
   set_time_limit(5m)
-  tab = open_with_plans()
+  tab = open_ready_to_save()
   turn_off_all_day(tab, ["A", "B", "C", "D", "E"])
   tab.click("Compare the week")
   expect tab.texts(css(".progress")) == ["Running the week: 0 of 10 days done"]
@@ -156,7 +137,7 @@ test "she can leave a slow week at once, and its average is over trips and not d
 
 test "comparing pauses the clock, and nothing that she does there alters the page behind" {
   set_time_limit(3m)
-  tab = open_with_plans()
+  tab = open_ready_to_save()
   tab.type("Weekday", "Thursday")
   tab.click("Waits")
 
@@ -191,7 +172,7 @@ fn average_waits(tab: BrowserTab) -> List<Text> { tab.texts(css(".report tbody t
 
 test "choosing a figure opens its list on that day at 19:00, and can be taken back" {
   set_time_limit(5m)
-  tab = open_with(["Five cars"])
+  tab = open_with_saved_plans(["Five cars"])
   tab.click("Car F: Movers")
   compare(tab)
   tab.type("Part of the day", lunch)
@@ -216,7 +197,7 @@ test "choosing a figure opens its list on that day at 19:00, and can be taken ba
 
 test "looking at two days of the comparison doesn't lose her unsaved list" {
   set_time_limit(5m)
-  tab = open_with_plans()
+  tab = open_ready_to_save()
   move_clock(tab, 8, 51)
   tab.click("Car B: To lobby")
   save_as(tab, "Call B")
@@ -236,7 +217,7 @@ test "looking at two days of the comparison doesn't lose her unsaved list" {
 
 test "each weekday's figure is the one that the Waits tab gives, in each part of the day" {
   set_time_limit(5m)
-  tab = open_with_plans()
+  tab = open_ready_to_save()
   book_movers(tab)
   tab.click("Lobby keypads")
   move_clock(tab, 12, 10)
@@ -274,16 +255,15 @@ test "each weekday's figure is the one that the Waits tab gives, in each part of
 
 test "a send is saved and compared like any change, beside a plan from before there were sends" {
   set_time_limit(5m)
-  tab = open_with_plans()
+  tab = open_ready_to_save()
   earlier = `{"name":"Keypads","steps":[{"time":25200,"change":{"method":"keypads"}}]}`
   tab.store_file("plans/keypads", earlier.bytes)
   move_clock(tab, 8, 51)
   tab.click("Car B: To lobby")
   save_as(tab, "Call B")
-  expect becomes_true(5s, () => plan_names(tab) == ["Call B", "Keypads"])
-  tab.reload()
-  tab.click("Pause")
-  expect becomes_true(5s, () => plan_names(tab) == ["Call B", "Keypads"])
+  expect comes_to_show_plans(tab, ["Call B", "Keypads"])
+  reload_paused(tab)
+  expect comes_to_show_plans(tab, ["Call B", "Keypads"])
   expect list_of(tab) == ["8:51 B is sent to the lobby (to come)"]
 
   compare(tab)
@@ -307,7 +287,7 @@ test "a send is saved and compared like any change, beside a plan from before th
 
 test "the widest figures and the longest name fit a laptop and a phone" {
   set_time_limit(8m)
-  tab = open_with_plans()
+  tab = open_ready_to_save()
   tab.resize(1280, 720)
   turn_off_all_day(tab, ["A", "B", "C", "D", "E"])
   save_as(tab, "W".repeat(30))

@@ -1,6 +1,6 @@
 import test_tabs { BrowserTab, css, wait }
 import ../helpers {
-  clock_of, is_drawn_at, list_of, move_clock, open_paused, play, study_at, time_in,
+  advance_seconds, clock_of, is_drawn_at, list_of, move_clock, open_paused, play, study_at, time_in,
 }
 import ../rules/building { Trip }
 import ../rules/tower { Tower }
@@ -73,16 +73,16 @@ test "stepping through parking floors lists only the one that she stops at" {
   tab = open_paused()
   tab.click("Car A: Park")
   for _ in 0..3 { tab.press_in(floor_of_a, "up") }
-  expect tab.texts(css(".step")) == ["8:35 A parks at floor 3"]
+  expect list_of(tab) == ["8:35 A parks at floor 3"]
 
   move_clock(tab, 9, 0)
   for arrow in ["up", "down"] { tab.press_in(floor_of_a, arrow) }
-  expect tab.texts(css(".step")) == ["8:35 A parks at floor 3"]
+  expect list_of(tab) == ["8:35 A parks at floor 3"]
 
   tab.click("Play")
   tab.press_in(floor_of_a, "up")
   expect tab.is_visible("Play")
-  expect tab.texts(css(".step")) == ["8:35 A parks at floor 3", "9:00 A parks at floor 4"]
+  expect list_of(tab) == ["8:35 A parks at floor 3", "9:00 A parks at floor 4"]
 }
 
 test "a parking floor doesn't replace the car's other duties" {
@@ -91,7 +91,7 @@ test "a parking floor doesn't replace the car's other duties" {
   move_clock(tab, 8, 45)
   for duty in ["Off", "Park"] { tab.click("Car A: {duty}") }
   for _ in 0..2 { tab.press_in(floor_of_a, "up") }
-  expect tab.texts(css(".step")) == ["8:45 A goes out of service", "8:45 A parks at floor 2"]
+  expect list_of(tab) == ["8:45 A goes out of service", "8:45 A parks at floor 2"]
 }
 
 test "each arrow key on a parking floor pauses the clock, and Tab doesn't" {
@@ -174,10 +174,6 @@ const on_its_way = "On its way to the lobby"
 
 fn status(tab: BrowserTab, id: CarId) -> Text { tab.texts(css(".car-{id} .doing")).join("") }
 
-fn step_on(tab: BrowserTab, seconds: Int) {
-  for _ in 0..seconds { tab.press("s") }
-}
-
 fn door_width(tab: BrowserTab, id: CarId) -> Text? {
   tab.attribute(css(".yours .cab-{id} .door:last-child"), "width")
 }
@@ -186,11 +182,11 @@ fn door_width(tab: BrowserTab, id: CarId) -> Text? {
 fn expect_straight_down(tab: BrowserTab, id: CarId, seconds: Int) {
   for _ in 0..seconds {
     expect status(tab, id) == on_its_way and door_width(tab, id) == "13.5"
-    step_on(tab, 1)
+    advance_seconds(tab, 1)
   }
 
   expect is_drawn_at(tab, "yours", id, 0) and status(tab, id) == "At L, 0/12 aboard"
-  step_on(tab, 3)
+  advance_seconds(tab, 3)
   expect door_width(tab, id) == "0"
 }
 
@@ -214,7 +210,7 @@ test "a car that's sent in the rush takes twelve people up" {
   expect status(tab, 1) == "At 15, 0/12 aboard"
   tab.click("Car B: To lobby")
   expect_straight_down(tab, 1, 30)
-  step_on(tab, 17)
+  advance_seconds(tab, 17)
   expect status(tab, 1) == "At 1, 12/12 aboard"
 }
 
@@ -236,14 +232,14 @@ test "a sent car counts down its riders, and only then is on its way" {
   set_time_limit(2m)
   tab = open_paused()
   move_clock(tab, 8, 51)
-  step_on(tab, 11)
+  advance_seconds(tab, 11)
   tab.click("Car D: To lobby")
   expect status(tab, 3) == "12 to drop, then lobby"
   for (time, text) in [
     ("8:51:16", "11 to drop, then lobby"), ("8:52:34", "1 to drop, then lobby"),
     ("8:52:35", on_its_way), ("8:53:05", on_its_way), ("8:53:06", "At L, 0/12 aboard"),
   ] {
-    step_on(tab, time_in(time) - time_in(clock_of(tab)))
+    advance_seconds(tab, time_in(time) - time_in(clock_of(tab)))
     expect status(tab, 3) == text
   }
 }
@@ -256,7 +252,7 @@ test "a sent car whose riders are all going to the lobby is on its way at once" 
   tab.click("Car A: To lobby")
   for _ in 0..23 {
     expect status(tab, 0) == on_its_way
-    step_on(tab, 1)
+    advance_seconds(tab, 1)
   }
 
   expect status(tab, 0) == "At L, 11/12 aboard"
@@ -307,7 +303,7 @@ test "turning a car off cancels its send, and no car can be sent from the lobby"
   tab = open_paused()
   move_clock(tab, 9, 45)
   tab.click("Car A: To lobby")
-  step_on(tab, 10)
+  advance_seconds(tab, 10)
   tab.click("Car A: Off")
   move_clock(tab, 9, 46)
   expect is_drawn_at(tab, "yours", 0, 8) and tab.is_disabled("Car A: To lobby")
@@ -339,7 +335,7 @@ test "a sent car's buttons, status and parking floor fit a laptop and a phone" {
   set_time_limit(2m)
   tab = open_paused()
   move_clock(tab, 8, 51)
-  step_on(tab, 11)
+  advance_seconds(tab, 11)
   for (id, text) in [(1, on_its_way), (3, "12 to drop, then lobby")] {
     (letter, car) = (words.letter(id), ".car-{id}")
     tab.click("Car {letter}: Park")

@@ -1,6 +1,9 @@
 import random
 import test_tabs { BrowserTab, css, open_tab, role, wait }
-import ../helpers { clock_of, move_clock, open_paused, play, study_at, time_in, turn_off_all_day }
+import ../helpers {
+  advance_seconds, clock_of, move_clock, move_clock_to_minute, open_paused, play, study_at, time_in,
+  turn_off_all_day,
+}
 import ../rules/controller { Cause }
 import ../rules/settings { Change }
 import ../rules/study { Study }
@@ -166,7 +169,7 @@ fn open_busy_wednesday() -> BrowserTab {
 test "a caller who keeps their place in line isn't said to have people ahead" {
   tab = open_busy_wednesday()
   move_clock(tab, 9, 24)
-  for _ in 0..3 { tab.press("s") }
+  advance_seconds(tab, 3)
   row = tab.texts(css(".log li")).find_where(it => it.contains("floor 12") and it.ends_with("C"))
   tab.click(css(".log li:nth-child({(row else panic("not in the log")) + 1}) button"))
   expect tab.texts(css(".decision h3")) == ["Keypad for floor 12 → car C"]
@@ -195,7 +198,7 @@ test "each kind of assignment counts others to carry, and says so just when a pl
 
   // Keypads are crowded in the morning, and buttons in the evening.
   for minutes in List.filled_by(30, i => morning + i) + List.filled_by(10, i => evening + i) {
-    move_clock(tab, 0, minutes)
+    move_clock_to_minute(tab, minutes)
     study.go_to(minutes * 60)
     if presses.first_where(press => press.0 == minutes) is some((_, button, change)) {
       tab.click(button)

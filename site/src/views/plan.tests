@@ -1,7 +1,8 @@
 import random
 import test_tabs { BrowserTab, css, open_blank_tab }
 import ../helpers {
-  book_movers, clock_of, is_drawn_at, list_of, mean, move_clock, open_paused, time_in, waits_in,
+  advance_seconds, book_movers, clock_of, is_drawn_at, list_of, mean, move_clock,
+  move_clock_to_minute, open_paused, pick_newest_assignment, reload_paused, time_in, waits_in,
 }
 import ../rules/study { Study }
 import ../rules/workday { Weekday, trips_for }
@@ -18,13 +19,13 @@ test "changes are listed once each, and undoing them all makes the towers match 
   tab.click("Lobby keypads")
   move_clock(tab, 8, 45)
   tab.click("Car B: Park")
-  expect tab.texts(css(".step"))
+  expect list_of(tab)
     == ["8:35 Lobby keypads", "8:35 F goes out of service", "8:45 B parks at the lobby"]
 
-  tab.click(css(".log li:first-child button"))
+  pick_newest_assignment(tab)
   expect tab.is_visible("Latest")
   tab.click("Undo 8:35 F goes out of service")
-  expect tab.texts(css(".step")) == ["8:35 Lobby keypads", "8:45 B parks at the lobby"]
+  expect list_of(tab) == ["8:35 Lobby keypads", "8:45 B parks at the lobby"]
   expect tab.count(css(".banner")) == 0 and not towers_match(tab) and not tab.is_visible("Latest")
 
   tab.click("Undo all")
@@ -38,7 +39,7 @@ test "undoing a change takes out just that one, and keeps those that are still t
   tab.click("Lobby keypads")
   move_clock(tab, 8, 37)
   for letter in ["C", "A"] { tab.click("Undo 8:35 {letter} goes out of service") }
-  expect tab.texts(css(".step")) == ["8:35 B goes out of service", "8:40 Lobby keypads (to come)"]
+  expect list_of(tab) == ["8:35 B goes out of service", "8:40 Lobby keypads (to come)"]
   expect tab.texts(css(".car.withdrawn .letter")) == ["B"]
 }
 
@@ -46,18 +47,18 @@ test "a change lies ahead once she goes back before it" {
   tab = open_paused()
   tab.click("Let the movers have a car")
   move_clock(tab, 8, 20)
-  expect tab.texts(css(".step")) == ["8:35 F goes to the movers (to come)"]
+  expect list_of(tab) == ["8:35 F goes to the movers (to come)"]
   expect tab.texts(css(".verdict")) == ["The towers match until your first change, at 8:35."]
   expect tab.count(css(".banner")) == 0 and tab.is_disabled("Apply from 7:00")
   move_clock(tab, 8, 35)
-  expect tab.texts(css(".step")) == ["8:35 F goes to the movers"] and tab.count(css(".banner")) == 1
+  expect list_of(tab) == ["8:35 F goes to the movers"] and tab.count(css(".banner")) == 1
 }
 
 test "a change's seconds are shown, unless they're zero" {
   set_time_limit(2m)
   tab = open_paused()
   move_clock(tab, 8, 51)
-  for _ in 0..30 { tab.press("s") }
+  advance_seconds(tab, 30)
   tab.click("Car B: Off")
   for minutes in [50, 51] { move_clock(tab, 8, minutes) }
   expect list_of(tab) == ["8:51:30 B goes out of service (to come)"]
@@ -106,7 +107,7 @@ test "applying the settings from 7:00 changes the waits so far, and leaves the c
   tab.click("Lobby keypads")
   expect towers_match(tab)
   tab.click("Apply from 7:00")
-  expect tab.texts(css(".step")) == ["7:00 Lobby keypads"] and tab.is_disabled("Apply from 7:00")
+  expect list_of(tab) == ["7:00 Lobby keypads"] and tab.is_disabled("Apply from 7:00")
   expect not towers_match(tab) and clock_of(tab) == "8:35:00"
 }
 
@@ -114,7 +115,7 @@ test "another weekday brings other trips to both towers, and keeps her changes" 
   tab = open_paused()
   tab.click("Lobby keypads")
   monday = tab.texts(css(".yours dd"))
-  tab.click(css(".log li:first-child button"))
+  pick_newest_assignment(tab)
   expect tab.is_visible("Latest")
   tab.type("Weekday", "Thursday")
   expect not tab.is_visible("Latest")
@@ -139,7 +140,7 @@ test "a later change is marked as skipped once it would withdraw the last car" {
   tab.click("Car F: Off")
   move_clock(tab, 7, 30)
   for letter in ["A", "B", "C", "D", "E"] { tab.click("Car {letter}: Off") }
-  expect tab.texts(css(".step"))[4..]
+  expect list_of(tab)[4..]
     == ["7:30 E goes out of service", "8:35 F goes out of service (skipped, as it's the last car)"]
 }
 
@@ -150,7 +151,7 @@ test "applying the settings from 7:00 keeps the changes that are still to come" 
   tab.click("Car F: Run")
   tab.click("Morning")
   tab.click("Apply from 7:00")
-  expect tab.texts(css(".step")) == ["7:00 F goes to the movers", "10:00 F runs as usual (to come)"]
+  expect list_of(tab) == ["7:00 F goes to the movers", "10:00 F runs as usual (to come)"]
   expect tab.is_disabled("Apply from 7:00")
 }
 
@@ -159,7 +160,7 @@ test "a double click undoes one change, and not the next as well" {
   tab = open_paused()
   tab.click("Park three cars in the lobby")
   tab.double_click("Undo 8:35 A parks at the lobby")
-  expect tab.texts(css(".step")) == ["8:35 B parks at the lobby", "8:35 C parks at the lobby"]
+  expect list_of(tab) == ["8:35 B parks at the lobby", "8:35 C parks at the lobby"]
 }
 
 test "a double click undoes one change, even if the next is just like it" {
@@ -169,7 +170,7 @@ test "a double click undoes one change, even if the next is just like it" {
   for duty in ["Off", "Run", "Off"] { tab.click("Car A: {duty}") }
   tab.press_in("Undo 8:35 A runs as usual", "enter")
   tab.double_click(css(".plan li:first-child button"))
-  expect tab.texts(css(".step")) == ["8:35 A goes out of service"]
+  expect list_of(tab) == ["8:35 A goes out of service"]
 }
 
 test "a double click undoes just its own change, whichever of three are alike" {
@@ -184,10 +185,10 @@ test "a double click undoes just its own change, whichever of three are alike" {
       tab.press_in(css(".plan li:nth-child({row}) button"), "enter")
     }
 
-    three = tab.texts(css(".step"))
+    three = list_of(tab)
     for place in 0..3 {
       tab.double_click(css(".plan li:nth-child({place + 1}) button"))
-      expect tab.texts(css(".step")) == three[..place] + three[place + 1..]
+      expect list_of(tab) == three[..place] + three[place + 1..]
       tab.press_in("Bring back", "enter")
     }
   }
@@ -213,9 +214,9 @@ test "a double click on any of these buttons does just what one click does" {
       box = tab.bounding_box(button)
       tab.point_at(button, across * box.width, 0.5 * box.height)
       if is_double { tab.double_click(button) } else { tab.click(button) }
-      lists.push(tab.texts(css(".step")))
+      lists.push(list_of(tab))
       if tab.is_visible("Bring back") { tab.press_in("Bring back", "enter") }
-      lists.push(tab.texts(css(".step")))
+      lists.push(list_of(tab))
     }
 
     expect lists[2..] == lists[..2]
@@ -228,13 +229,13 @@ test "her changes are still there after a reload" {
   move_clock(tab, 10, 0)
   tab.click("Car F: Run")
   tab.reload()
-  expect tab.texts(css(".step")) == ["8:35 F goes to the movers", "10:00 F runs as usual (to come)"]
+  expect list_of(tab) == ["8:35 F goes to the movers", "10:00 F runs as usual (to come)"]
 }
 
 // The weekday and her list, and the waits that they lead to by 8:50.
 fn work_on(tab: BrowserTab) -> (Text, List<Text>, List<Text>) {
   move_clock(tab, 8, 50)
-  (tab.value("Weekday"), tab.texts(css(".step")), tab.texts(css(".scoreboard dd")))
+  (tab.value("Weekday"), list_of(tab), tab.texts(css(".scoreboard dd")))
 }
 
 type Edit = duty | method | weekday | undo | undo_all | apply_from_start
@@ -257,8 +258,7 @@ test "whatever she did last, a reload gives back the same weekday, changes and w
     }
 
     before = work_on(tab)
-    tab.reload()
-    tab.click("Pause")
+    reload_paused(tab)
     expect work_on(tab) == before
   }
 }
@@ -268,8 +268,8 @@ test "two tabs keep their own changes" {
   first.click("Lobby keypads")
   second.click("Car A: Off")
   for tab in [first, second] { tab.reload() }
-  expect first.texts(css(".step")) == ["8:35 Lobby keypads"]
-  expect second.texts(css(".step")) == ["8:35 A goes out of service"]
+  expect list_of(first) == ["8:35 Lobby keypads"]
+  expect list_of(second) == ["8:35 A goes out of service"]
 }
 
 test "saved changes are read, and the page starts afresh if they're damaged" {
@@ -282,8 +282,7 @@ test "saved changes are read, and the page starts afresh if they're damaged" {
     tab.store(:session, "work", text)
     tab.reload()
     expect tab.count(css(".cab")) == 12
-    expect tab.texts(css(".step")).join("")
-      == if text == sound { "8:00 F parks at floor 9" } else { "" }
+    expect list_of(tab).join("") == if text == sound { "8:00 F parks at floor 9" } else { "" }
   }
 }
 
@@ -291,7 +290,7 @@ test "a change takes effect even if it can't be saved" {
   tab = open_paused()
   tab.set_storage_full(true)
   tab.click("Car A: Off")
-  expect tab.texts(css(".step")) == ["8:35 A goes out of service"]
+  expect list_of(tab) == ["8:35 A goes out of service"]
 }
 
 const movers_list: List<Text> = ["8:00 F goes to the movers", "10:00 F runs as usual (to come)"]
@@ -309,11 +308,11 @@ test "Bring back reverses Undo all, leaves the clock, and outlasts a reload" {
   move_clock(tab, 19, 0)
   expect tab.texts(css(".yours dd"))[0] == "29.6 s"
   tab.click("Bring back")
-  expect tab.texts(css(".step")) == ["8:00 F goes to the movers", "10:00 F runs as usual"]
+  expect list_of(tab) == ["8:00 F goes to the movers", "10:00 F runs as usual"]
   expect clock_of(tab) == "19:00:00" and not tab.is_visible("Bring back")
   expect tab.texts(css(".yours dd")) == ["52.5 s", "0", "769"]
   tab.reload()
-  expect tab.texts(css(".step")) == movers_list
+  expect list_of(tab) == movers_list
 }
 
 test "Bring back reverses Apply from 7:00, and leaves the weekday" {
@@ -322,7 +321,7 @@ test "Bring back reverses Apply from 7:00, and leaves the weekday" {
   tab.click("Apply from 7:00")
   tab.type("Weekday", "Tuesday")
   tab.click("Bring back")
-  expect tab.texts(css(".step")) == movers_list and tab.value("Weekday") == "tuesday"
+  expect list_of(tab) == movers_list and tab.value("Weekday") == "tuesday"
   move_clock(tab, 19, 0)
   expect tab.texts(css(".yours dd"))[0] == "56.9 s"
 }
@@ -331,10 +330,10 @@ test "Bring back reverses only the latest Undo, until she alters the list" {
   tab = open_with_movers()
   tab.click("Undo 10:00 F runs as usual")
   tab.click("Undo 8:00 F goes to the movers")
-  tab.click(css(".log li:first-child button"))
+  pick_newest_assignment(tab)
   expect tab.is_visible("Latest")
   tab.click("Bring back")
-  expect tab.texts(css(".step")) == ["8:00 F goes to the movers"] and not tab.is_visible("Latest")
+  expect list_of(tab) == ["8:00 F goes to the movers"] and not tab.is_visible("Latest")
   tab.click("Undo 8:00 F goes to the movers")
   tab.click("Up and down buttons")
   expect tab.is_visible("Bring back")
@@ -392,26 +391,25 @@ test "any button that alters her list can be taken back, until she changes it or
       move_clock(tab, 8, dice.between(1, 15))
       tab.press("d")
       for duty in ["Movers", "Off"] { tab.click("Car {words.letter(dice.below(3))}: {duty}") }
-      (weekday, before) = (dice.below(5), tab.texts(css(".step")))
+      (weekday, before) = (dice.below(5), list_of(tab))
       time = time_in(clock_of(tab))
 
       tab.click(slip)
-      expect tab.texts(css(".step")) != before and tab.is_visible("Bring back")
+      expect list_of(tab) != before and tab.is_visible("Bring back")
       match detour {
         :nothing => {}
-        :clock => for minutes in [7 * 60, 8 * 60 + 20, time / 60] { move_clock(tab, 0, minutes) }
+        :clock => for minutes in [7 * 60, 8 * 60 + 20, time / 60] {
+          move_clock_to_minute(tab, minutes)
+        }
         :weekday => tab.type("Weekday", Weekday.all[weekday].label)
         :idle_change => tab.click("Car F: Run")
         :real_change => tab.press("d")
-        :reload => {
-          tab.reload()
-          tab.click("Pause")
-        }
+        :reload => reload_paused(tab)
       }
 
       if detour is not :real_change | :reload {
         tab.click("Bring back")
-        expect tab.texts(css(".step")) == before
+        expect list_of(tab) == before
       }
 
       expect not tab.is_visible("Bring back")

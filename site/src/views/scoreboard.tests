@@ -1,5 +1,7 @@
 import test_tabs { BoundingBox, css }
-import ../helpers { mean, move_clock, open_paused, play, study_on, turn_off_all_day, waits_in }
+import ../helpers {
+  book_movers, mean, move_clock, open_paused, play, study_on, turn_off_all_day, waits_in,
+}
 import ../rules/settings { Change }
 
 with test_tabs
@@ -30,10 +32,7 @@ test "each tower's figures are its own, and the verdict compares them the right 
 test "two hours of movers still show in the verdict at the end of the day" {
   set_time_limit(2m)
   tab = open_paused()
-  move_clock(tab, 8, 0)
-  tab.click("Car F: Movers")
-  move_clock(tab, 10, 0)
-  tab.click("Car F: Run")
+  book_movers(tab)
   move_clock(tab, 19, 0)
   expect tab.texts(css(".verdict"))
     == ["Over the day, the average wait is 78% longer in your tower."]

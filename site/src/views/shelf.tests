@@ -1,20 +1,21 @@
 import random
 import test_tabs { BrowserTab, becomes_true, css, role, wait }
 import ../helpers {
-  book_movers, clock_of, list_of, move_clock, open_with_plans, plan_names, save_as,
+  book_movers, clock_of, comes_to_show_plans, list_of, move_clock, open_ready_to_save,
+  pick_newest_assignment, plan_names, reload_paused, save_as,
 }
 
 with test_tabs
 
 test "an empty list can't be saved, and the page says why" {
-  tab = open_with_plans()
+  tab = open_ready_to_save()
   tab.click("Save as plan")
   expect tab.is_visible("Your list is empty, so there's nothing to save. Make a change first.")
   expect tab.count(role(:dialog)) == 0 and plan_names(tab).is_empty()
 }
 
 test "a blank, long or reserved name is refused with a reason" {
-  tab = open_with_plans()
+  tab = open_ready_to_save()
   tab.click("Lobby keypads")
   for (name, reason) in [
     (Text("  \u{a0} "), "A plan needs a name."),
@@ -32,16 +33,16 @@ test "a blank, long or reserved name is refused with a reason" {
 }
 
 test "typing a name sets off none of the page's keys" {
-  tab = open_with_plans()
+  tab = open_ready_to_save()
   tab.click("Car A: Off")
   save_as(tab, "pds?")
   expect plan_names(tab) == ["pds?"] and tab.count(role(:dialog)) == 0
-  expect tab.texts(css(".step")) == ["8:35 A goes out of service"] and tab.is_visible("Play")
+  expect list_of(tab) == ["8:35 A goes out of service"] and tab.is_visible("Play")
   expect tab.is_focused("Save as plan")
 }
 
 test "a name that's in use is replaced only if she agrees, and then takes the new spelling" {
-  tab = open_with_plans()
+  tab = open_ready_to_save()
   tab.click("Lobby keypads")
   save_as(tab, "Keypads")
   save_as(tab, " KEYPADS ")
@@ -54,7 +55,7 @@ test "a name that's in use is replaced only if she agrees, and then takes the ne
 }
 
 test "two tabs that save at the same moment both keep their plans" {
-  (first, second) = (open_with_plans(), open_with_plans())
+  (first, second) = (open_ready_to_save(), open_ready_to_save())
   for (tab, name) in [(first, "Plan 10"), (second, "plan 2")] {
     tab.click("Lobby keypads")
     tab.click("Save as plan")
@@ -62,13 +63,13 @@ test "two tabs that save at the same moment both keep their plans" {
   }
 
   for tab in [first, second] { tab.press("enter") }
-  for tab in [first, second, open_with_plans()] {
-    expect becomes_true(5s, () => plan_names(tab) == ["plan 2", "Plan 10"])
+  for tab in [first, second, open_ready_to_save()] {
+    expect comes_to_show_plans(tab, ["plan 2", "Plan 10"])
   }
 }
 
 test "the page says so if a plan couldn't be stored, and the others are kept" {
-  tab = open_with_plans()
+  tab = open_ready_to_save()
   tab.click("Lobby keypads")
   save_as(tab, "Kept")
   wait(1s)
@@ -76,7 +77,7 @@ test "the page says so if a plan couldn't be stored, and the others are kept" {
   tab.set_storage_full(true)
   save_as(tab, "Lost")
   expect becomes_true(5s, () => tab.has_text(css(".shelf [role=alert]"), "couldn't store"))
-  expect plan_names(open_with_plans()) == ["Kept"]
+  expect plan_names(open_ready_to_save()) == ["Kept"]
 }
 
 fn delete(tab: BrowserTab, name: Str) {
@@ -84,19 +85,15 @@ fn delete(tab: BrowserTab, name: Str) {
   tab.click("Delete")
 }
 
-fn comes_to_show(tab: BrowserTab, names: List<Text>) -> Bool {
-  becomes_true(5s, () => plan_names(tab) == names)
-}
-
 test "a plan keeps the changes still to come, and outlasts her edits and the tab" {
-  first = open_with_plans()
+  first = open_ready_to_save()
   book_movers(first)
   save_as(first, "Movers")
   first.click("Apply from 7:00")
   first.click("Undo all")
   first.close()
 
-  tab = open_with_plans()
+  tab = open_ready_to_save()
   expect list_of(tab).is_empty() and plan_names(tab) == ["Movers"]
   tab.type("Weekday", "Tuesday")
   tab.click("Open Movers")
@@ -107,10 +104,10 @@ test "a plan keeps the changes still to come, and outlasts her edits and the tab
 }
 
 test "opening the list that she already has changes nothing, not even the offer" {
-  tab = open_with_plans()
+  tab = open_ready_to_save()
   tab.click("Lobby keypads")
   save_as(tab, "Keypads")
-  tab.click(css(".log li:first-child button"))
+  pick_newest_assignment(tab)
   tab.click("Open Keypads")
   expect not tab.is_visible("Bring back") and tab.is_visible("Latest")
 
@@ -123,8 +120,8 @@ test "opening the list that she already has changes nothing, not even the offer"
 }
 
 // Saves "Call B" and "Keypads", and leaves her at 7:00 with just the keypads.
-fn open_with_two_plans() -> BrowserTab {
-  tab = open_with_plans()
+fn open_with_call_b_and_keypads() -> BrowserTab {
+  tab = open_ready_to_save()
   move_clock(tab, 8, 51)
   tab.click("Car B: To lobby")
   save_as(tab, "Call B")
@@ -137,7 +134,7 @@ fn open_with_two_plans() -> BrowserTab {
 
 test "openings in a row count as one, though she moves the clock, saves or deletes between them" {
   set_time_limit(2m)
-  tab = open_with_two_plans()
+  tab = open_with_call_b_and_keypads()
   tab.click("Car F: Off")
   tab.click("Open Call B")
   move_clock(tab, 8, 0)
@@ -152,7 +149,7 @@ test "openings in a row count as one, though she moves the clock, saves or delet
 
 test "nothing is offered once she has opened her way back to her own list" {
   set_time_limit(2m)
-  tab = open_with_two_plans()
+  tab = open_with_call_b_and_keypads()
   tab.click("Open Call B")
   expect tab.is_visible("Bring back")
   tab.click("Open Keypads")
@@ -161,7 +158,7 @@ test "nothing is offered once she has opened her way back to her own list" {
 
 test "a change between two openings starts a new row" {
   set_time_limit(2m)
-  tab = open_with_two_plans()
+  tab = open_with_call_b_and_keypads()
   tab.click("Car F: Off")
   tab.click("Open Call B")
   move_clock(tab, 10, 0)
@@ -172,7 +169,7 @@ test "a change between two openings starts a new row" {
 }
 
 test "with eight plans she can replace one, and save a ninth once one is deleted" {
-  tab = open_with_plans()
+  tab = open_ready_to_save()
   tab.click("Lobby keypads")
   for number in 1..=9 { save_as(tab, "P{number}") }
   expect tab.texts(css("dialog [role=alert]"))
@@ -190,47 +187,47 @@ test "with eight plans she can replace one, and save a ninth once one is deleted
 }
 
 test "tabs share their plans, and each keeps its own list" {
-  (first, second) = (open_with_plans(), open_with_plans())
+  (first, second) = (open_ready_to_save(), open_ready_to_save())
   first.click("Lobby keypads")
   save_as(first, "Keypads")
   second.click("Park three cars in the lobby")
   save_as(second, "Lobby")
-  for tab in [first, second] { expect comes_to_show(tab, ["Keypads", "Lobby"]) }
+  for tab in [first, second] { expect comes_to_show_plans(tab, ["Keypads", "Lobby"]) }
 
   delete(second, "Keypads")
-  expect comes_to_show(first, ["Lobby"]) and list_of(first) == ["8:35 Lobby keypads"]
+  expect comes_to_show_plans(first, ["Lobby"]) and list_of(first) == ["8:35 Lobby keypads"]
   expect list_of(second) == ["A", "B", "C"].map(car => "8:35 {car} parks at the lobby")
 }
 
 test "she's asked again if another tab changes the plan while she's being asked" {
   verb = each("Replace", "Delete")
-  (first, second) = (open_with_plans(), open_with_plans())
+  (first, second) = (open_ready_to_save(), open_ready_to_save())
   first.click("Lobby keypads")
   save_as(first, "Mine")
   if verb == "Replace" { save_as(first, "Mine") } else { first.click("Delete Mine") }
-  expect comes_to_show(second, ["Mine"])
+  expect comes_to_show_plans(second, ["Mine"])
   second.click("Car A: Off")
   save_as(second, "MINE")
   second.click("Replace")
-  expect comes_to_show(first, ["MINE"])
+  expect comes_to_show_plans(first, ["MINE"])
 
   first.click(verb)
   expect first.is_visible("Another tab has just changed this plan.")
   first.click("Keep it")
-  third = open_with_plans()
+  third = open_ready_to_save()
   third.click("Open MINE")
   expect list_of(third) == ["8:35 A goes out of service"]
 }
 
 test "agreeing to replace a plan that has since gone doesn't make a ninth" {
-  (first, second) = (open_with_plans(), open_with_plans())
+  (first, second) = (open_ready_to_save(), open_ready_to_save())
   for tab in [first, second] { tab.click("Lobby keypads") }
   for number in [1, 2, 3, 4, 5, 6, 7, 8, 1] { save_as(first, "P{number}") }
   expect becomes_true(5s, () => plan_names(second).size == 8)
   delete(second, "P1")
   save_as(second, "P9")
   names = List.filled_by(8, i => "P{i + 2}")
-  expect comes_to_show(first, names)
+  expect comes_to_show_plans(first, names)
 
   first.click("Replace")
   expect first.has_text(css("dialog [role=alert]"), "only 8 plans") and plan_names(first) == names
@@ -238,7 +235,7 @@ test "agreeing to replace a plan that has since gone doesn't make a ninth" {
 
 test "a double click opens one plan, though the buttons move, and answers no question" {
   set_time_limit(2m)
-  tab = open_with_plans()
+  tab = open_ready_to_save()
   tab.resize(1280, 1200)
   for car in ["A", "B", "C"] {
     tab.click("Car {car}: Off")
@@ -259,11 +256,11 @@ test "a double click opens one plan, though the buttons move, and answers no que
 }
 
 test "a damaged plan is left out, and takes no other with it" {
-  tab = open_with_plans()
+  tab = open_ready_to_save()
   sound = `{"name":"Sound","steps":[{"time":28800,"change":{"duty":[5,{"parked":9}]}}]}`
   tab.store_file("plans/sound", sound.bytes)
   tab.store_file("plans/damaged", sound.replace("Sound", "Damaged").replace("[5", "[6").bytes)
-  expect comes_to_show(tab, ["Sound"])
+  expect comes_to_show_plans(tab, ["Sound"])
   tab.click("Open Sound")
   expect list_of(tab) == ["8:00 F parks at floor 9"]
 }
@@ -272,7 +269,7 @@ type Move = save | decline | delete | open | alter | undo | reload
 
 test "whatever she does in two tabs, a plan changes only when she replaces or deletes it" {
   set_time_limit(5m)
-  tabs = [open_with_plans(), open_with_plans()]
+  tabs = [open_ready_to_save(), open_ready_to_save()]
   var dice = random.new(2), model = Map<Text, List<Text>>()
   for round in 0..6 * Move.all.size {
     (tab, name) = (tabs[dice.below(2)], ["A", "B", "C"][dice.below(3)])
@@ -291,15 +288,12 @@ test "whatever she does in two tabs, a plan changes only when she replaces or de
       :open => if model.has(name) { tab.click("Open {name}") }
       :alter => tab.click("Car {name}: Off")
       :undo => tab.click("Undo all")
-      :reload => {
-        tab.reload()
-        tab.click("Pause")
-      }
+      :reload => reload_paused(tab)
     }
 
     // The other tab has to have heard of a replacement, which doesn't show in the names.
     wait(1s)
-    for other in tabs { expect comes_to_show(other, model.keys().sorted()) }
+    for other in tabs { expect comes_to_show_plans(other, model.keys().sorted()) }
     for saved_name, steps in model {
       tab.click("Open {saved_name}")
       expect list_of(tab) == steps

@@ -1,8 +1,8 @@
 import random
 import test_tabs { BrowserTab, becomes_true, css, open_tab, role, wait }
 import ../helpers {
-  clock_of, list_of, mean, move_clock, open_paused, open_with_plans, save_as, study_at, time_in,
-  turn_off_all_day,
+  clock_of, list_of, mean, move_clock, move_clock_to_minute, open_paused, open_ready_to_save,
+  save_as, study_at, time_in, turn_off_all_day,
 }
 
 with test_tabs
@@ -143,7 +143,7 @@ type Next = rest | key(Text) | click(Text) | press_from_afar(Text) | weekday | d
 
 test "no key runs the day again at once, and whatever she does next is as it is after a drag" {
   set_time_limit(12m)
-  (keyed, dragged) = (open_with_plans(), open_with_plans())
+  (keyed, dragged) = (open_ready_to_save(), open_ready_to_save())
   keyed.click("Car A: Off")
   save_as(keyed, "Mine")
   wait(1s)
@@ -179,7 +179,7 @@ test "no key runs the day again at once, and whatever she does next is as it is 
       expect time_in(clock_of(keyed)) == max(before, chosen * 60)
     }
 
-    move_clock(dragged, 0, chosen)
+    move_clock_to_minute(dragged, chosen)
     for tab in [keyed, dragged] {
       match next {
         :rest => {}
