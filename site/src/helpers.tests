@@ -42,12 +42,26 @@ pub fn open_with_saved_plans(names: [Str]) -> BrowserTab {
   tab
 }
 
+pub const floor_of_a = "Parking floor of car A"
+
+// Parks A at floor 13 at 9:45, and leaves the focus on its parking floor.
+pub fn open_parked_at_13() -> BrowserTab {
+  tab = open_paused()
+  move_clock(tab, 9, 45)
+  tab.click("Car A: Park")
+  tab.type(floor_of_a, "Parks at 13")
+  tab.focus(floor_of_a)
+  tab
+}
+
 pub fn reload_paused(tab: BrowserTab) {
   tab.reload()
   tab.click("Pause")
 }
 
 // The clock
+
+pub const slider_name = "Move the clock"
 
 pub fn clock_of(tab: BrowserTab) -> Text { tab.texts(css(".clock")).join("") }
 
@@ -64,7 +78,19 @@ pub fn move_clock(tab: BrowserTab, hours: Int, minutes: Int) {
 
 // The slider counts in minutes since midnight.
 pub fn move_clock_to_minute(tab: BrowserTab, minute_of_day: Int) {
-  tab.type("Move the clock", "{minute_of_day}")
+  tab.type(slider_name, "{minute_of_day}")
+}
+
+// Holds a key on the slider for 30 presses.
+pub fn hold_on_slider(tab: BrowserTab, key: Str) {
+  tab.focus(slider_name)
+  tab.key_down(key)
+  for _ in 1..30 {
+    wait(33ms)
+    tab.key_repeat(key)
+  }
+
+  tab.key_up(key)
 }
 
 pub fn advance_seconds(tab: BrowserTab, seconds: Int) {
@@ -113,7 +139,37 @@ pub fn comes_to_show_plans(tab: BrowserTab, names: List<Text>) -> Bool {
   becomes_true(5s, () => plan_names(tab) == names)
 }
 
+// The comparison
+
+// The sentence that names the best plan. It's empty until every row has been run.
+pub fn winner_of(tab: BrowserTab) -> Text { tab.texts(css(".fewest")).join("") }
+
+pub fn await_week(tab: BrowserTab) { expect becomes_true(10s, () => winner_of(tab) != "") }
+
+pub fn compare_week(tab: BrowserTab) {
+  tab.click("Compare the week")
+  await_week(tab)
+}
+
+pub fn row_names(tab: BrowserTab) -> List<Text> { tab.texts(css(".weeks .row-name")) }
+
+// What's under one heading, from the top row down.
+pub fn column(tab: BrowserTab, heading: Str) -> List<Text> {
+  place = tab.texts(css(".weeks thead th")).find(heading) else panic("no such heading")
+  tab.texts(css(".weeks tbody tr > :nth-child({place + 1})"))
+}
+
+// The button of one row's figure, where Monday is 0.
+pub fn day_button(tab: BrowserTab, name: Str, day: Int) -> Text {
+  place = row_names(tab).find(name) else panic("no such row")
+  css(".weeks tbody tr:nth-child({place + 1}) > :nth-child({day + 2}) button")
+}
+
 // The towers and the log
+
+pub fn car_status(tab: BrowserTab, id: CarId) -> Text {
+  tab.texts(css(".car-{id} .doing")).join("")
+}
 
 pub fn is_drawn_at(tab: BrowserTab, side: Str, id: CarId, floor: Floor) -> Bool {
   y = if floor == 0 { 606 } else { 586 - 34 * floor }

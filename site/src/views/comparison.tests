@@ -1,32 +1,16 @@
 import test_tabs { BrowserTab, becomes_true, css, role, wait }
 import ../helpers {
-  book_movers, clock_of, comes_to_show_plans, list_of, move_clock, open_ready_to_save,
-  open_with_saved_plans, reload_paused, save_as, turn_off_all_day,
+  await_week, book_movers, clock_of, column, comes_to_show_plans, compare_week, day_button, list_of,
+  move_clock, open_ready_to_save, open_with_saved_plans, reload_paused, row_names, save_as,
+  turn_off_all_day, winner_of,
 }
 
 with test_tabs
-
-fn sentence(tab: BrowserTab) -> Text { tab.texts(css(".fewest")).join("") }
-
-fn finish(tab: BrowserTab) { expect becomes_true(10s, () => sentence(tab) != "") }
-
-fn compare(tab: BrowserTab) {
-  tab.click("Compare the week")
-  finish(tab)
-}
-
-fn names(tab: BrowserTab) -> List<Text> { tab.texts(css(".weeks .row-name")) }
 
 const headings: List<Text> = [
   "Plan", "Mon", "Tue", "Wed", "Thu", "Fri", "Week", "Average trip", "Longest wait", "Complaints",
   "Days better, worse", "Unfinished at 19:00",
 ]
-
-// What's under one heading, from the top row down.
-fn column(tab: BrowserTab, heading: Str) -> List<Text> {
-  place = tab.texts(css(".weeks thead th")).find(heading) else panic("no such heading")
-  tab.texts(css(".weeks tbody tr > :nth-child({place + 1})"))
-}
 
 const lunch = "Lunch, 11:30 to 14:30"
 const no_winner = "No plan draws fewer complaints than the unchanged tower."
@@ -34,8 +18,8 @@ const no_winner = "No plan draws fewer complaints than the unchanged tower."
 test "three plans are compared over the whole day, over lunch and over the evening" {
   set_time_limit(5m)
   tab = open_with_saved_plans(["Keypads", "Lobby", "Five cars"])
-  compare(tab)
-  expect sentence(tab) == "Fewest complaints: Keypads, with 48 against 1,911 unchanged."
+  compare_week(tab)
+  expect winner_of(tab) == "Fewest complaints: Keypads, with 48 against 1,911 unchanged."
   expect tab.texts(css(".weeks thead th")) == headings[..11]
   expect tab.texts(css(".weeks tbody tr")) == [
     "Keypads 1 change 15.4 s −48% 15.6 s −25% 15.1 s −33% 15.3 s −26% 15.3 s −11% 15.3 s −31% 46.4 s 80 s 48 5, 0",
@@ -47,15 +31,15 @@ test "three plans are compared over the whole day, over lunch and over the eveni
   expect tab.texts(css(".weeks li")) == ["7:00 Lobby keypads", "7:00 F goes out of service"]
 
   tab.type("Part of the day", lunch)
-  expect names(tab) == ["Lobby", "Keypads", "Unchanged", "Five cars"]
+  expect row_names(tab) == ["Lobby", "Keypads", "Unchanged", "Five cars"]
   expect column(tab, "Complaints") == ["5", "5", "6", "100"]
   expect column(tab, "Week") == ["12.2 s −13%", "16.4 s +18%", "14.0 s", "19.1 s +37%"]
   expect column(tab, "Days better, worse")[1] == "0, 5"
-  expect sentence(tab) == "Fewest complaints: Lobby, with 5 against 6 unchanged."
+  expect winner_of(tab) == "Fewest complaints: Lobby, with 5 against 6 unchanged."
 
   tab.type("Part of the day", "Evening rush, 16:00 to 19:00")
-  expect names(tab) == ["Unchanged", "Keypads", "Lobby", "Five cars"]
-  expect column(tab, "Complaints") == ["23", "23", "23", "266"] and sentence(tab) == no_winner
+  expect row_names(tab) == ["Unchanged", "Keypads", "Lobby", "Five cars"]
+  expect column(tab, "Complaints") == ["23", "23", "23", "266"] and winner_of(tab) == no_winner
   expect column(tab, "Week")[..3] == ["18.0 s", "18.0 s 0%", "18.0 s 0%"]
   expect column(tab, "Days better, worse")[1] == "0, 0"
 
@@ -69,23 +53,24 @@ test "a plan's changes are run at their own times, and her list has no row while
   tab = open_ready_to_save()
   book_movers(tab)
   save_as(tab, "Movers")
-  compare(tab)
-  expect names(tab) == ["Unchanged", "Movers"] and column(tab, "Mon")[1].starts_with("52.5 s ")
+  compare_week(tab)
+  expect row_names(tab) == ["Unchanged", "Movers"] and column(tab, "Mon")[1].starts_with("52.5 s ")
   expect column(tab, "Week")[1] == "48.2 s +117%" and column(tab, "Complaints")[1] == "3,716"
 }
 
 test "a row that has been run isn't waited for again, and never has an earlier list's figures" {
   set_time_limit(5m)
   tab = open_with_saved_plans(["Keypads"])
-  compare(tab)
+  compare_week(tab)
   tab.click("Close")
   tab.click("Lobby keypads")
   tab.click("Compare the week")
-  expect names(tab) == ["Keypads", "Unchanged", "Your changes"] and sentence(tab) == ""
+  expect row_names(tab) == ["Keypads", "Unchanged", "Your changes"] and winner_of(tab) == ""
   expect column(tab, "Complaints") == ["48", "1,911", "…"]
   expect tab.texts(css(".progress")) == ["Running the week: 10 of 15 days done"]
-  finish(tab)
-  expect names(tab) == ["Your changes", "Keypads", "Unchanged"] and tab.count(css(".progress")) == 0
+  await_week(tab)
+  expect row_names(tab) == ["Your changes", "Keypads", "Unchanged"]
+    and tab.count(css(".progress")) == 0
   expect column(tab, "Complaints") == ["38", "48", "1,911"]
   expect column(tab, "Week")[0].starts_with("15.2 s ")
 
@@ -98,7 +83,7 @@ test "a row that has been run isn't waited for again, and never has an earlier l
     tab.click(answer)
     if answer == "Keep it" { tab.click("Cancel") }
     tab.click("Compare the week")
-    expect names(tab).join(", ") == rows and column(tab, "Complaints").join(" ") == complaints
+    expect row_names(tab).join(", ") == rows and column(tab, "Complaints").join(" ") == complaints
   }
 
   // Another tab replaces the plan while she's looking at it.
@@ -106,13 +91,13 @@ test "a row that has been run isn't waited for again, and never has an earlier l
   other.click("Park three cars in the lobby")
   save_as(other, "keypads")
   always(
-    () => names(tab).find("keypads").map(place => column(tab, "Complaints")[place]) != "38",
+    () => row_names(tab).find("keypads").map(place => column(tab, "Complaints")[place]) != "38",
     () => {
       other.click("Replace")
-      expect becomes_true(10s, () => names(tab).has("keypads") and sentence(tab) != "")
+      expect becomes_true(10s, () => row_names(tab).has("keypads") and winner_of(tab) != "")
     },
   )
-  expect names(tab) == ["Your changes", "keypads", "Unchanged"]
+  expect row_names(tab) == ["Your changes", "keypads", "Unchanged"]
 }
 
 test "she can leave a slow week at once, and its average is over trips and not days" {
@@ -125,8 +110,8 @@ test "she can leave a slow week at once, and its average is over trips and not d
   tab.press("escape")
   expect tab.count(role(:dialog)) == 0 and tab.is_focused("Compare the week")
 
-  compare(tab)
-  expect names(tab) == ["Unchanged", "Your changes"] and sentence(tab) == no_winner
+  compare_week(tab)
+  expect row_names(tab) == ["Unchanged", "Your changes"] and winner_of(tab) == no_winner
   expect column(tab, "Week")[1].starts_with("3,570.6 s ")
   expect column(tab, "Longest wait")[1] == "13,632 s" and column(tab, "Complaints")[1] == "21,100"
   expect tab.texts(css(".weeks thead th")) == headings
@@ -145,7 +130,7 @@ test "comparing pauses the clock, and nothing that she does there alters the pag
   for button in ["Car A: Off", "Undo all", "Save as plan"] { tab.click(button) }
   before = (clock_of(tab), tab.texts(css(".scene, .controls, .findings")))
   tab.click("Play")
-  compare(tab)
+  compare_week(tab)
   tab.type(css("dialog select"), lunch)
   for key in ["d", "p", "s", "?"] {
     tab.press_in("Close", key)
@@ -161,12 +146,6 @@ test "comparing pauses the clock, and nothing that she does there alters the pag
   expect list_of(tab) == ["8:35 A goes out of service"]
 }
 
-// The button of one row's figure, where Monday is 0.
-fn figure(tab: BrowserTab, name: Str, day: Int) -> Text {
-  place = names(tab).find(name) else panic("no such row")
-  css(".weeks tbody tr:nth-child({place + 1}) > :nth-child({day + 2}) button")
-}
-
 // The Waits tab's average waits, in her tower and in the other.
 fn average_waits(tab: BrowserTab) -> List<Text> { tab.texts(css(".report tbody td"))[4..6] }
 
@@ -174,9 +153,9 @@ test "choosing a figure opens its list on that day at 19:00, and can be taken ba
   set_time_limit(5m)
   tab = open_with_saved_plans(["Five cars"])
   tab.click("Car F: Movers")
-  compare(tab)
+  compare_week(tab)
   tab.type("Part of the day", lunch)
-  tab.press_in(figure(tab, "Five cars", 4), "enter")
+  tab.press_in(day_button(tab, "Five cars", 4), "enter")
   expect tab.count(role(:dialog)) == 0 and tab.is_focused(css(".report"))
   expect tab.value("Weekday") == "friday" and clock_of(tab) == "19:00:00"
   expect list_of(tab) == ["7:00 Lobby keypads", "7:00 F goes out of service"]
@@ -186,11 +165,11 @@ test "choosing a figure opens its list on that day at 19:00, and can be taken ba
   expect list_of(tab) == ["8:35 F goes to the movers"] and tab.value("Weekday") == "friday"
 
   // Her own list is the same already, so there's nothing to bring back.
-  compare(tab)
-  tab.click(figure(tab, "Your changes", 1))
+  compare_week(tab)
+  tab.click(day_button(tab, "Your changes", 1))
   expect tab.value("Weekday") == "tuesday" and not tab.is_visible("Bring back")
-  compare(tab)
-  tab.click(figure(tab, "Unchanged", 0))
+  compare_week(tab)
+  tab.click(day_button(tab, "Unchanged", 0))
   expect list_of(tab).is_empty() and average_waits(tab) == ["29.6 s", "29.6 s"]
   expect tab.value("Part of the day") == "whole_day" and tab.is_visible("Bring back")
 }
@@ -204,8 +183,8 @@ test "looking at two days of the comparison doesn't lose her unsaved list" {
   move_clock(tab, 9, 45)
   tab.click("Car F: Off")
   for day, name in ["Call B", "Unchanged"] {
-    compare(tab)
-    tab.click(figure(tab, name, day))
+    compare_week(tab)
+    tab.click(day_button(tab, name, day))
   }
 
   expect list_of(tab).is_empty()
@@ -222,21 +201,21 @@ test "each weekday's figure is the one that the Waits tab gives, in each part of
   tab.click("Lobby keypads")
   move_clock(tab, 12, 10)
   tab.click("Car A: Off")
-  compare(tab)
+  compare_week(tab)
   parts = tab.texts(css("dialog option"))
   var shown = List<List<Text>>()
   for part in parts {
     tab.type("Part of the day", part)
     for day in 0..5 {
       // Here the percentage comes second, and it's shown even if it's 0.
-      (seconds, percent) = tab.texts(figure(tab, "Your changes", day))[0].cut_text(" s ")
+      (seconds, percent) = tab.texts(day_button(tab, "Your changes", day))[0].cut_text(" s ")
       yours = if percent is some(text) and text != "0%" {
         "{text} {seconds} s"
       } else {
         "{seconds} s"
       }
 
-      shown.push([yours, tab.texts(figure(tab, "Unchanged", day))[0]])
+      shown.push([yours, tab.texts(day_button(tab, "Unchanged", day))[0]])
     }
   }
 
@@ -266,17 +245,17 @@ test "a send is saved and compared like any change, beside a plan from before th
   expect comes_to_show_plans(tab, ["Call B", "Keypads"])
   expect list_of(tab) == ["8:51 B is sent to the lobby (to come)"]
 
-  compare(tab)
+  compare_week(tab)
   tab.click("1 change in Call B")
   expect tab.texts(css(".weeks li")) == ["8:51 B is sent to the lobby"]
   for (name, week, complaints) in [
     ("Keypads", "15.3 s −31%", "48"), ("Unchanged", "22.2 s", "1,911"),
   ] {
-    row = names(tab).find(name) else panic("no such row")
+    row = row_names(tab).find(name) else panic("no such row")
     expect column(tab, "Week")[row] == week and column(tab, "Complaints")[row] == complaints
   }
 
-  (monday, _) = tab.texts(figure(tab, "Call B", 0))[0].cut(' ')
+  (monday, _) = tab.texts(day_button(tab, "Call B", 0))[0].cut(' ')
   tab.click("Close")
   tab.click("Waits")
   move_clock(tab, 19, 0)
@@ -291,7 +270,7 @@ test "the widest figures and the longest name fit a laptop and a phone" {
   tab.resize(1280, 720)
   turn_off_all_day(tab, ["A", "B", "C", "D", "E"])
   save_as(tab, "W".repeat(30))
-  compare(tab)
+  compare_week(tab)
   tab.click(css(".weeks summary"))
   for width in [1280, 390] {
     tab.resize(width, 720)
@@ -303,6 +282,6 @@ test "the widest figures and the longest name fit a laptop and a phone" {
   }
 
   // On a phone the Waits tab is far down the page.
-  tab.click(figure(tab, "Unchanged", 2))
+  tab.click(day_button(tab, "Unchanged", 2))
   expect becomes_true(2s, () => 0.0 <= tab.bounding_box(css(".report table")).y < 600.0)
 }

@@ -1,6 +1,7 @@
 import test_tabs { BrowserTab, css, wait }
 import ../helpers {
-  advance_seconds, clock_of, is_drawn_at, list_of, move_clock, open_paused, play, study_at, time_in,
+  advance_seconds, car_status, clock_of, floor_of_a, is_drawn_at, list_of, move_clock,
+  open_parked_at_13, open_paused, play, study_at, time_in,
 }
 import ../rules/building { Trip }
 import ../rules/tower { Tower }
@@ -66,8 +67,6 @@ test "withdrawing a car says where its calls went, once" {
   )
 }
 
-const floor_of_a = "Parking floor of car A"
-
 test "stepping through parking floors lists only the one that she stops at" {
   set_time_limit(2m)
   tab = open_paused()
@@ -104,15 +103,6 @@ test "each arrow key on a parking floor pauses the clock, and Tab doesn't" {
     wait(300ms)
     expect (clock_of(tab) == "8:35:00") == (key != "tab")
   }
-}
-
-fn open_parked_at_13() -> BrowserTab {
-  tab = open_paused()
-  move_clock(tab, 9, 45)
-  tab.click("Car A: Park")
-  tab.type(floor_of_a, "Parks at 13")
-  tab.focus(floor_of_a)
-  tab
 }
 
 test "on a parking floor P plays and pauses, S steps, and End pauses before it chooses the lobby" {
@@ -172,8 +162,6 @@ test "Space still opens a parking floor's menu, where the page's keys are off" {
 
 const on_its_way = "On its way to the lobby"
 
-fn status(tab: BrowserTab, id: CarId) -> Text { tab.texts(css(".car-{id} .doing")).join("") }
-
 fn door_width(tab: BrowserTab, id: CarId) -> Text? {
   tab.attribute(css(".yours .cab-{id} .door:last-child"), "width")
 }
@@ -181,11 +169,11 @@ fn door_width(tab: BrowserTab, id: CarId) -> Text? {
 // Steps on, and checks that the car is on its way with its doors shut until it's level.
 fn expect_straight_down(tab: BrowserTab, id: CarId, seconds: Int) {
   for _ in 0..seconds {
-    expect status(tab, id) == on_its_way and door_width(tab, id) == "13.5"
+    expect car_status(tab, id) == on_its_way and door_width(tab, id) == "13.5"
     advance_seconds(tab, 1)
   }
 
-  expect is_drawn_at(tab, "yours", id, 0) and status(tab, id) == "At L, 0/12 aboard"
+  expect is_drawn_at(tab, "yours", id, 0) and car_status(tab, id) == "At L, 0/12 aboard"
   advance_seconds(tab, 3)
   expect door_width(tab, id) == "0"
 }
@@ -194,7 +182,7 @@ test "a sent car goes down, opens its doors and stays, in her tower alone" {
   set_time_limit(2m)
   tab = open_paused()
   move_clock(tab, 9, 45)
-  expect status(tab, 0) == "At 13, 0/12 aboard"
+  expect car_status(tab, 0) == "At 13, 0/12 aboard"
   tab.click("Car A: To lobby")
   expect list_of(tab) == ["9:45 A is sent to the lobby"] and tab.is_disabled("Car A: To lobby")
   expect_straight_down(tab, 0, 26)
@@ -207,11 +195,11 @@ test "a car that's sent in the rush takes twelve people up" {
   set_time_limit(2m)
   tab = open_paused()
   move_clock(tab, 8, 51)
-  expect status(tab, 1) == "At 15, 0/12 aboard"
+  expect car_status(tab, 1) == "At 15, 0/12 aboard"
   tab.click("Car B: To lobby")
   expect_straight_down(tab, 1, 30)
   advance_seconds(tab, 17)
-  expect status(tab, 1) == "At 1, 12/12 aboard"
+  expect car_status(tab, 1) == "At 1, 12/12 aboard"
 }
 
 test "a sent car's call goes to another at once, and the log says why" {
@@ -234,13 +222,13 @@ test "a sent car counts down its riders, and only then is on its way" {
   move_clock(tab, 8, 51)
   advance_seconds(tab, 11)
   tab.click("Car D: To lobby")
-  expect status(tab, 3) == "12 to drop, then lobby"
+  expect car_status(tab, 3) == "12 to drop, then lobby"
   for (time, text) in [
     ("8:51:16", "11 to drop, then lobby"), ("8:52:34", "1 to drop, then lobby"),
     ("8:52:35", on_its_way), ("8:53:05", on_its_way), ("8:53:06", "At L, 0/12 aboard"),
   ] {
     advance_seconds(tab, time_in(time) - time_in(clock_of(tab)))
-    expect status(tab, 3) == text
+    expect car_status(tab, 3) == text
   }
 }
 
@@ -248,14 +236,14 @@ test "a sent car whose riders are all going to the lobby is on its way at once" 
   set_time_limit(2m)
   tab = open_paused()
   move_clock(tab, 17, 12)
-  expect status(tab, 0).ends_with(", 11/12 aboard")
+  expect car_status(tab, 0).ends_with(", 11/12 aboard")
   tab.click("Car A: To lobby")
   for _ in 0..23 {
-    expect status(tab, 0) == on_its_way
+    expect car_status(tab, 0) == on_its_way
     advance_seconds(tab, 1)
   }
 
-  expect status(tab, 0) == "At L, 11/12 aboard"
+  expect car_status(tab, 0) == "At L, 11/12 aboard"
 }
 
 test "a sent car's status counts just the people who then step out before the lobby" (
@@ -309,7 +297,7 @@ test "turning a car off cancels its send, and no car can be sent from the lobby"
   expect is_drawn_at(tab, "yours", 0, 8) and tab.is_disabled("Car A: To lobby")
   tab.click("Car A: Run")
   move_clock(tab, 9, 50)
-  expect status(tab, 0) == "At 8, 0/12 aboard" and tab.is_enabled("Car A: To lobby")
+  expect car_status(tab, 0) == "At 8, 0/12 aboard" and tab.is_enabled("Car A: To lobby")
 
   move_clock(tab, 7, 0)
   for id in 0..car_count {
@@ -341,7 +329,7 @@ test "a sent car's buttons, status and parking floor fit a laptop and a phone" {
     tab.click("Car {letter}: Park")
     tab.type("Parking floor of car {letter}", "Parks at 13")
     tab.click("Car {letter}: To lobby")
-    expect status(tab, id) == text
+    expect car_status(tab, id) == text
     for width in [1280, 720, 390] {
       tab.resize(width, 720)
       expect not tab.overflows_horizontally(css("html, .controls, {car}"))

@@ -1,8 +1,8 @@
 import random
 import test_tabs { BrowserTab, becomes_true, css, open_tab, role, wait }
 import ../helpers {
-  clock_of, list_of, mean, move_clock, move_clock_to_minute, open_paused, open_ready_to_save,
-  save_as, study_at, time_in, turn_off_all_day,
+  clock_of, hold_on_slider, list_of, mean, move_clock, move_clock_to_minute, open_paused,
+  open_ready_to_save, save_as, slider_name, study_at, time_in, turn_off_all_day,
 }
 
 with test_tabs
@@ -70,25 +70,11 @@ test "a drag isn't pulled back by the running clock, and takes effect when it's 
   expect clock_of(tab).starts_with("13:")
 }
 
-const slider_name = "Move the clock"
-
-// Holds a key on the slider for 30 presses.
-fn hold(tab: BrowserTab, key: Str) {
-  tab.focus(slider_name)
-  tab.key_down(key)
-  for _ in 1..30 {
-    wait(33ms)
-    tab.key_repeat(key)
-  }
-
-  tab.key_up(key)
-}
-
 test "holding the left arrow moves the playhead, and the day is run again just for where it stops" {
   set_time_limit(2m)
   tab = open_paused()
   move_clock(tab, 18, 0)
-  hold(tab, "left")
+  hold_on_slider(tab, "left")
   expect tab.texts(css(".playhead")) == ["17:30"] and clock_of(tab) == "18:00:00"
   expect becomes_true(1s, () => clock_of(tab) == "17:30:00")
   expect tab.texts(css(".scoreboard dd")) == ["30.7 s", "5", "625", "30.7 s", "5", "625"]
@@ -98,10 +84,10 @@ test "a change straight after the last press is made at the time that she chose"
   set_time_limit(2m)
   tab = open_paused()
   move_clock(tab, 18, 0)
-  hold(tab, "left")
+  hold_on_slider(tab, "left")
   tab.click("Car F: Off")
   expect list_of(tab) == ["17:30 F goes out of service"]
-  hold(tab, "right")
+  hold_on_slider(tab, "right")
   expect clock_of(tab) == "18:00:00"
 }
 
@@ -109,7 +95,7 @@ test "a running clock waits while a key goes back, and then runs on from there" 
   set_time_limit(2m)
   tab = open_tab("/")
   tab.click("300×")
-  hold(tab, "left")
+  hold_on_slider(tab, "left")
   expect tab.texts(css(".playhead")) == ["8:05"] and clock_of(tab) == "8:35:00"
   wait(1s)
   expect clock_of(tab).starts_with("8:09:") and tab.is_visible("Pause")
@@ -121,7 +107,7 @@ test "with keypads and one car, holding the left arrow gives the figures that a 
   turn_off_all_day(tab, ["B", "C", "D", "E", "F"])
   tab.click("Lobby keypads")
   move_clock(tab, 18, 0)
-  hold(tab, "left")
+  hold_on_slider(tab, "left")
   expect becomes_true(1s, () => clock_of(tab) == "17:30:00")
   expect tab.texts(css(".yours dd")) == ["3,299.5 s", "533", "3,962"]
 }
