@@ -14,46 +14,47 @@ import ./workday { day_end, day_start }
 // A list that has been replaced, by a row of openings or by a single edit such as an Undo.
 pub data Replaced { steps: List<Step>, is_by_opening: Bool }
 
-// `earlier` is the list that was last replaced, while it can be brought back.
+// `to_bring_back` is what "Bring back" would give her. It's none while that isn't offered.
 pub type Study {
   pub readonly day: Day,
   pub readonly steps: List<Step>,
-  pub readonly earlier: Replaced?,
+  pub readonly to_bring_back: Replaced?,
 }
   claim day_start <= @day.now() <= day_end
   claim is_in_order(@steps)
-  claim if @earlier is some(earlier) { is_in_order(earlier.steps) }
+  claim if @to_bring_back is some(replaced) { is_in_order(replaced.steps) }
   // However she got here, her tower has had each step so far just once, at its own time.
   claim identical(tower_at(@day.now(), @day.trips, @steps), some(@day.yours))
   // The second tower depends on nothing but the trips and the time.
   claim identical(tower_at(@day.now(), @day.trips, []), some(@day.unchanged))
 
 pub fn Study.new(trips: List<Trip>, steps: [Step] = []) -> Study {
-  claim result.day.now() == day_start and result.earlier is none
+  claim result.day.now() == day_start and result.to_bring_back is none
   claim is_permutation(result.steps, steps)
   claim if is_in_order(steps) { result.steps == steps }
   claim is_permutation(result.day.trips, trips)
   claim result.day.trips == trips.sorted_by(trip => trip.time)
 
-  from_start(trips, steps.sorted_by(step => step.time), none)
+  from_start(trips, in_order(steps), none)
 }
 
 // This study at the start of its day. It's quicker than a copy, which has all of the day so far.
 pub fn Study.rewound(self) -> Study {
   claim result.day.now() == day_start
-  claim result.steps == @steps and result.day.trips == @day.trips and result.earlier == @earlier
+  claim result.steps == @steps and result.day.trips == @day.trips
+  claim result.to_bring_back == @to_bring_back
 
-  from_start(@day.trips, @steps, @earlier)
+  from_start(@day.trips, @steps, @to_bring_back)
 }
 
 // Moves the clock, in either direction.
 pub fn Study.go_to(edit self, time: Int) {
   claim @day.now() == min(max(time, day_start), day_end)
   claim @steps == old @steps and @day.trips == old @day.trips
-  claim @earlier == old @earlier
+  claim @to_bring_back == old @to_bring_back
 
   goal = time.clamp(day_start, day_end)
-  if goal < @day.now() { self = from_start(copy @day.trips, @steps, @earlier) }
+  if goal < @day.now() { self = @rewound() }
   while @day.now() < goal {
     invariant identical(tower_at(@day.now(), @day.trips, @steps), some(@day.yours))
     invariant identical(tower_at(@day.now(), @day.trips, []), some(@day.unchanged))
@@ -88,7 +89,7 @@ pub fn Study.make(edit self, change: Change) {
   }
 
   claim @day.now() == old @day.now() and @day.trips == old @day.trips
-  claim @earlier == if @steps == old @steps { old @earlier } else { none }
+  claim @to_bring_back == if @steps == old @steps { old @to_bring_back } else { none }
 
   // A withdrawal or a send keeps every call. This is claimed again here, since the page calls it.
   claim if change is not :method(_) {
@@ -103,7 +104,7 @@ pub fn Study.make(edit self, change: Change) {
   @steps.insert(place, Step { time: now, change })
   proof if now > day_start { later_steps_wait(now - 1, @day.trips, @steps, old @steps) }
   @day.apply(change)
-  @earlier = none
+  @to_bring_back = none
   if place > 0 and @steps[place].replaces(@steps[place - 1]) {
     proof merged_list(old @steps, made, place)
     proof merging_keeps_the_day(@day.trips, old @steps, made, place)
@@ -119,19 +120,17 @@ pub fn Study.replace_steps(edit self, steps: [Step]) {
   claim is_permutation(@steps, steps)
   claim if is_in_order(steps) { @steps == steps }
   claim @day.now() == old @day.now() and @day.trips == old @day.trips
-  claim @earlier == some(Replaced { steps: old @steps, is_by_opening: false })
+  claim @to_bring_back == some(Replaced { steps: old @steps, is_by_opening: false })
 
-  now = @day.now()
-  earlier = Replaced { steps: @steps, is_by_opening: false }
-  self = from_start(@day.trips, steps.sorted_by(step => step.time), earlier)
-  @go_to(now)
+  offer = Replaced { steps: @steps, is_by_opening: false }
+  self = @rerun(@day.trips, in_order(steps), offer)
 }
 
 // Replaces the steps with a plan's, unless they're the same already. Openings in a row count as
 // one, so what she can bring back is the list that she had before the first.
 pub fn Study.open(edit self, steps: [Step]) {
-  spec before_row = if old @earlier is some(earlier) and earlier.is_by_opening {
-    earlier.steps
+  spec before_row = if old @to_bring_back is some(replaced) and replaced.is_by_opening {
+    replaced.steps
   } else {
     old @steps
   }
@@ -141,20 +140,20 @@ pub fn Study.open(edit self, steps: [Step]) {
   claim if steps == old @steps {
     identical(self, old self)
   } else if @steps == before_row {
-    @earlier is none
+    @to_bring_back is none
   } else {
-    @earlier == some(Replaced { steps: before_row, is_by_opening: true })
+    @to_bring_back == some(Replaced { steps: before_row, is_by_opening: true })
   }
 
   if steps == @steps { return }
-  own = copy if @earlier is some(earlier) and earlier.is_by_opening {
-    earlier.steps
-  } else {
-    @steps
-  }
+  (opened, own) = (in_order(steps), @steps_before_openings())
+  offer: Replaced? = if opened == own { none } else { Replaced { steps: own, is_by_opening: true } }
+  self = @rerun(@day.trips, opened, offer)
+}
 
-  @replace_steps(steps)
-  @earlier = if @steps == own { none } else { Replaced { steps: own, is_by_opening: true } }
+// Her list from before the present row of openings, or the one that she has if she isn't in a row.
+fn Study.steps_before_openings(self) -> List<Step> {
+  if @to_bring_back is some(replaced) and replaced.is_by_opening { replaced.steps } else { @steps }
 }
 
 // Once she has opened a plan, opening another never alters the list that she can get back to. This
@@ -163,7 +162,7 @@ pub proof fn openings_count_as_one(study: Study, first: [Step], second: [Step]) 
   claim if after_opening(study, first) is some(once)
       and once.steps != study.steps
       and after_opening(once, second) is some(twice) {
-    (twice.earlier?.steps else twice.steps) == (once.earlier?.steps else once.steps)
+    (twice.to_bring_back?.steps else twice.steps) == (once.to_bring_back?.steps else once.steps)
   }
 }
 
@@ -175,13 +174,10 @@ fn after_opening(take study: Study, steps: [Step]) -> Study? {
 
 // Takes back the latest replacement of the steps.
 pub fn Study.bring_back(edit self) {
-  claim @steps == (old @earlier?.steps else old @steps) and @earlier is none
+  claim @steps == (old @to_bring_back?.steps else old @steps) and @to_bring_back is none
   claim @day.now() == old @day.now() and @day.trips == old @day.trips
 
-  earlier = @earlier?.steps else return
-  now = @day.now()
-  self = from_start(copy @day.trips, earlier, none)
-  @go_to(now)
+  if @to_bring_back is some(replaced) { self = @rerun(@day.trips, replaced.steps, none) }
 }
 
 // Runs the day up to the present again, with other people and the same changes.
@@ -189,11 +185,9 @@ pub fn Study.replace_trips(edit self, trips: List<Trip>) {
   claim is_permutation(@day.trips, trips)
   claim @day.trips == trips.sorted_by(trip => trip.time)
   claim @day.now() == old @day.now() and @steps == old @steps
-  claim @earlier == old @earlier
+  claim @to_bring_back == old @to_bring_back
 
-  now = @day.now()
-  self = from_start(trips, @steps, @earlier)
-  @go_to(now)
+  self = @rerun(trips, @steps, @to_bring_back)
 }
 
 // The steps that would have given her tower its present settings since the start of the day, and
@@ -253,13 +247,28 @@ fn settings_from(steps: [Step]) -> Settings {
   settings
 }
 
-fn from_start(trips: List<Trip>, take steps: List<Step>, take earlier: Replaced?) -> Study {
-  proved require is_in_order(steps)
-  proved require if earlier is some(replaced) { is_in_order(replaced.steps) }
+// A saved list may have been put out of order by hand.
+fn in_order(steps: [Step]) -> List<Step> { steps.sorted_by(step => step.time) }
 
-  var day = Day(trips, day_start)
+// The study that she'd have now, if the day had had these trips and steps from its start.
+fn Study.rerun(self, trips: List<Trip>, steps: List<Step>, to_bring_back: Replaced?) -> Study {
+  proved require is_in_order(steps)
+  proved require if to_bring_back is some(replaced) { is_in_order(replaced.steps) }
+
+  var again = from_start(trips, steps, to_bring_back)
+  again.go_to(@day.now())
+  again
+}
+
+// What it's given often belongs to the study that it will replace, so it copies all of it. That
+// costs little beside running the day.
+fn from_start(trips: List<Trip>, steps: List<Step>, to_bring_back: Replaced?) -> Study {
+  proved require is_in_order(steps)
+  proved require if to_bring_back is some(replaced) { is_in_order(replaced.steps) }
+
+  var day = Day(copy trips, day_start)
   apply_due_steps(edit day, steps)
-  Study { day, steps, earlier }
+  Study { day, steps: copy steps, to_bring_back: copy to_bring_back }
 }
 
 fn apply_due_steps(edit day: Day, steps: [Step]) {

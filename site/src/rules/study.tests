@@ -156,7 +156,7 @@ test "whatever she does, each tower matches one that's run straight through" (mo
     }
 
     if move is not :open(_) and steps != before { own = steps }
-    expect study.steps == steps and study.earlier?.steps == offer
+    expect study.steps == steps and study.to_bring_back?.steps == offer
     expect study.day.yours == plain_tower(now, trips, steps)
     expect study.day.unchanged == plain_tower(now, trips, [])
   }

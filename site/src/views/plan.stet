@@ -84,7 +84,7 @@ view Steps() {
 }
 
 view BringBack() {
-  if session.study.earlier is not none {
+  if session.study.to_bring_back is not none {
     <button class="small primary" on.click={session.bring_back()}>"Bring back"</button>
   }
 }
