@@ -31,7 +31,37 @@ pub proof fn merged_list(steps: [Step], step: Step, place: Int) {
   prove steps.filter(it => it.time > step.time) == steps[place..]
 }
 
-pub proof fn merging_keeps_the_day(trips: [Trip], steps: [Step], step: Step, place: Int) {
+// Listing a step, and making its change to the tower as it stands, is the same as running the day
+// again with the new list. That holds whether or not it replaces a parking floor.
+pub proof fn made_step_keeps_the_day(trips: [Trip], steps: [Step], step: Step) {
+  require is_in_order(steps)
+
+  spec merged = with_step_merged(steps, step)
+  claim is_in_order(merged)
+  claim if tower_at(step.time, trips, steps) is some(tower)
+      and after_change(tower, step.change) is some(end) {
+    identical(tower_at(step.time, trips, merged), some(end))
+      and every time in day_start..=day_end {
+        identical(tower_at(time, trips, merged), tower_at(time, trips, with_step(steps, step)))
+      }
+  }
+
+  spec place = steps.count(it => it.time <= step.time)
+  count_finds_place(steps, step)
+  if merges_at(steps, step, place) {
+    merged_list(steps, step, place)
+    if tower_at(step.time, trips, steps) is some(tower)
+        and after_change(tower, step.change) is not none {
+      merging_keeps_the_day(trips, steps, step, place)
+    }
+  } else {
+    prove merged == with_step(steps, step)
+    prove steps == steps[..place] + steps[place..]
+    last_step_comes_last(trips, steps[..place], step, steps[place..])
+  }
+}
+
+proof fn merging_keeps_the_day(trips: [Trip], steps: [Step], step: Step, place: Int) {
   require merges_at(steps, step, place)
   require tower_at(step.time, trips, steps) is some(tower)
     and after_change(tower, step.change) is not none

@@ -2,8 +2,8 @@
 // back in time, or taking a change back, is just a matter of running it again from the start.
 import ./building { Trip, car_count }
 import ./day { Day }
-import ./lone_tower { after_steps, later_steps_wait, tower_at }
-import ./parking { merged_list, merging_keeps_the_day }
+import ./lone_tower { after_steps, tower_at }
+import ./parking { made_step_keeps_the_day, merged_list }
 import ./queue { has_same_needs }
 import ./settings { Change, Settings }
 import ./step {
@@ -98,21 +98,27 @@ pub fn Study.make(edit self, change: Change) {
 
   if not @day.yours.is_altered_by(change) { return }
 
-  now = @day.now()
-  proof count_finds_place(@steps, Step { time: now, change })
-  place = @steps.count(step => step.time <= now)
-  @steps.insert(place, Step { time: now, change })
-  proof if now > day_start { later_steps_wait(now - 1, @day.trips, @steps, old @steps) }
+  proof made_step_keeps_the_day(@day.trips, @steps, made)
+  @steps = listed_with(@steps, Step { time: @day.now(), change })
   @day.apply(change)
   @to_bring_back = none
-  if place > 0 and @steps[place].replaces(@steps[place - 1]) {
-    proof merged_list(old @steps, made, place)
-    proof merging_keeps_the_day(@day.trips, old @steps, made, place)
-    _ = @steps.remove(place - 1)
-    without = settings_from(@steps[..place - 1])
-    if without.after(change) == without { _ = @steps.remove(place - 1) }
-    prove @steps == with_step_merged(old @steps, made)
-  }
+}
+
+// The list once this step has joined it, after any others of its second.
+fn listed_with(steps: [Step], step: Step) -> List<Step> {
+  proved require is_in_order(steps)
+  claim result == with_step_merged(steps, step)
+
+  proof count_finds_place(steps, step)
+  place = steps.count(it => it.time <= step.time)
+  (past, later) = (steps[..place], steps[place..])
+  if place == 0 or not step.replaces(past[place - 1]) { return past + [step] + later }
+
+  // It takes the place of the last parking floor, and goes too if it then changes nothing.
+  proof merged_list(steps, step, place)
+  kept = past[..place - 1]
+  settings = settings_from(kept)
+  if settings.after(step.change) == settings { kept + later } else { kept + [step] + later }
 }
 
 // Runs the day up to the present again, as if these had been the changes.
