@@ -6,7 +6,7 @@ import widgets/toasts
 import widgets/tooltips
 import ./keys { Shortcut }
 import ./rules/study { Study }
-import ./session
+import ./state/session
 import ./views/comparison { Comparison }
 import ./views/controls { Controls }
 import ./views/findings { Findings }

@@ -2,7 +2,7 @@
 import ../rules/building { CarId, Floor }
 import ../rules/car { Car }
 import ../rules/settings { Duty }
-import ../session
+import ../state/session
 import ./figure { Figure }
 import ./layout { car_height, car_width, car_y, door_opening, roof, shaft_x }
 

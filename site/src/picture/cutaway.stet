@@ -1,7 +1,8 @@
 // The drawing of one tower.
 import ../rules/building { car_count, lobby }
 import ../rules/day { Side }
-import ../session
+import ../state/inspection
+import ../state/session
 import ./cab { Cab }
 import ./crowd
 import ./layout
@@ -30,8 +31,8 @@ pub view Cutaway(side: Side) {
       <Cab id={id} car={tower.cars[id]} duty={settings.duties[id]} offices={offices}/>
     }
     for lamp, decision in lamps_for(tower.controller.calls) {
-      is_picked = session.inspected_side == side and session.picked_decision == decision
-      <CallLamp lamp={lamp} is_picked={is_picked} on.pick={session.inspect(side, decision)}/>
+      is_picked = inspection.side == side and inspection.picked_decision == decision
+      <CallLamp lamp={lamp} is_picked={is_picked} on.pick={inspection.inspect(side, decision)}/>
     }
     <Leavers leavers={crowd.leavers(tower)}/>
     for queue in crowd.queues(tower) key (queue.floor, queue.car) { <Waiting queue={queue}/> }

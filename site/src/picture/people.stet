@@ -1,7 +1,7 @@
 // People at their desks, waiting for a car, and walking away from one.
 import ../rules/building { Floor, lobby }
 import ../rules/workday { people_per_floor }
-import ../session
+import ../state/session
 import ./crowd { Leaver, Queue, walking_seconds }
 import ./figure { Figure }
 import ./layout { floor_height, floor_y, landing_left, office_left, shaft_x }

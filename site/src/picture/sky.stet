@@ -1,6 +1,6 @@
 // The sky and the city behind the towers, which follow the time of day.
 import ../rules/workday { day_end, day_start, hour }
-import ../session
+import ../state/session
 
 // The widths and heights of the buildings on the skyline.
 const skyline: List<(Int, Int)> = [

@@ -40,10 +40,9 @@ pub proof fn made_step_keeps_the_day(trips: [Trip], steps: [Step], step: Step) {
   claim is_in_order(merged)
   claim if tower_at(step.time, trips, steps) is some(tower)
       and after_change(tower, step.change) is some(end) {
-    identical(tower_at(step.time, trips, merged), some(end))
-      and every time in day_start..=day_end {
-        identical(tower_at(time, trips, merged), tower_at(time, trips, with_step(steps, step)))
-      }
+    identical(tower_at(step.time, trips, merged), some(end)) and every time in day_start..=day_end {
+      identical(tower_at(time, trips, merged), tower_at(time, trips, with_step(steps, step)))
+    }
   }
 
   spec place = steps.count(it => it.time <= step.time)

@@ -14,11 +14,13 @@ import ./workday { day_end, day_start }
 // A list that has been replaced, by a row of openings or by a single edit such as an Undo.
 pub data Replaced { steps: List<Step>, is_by_opening: Bool }
 
-// `to_bring_back` is what "Bring back" would give her. It's none while that isn't offered.
+// `to_bring_back` is what "Bring back" would give her, and is none while that isn't offered.
+// `restarts` counts the times that the day has been started again, each of which writes new logs.
 pub type Study {
   pub readonly day: Day,
   pub readonly steps: List<Step>,
   pub readonly to_bring_back: Replaced?,
+  pub readonly restarts: Int,
 }
   claim day_start <= @day.now() <= day_end
   claim is_in_order(@steps)
@@ -35,7 +37,7 @@ pub fn Study.new(trips: List<Trip>, steps: [Step] = []) -> Study {
   claim is_permutation(result.day.trips, trips)
   claim result.day.trips == trips.sorted_by(trip => trip.time)
 
-  from_start(trips, in_order(steps), none)
+  from_start(trips, in_order(steps), none, 0)
 }
 
 // This study at the start of its day. It's quicker than a copy, which has all of the day so far.
@@ -44,7 +46,7 @@ pub fn Study.rewound(self) -> Study {
   claim result.steps == @steps and result.day.trips == @day.trips
   claim result.to_bring_back == @to_bring_back
 
-  from_start(@day.trips, @steps, @to_bring_back)
+  from_start(@day.trips, @steps, @to_bring_back, @restarts + 1)
 }
 
 // Moves the clock, in either direction.
@@ -261,20 +263,25 @@ fn Study.rerun(self, trips: List<Trip>, steps: List<Step>, to_bring_back: Replac
   proved require is_in_order(steps)
   proved require if to_bring_back is some(replaced) { is_in_order(replaced.steps) }
 
-  var again = from_start(trips, steps, to_bring_back)
+  var again = from_start(trips, steps, to_bring_back, @restarts + 1)
   again.go_to(@day.now())
   again
 }
 
 // What it's given often belongs to the study that it will replace, so it copies all of it. That
 // costs little beside running the day.
-fn from_start(trips: List<Trip>, steps: List<Step>, to_bring_back: Replaced?) -> Study {
+fn from_start(
+  trips: List<Trip>,
+  steps: List<Step>,
+  to_bring_back: Replaced?,
+  restarts: Int,
+) -> Study {
   proved require is_in_order(steps)
   proved require if to_bring_back is some(replaced) { is_in_order(replaced.steps) }
 
   var day = Day(copy trips, day_start)
   apply_due_steps(edit day, steps)
-  Study { day, steps: copy steps, to_bring_back: copy to_bring_back }
+  Study { day, steps: copy steps, to_bring_back: copy to_bring_back, restarts }
 }
 
 fn apply_due_steps(edit day: Day, steps: [Step]) {

@@ -39,7 +39,7 @@ test "running the day again gives just what she saw, however she got there" (
   untouched.go_to(study.day.now())
   expect again.day == study.day and again.steps == study.steps
   again.bring_back()
-  expect again == study
+  expect again == Study { ..study, restarts: study.restarts + 2 }
   expect study.day.unchanged == untouched.day.yours
 }
 
@@ -106,6 +106,7 @@ test "whatever she does, each tower matches one that's run straight through" (mo
   var own = List<Step>()
   for move in moves {
     before = copy steps
+    (restarts, log) = (study.restarts, copy study.day.yours.controller.decisions)
     match move {
       :make(change) => {
         steps = plain_list(now, trips, steps, change)
@@ -159,6 +160,9 @@ test "whatever she does, each tower matches one that's run straight through" (mo
     expect study.steps == steps and study.to_bring_back?.steps == offer
     expect study.day.yours == plain_tower(now, trips, steps)
     expect study.day.unchanged == plain_tower(now, trips, [])
+
+    // Until the day is started again, a place in the log stands for the same decision.
+    expect study.restarts > restarts or study.day.yours.controller.decisions[..log.size] == log
   }
 }
 

@@ -7,9 +7,10 @@ import ../rules/ranking { Row, lists_to_compare, rows_for }
 import ../rules/step { Step }
 import ../rules/waits { Period }
 import ../rules/week { DayRun }
-import ../rules/workday { Weekday }
-import ../saved_plans
-import ../session
+import ../rules/workday { Weekday, day_end, day_start }
+import ../state/inspection
+import ../state/saved_plans
+import ../state/session
 import ./report { PeriodChoice }
 import ./week_table { WeekTable }
 
@@ -29,8 +30,13 @@ pub view Comparison(on.close) {
     @days.keys().filter(((steps, day)) => not @runs.any(it => it.is_of(steps, day)))
   live is_done = @days_to_run.is_empty() and not saved_plans.is_loading
 
+  // Shows the day behind one figure. Going back to its start first means that it's run just once.
   fn show_day(steps: [Step], weekday: Weekday) {
-    session.show_waits(steps, weekday, @period)
+    session.go_to(day_start)
+    session.open(steps)
+    session.set_weekday(weekday)
+    session.go_to(day_end)
+    inspection.show_waits(@period)
     on.close()
     Window.focus("report")
   }

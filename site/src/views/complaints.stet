@@ -2,14 +2,15 @@
 import ../rules/day { Side }
 import ../rules/journey { Journey }
 import ../rules/waits { worst_complaints }
-import ../session
+import ../state/inspection
+import ../state/session
 import ../words
 import ./inspector { SidePicker }
 
 const most_shown = 12
 
 pub view Complaints() {
-  live places = worst_complaints(session.study.day.tower(session.inspected_side), most_shown)
+  live places = worst_complaints(session.study.day.tower(inspection.side), most_shown)
 
   <div class="complaints">
     <SidePicker/>
@@ -18,7 +19,7 @@ pub view Complaints() {
     } else {
       <p class="muted">"Today's longest waits. Choose one to see how its car was picked."</p>
       <ol tabindex="-1">
-        for place in @places { <Complaint side={session.inspected_side} place={place}/> }
+        for place in @places { <Complaint side={inspection.side} place={place}/> }
       </ol>
     }
   </div>
@@ -33,7 +34,9 @@ view Complaint(side: Side, place: Int) {
   <li>
     <button
       class="plain entry"
-      on.click={if tower.decision_for(place) is some(decision) { session.inspect(side, decision) }}
+      on.click={
+        if tower.decision_for(place) is some(decision) { inspection.inspect(side, decision) }
+      }
     >
       <span class="muted">{words.minute_clock(trip.time)}</span>
       <span>

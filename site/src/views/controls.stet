@@ -6,7 +6,7 @@ import ../rules/building { CarId, Floor, car_count, lobby, top_floor }
 import ../rules/car { Car, capacity, steps_per_floor }
 import ../rules/driver { movers_floor }
 import ../rules/settings { Duty, Method }
-import ../session
+import ../state/session
 import ../words
 
 pub view Controls(on.shortcut: Shortcut) {

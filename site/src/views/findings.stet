@@ -1,6 +1,6 @@
 // The tabs beside the towers.
 import widgets/tabs
-import ../session { Finding }
+import ../state/inspection { Finding }
 import ./complaints { Complaints }
 import ./inspector { Inspector }
 import ./report { Report }
@@ -10,13 +10,13 @@ pub view Findings() {
     id="findings"
     aria-label="Findings"
     items={Finding.all}
-    selected={session.finding}
-    on.select={session.show(value)}
+    selected={inspection.finding}
+    on.select={inspection.show(value)}
   >
     view label(tab) { {tab.label} }
   </tabs.Tabs>
   <tabs.Panel id="findings">
-    match session.finding {
+    match inspection.finding {
       :reasoning => <Inspector/>
       :waits => <Report/>
       :complaints => <Complaints/>

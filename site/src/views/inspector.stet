@@ -1,23 +1,24 @@
 // Shows why a call went to its car, and lists the latest assignments to choose from.
 import ../reasons
 import ../rules/day { Side }
-import ../session
+import ../state/inspection
+import ../state/session
 import ../words
 import ./explanation { Explanation }
 
 const log_page = 15
 
 pub view Inspector() {
-  // Decisions come too fast to read or to click. So while the day plays, this catches up only now
+  // Decisions come too fast to read or to click. So while the day plays, this is refreshed only now
   // and then, and not at all while the pointer is on it.
-  var caught_up_at = session.now
+  var refreshed_at = session.now
   var is_pointed_at = false
 
-  task catch_up {
+  task refresh_now_and_then {
     run while session.is_playing and not @is_pointed_at
 
     loop {
-      @caught_up_at = session.now
+      @refreshed_at = session.now
       await sleep(4s)
     }
   }
@@ -26,12 +27,12 @@ pub view Inspector() {
   task start_with_clock {
     restart on session.is_playing, session.jumps
 
-    @caught_up_at = session.now
+    @refreshed_at = session.now
   }
 
-  live cutoff = if session.is_playing { @caught_up_at } else { session.now }
-  live log_size = session.decisions.partition_point(decision => decision.time <= @cutoff)
-  live shown = session.picked_decision else (@log_size - 1)
+  live cutoff = if session.is_playing { @refreshed_at } else { session.now }
+  live log_size = inspection.decisions.partition_point(decision => decision.time <= @cutoff)
+  live shown = inspection.picked_decision else (@log_size - 1)
 
   <div
     class="inspector"
@@ -53,8 +54,8 @@ pub view SidePicker() {
     for side in Side.all {
       <button
         class="small"
-        aria-pressed={session.inspected_side == side}
-        on.click={session.follow(side)}
+        aria-pressed={inspection.side == side}
+        on.click={inspection.follow(side)}
       >
         {side.label}
       </button>
@@ -63,29 +64,29 @@ pub view SidePicker() {
 }
 
 view DecisionCard(place: Int) {
-  decision = session.decisions.get(place) else return
+  decision = inspection.decisions.get(place) else return
 
   <article id="decision" class="decision">
     <header>
       <h3>"{reasons.request_text(decision.request)} → car {words.letter(decision.choice.car)}"</h3>
       <p class="cause muted">
-        "{words.exact_clock(decision.time)} · {reasons.cause_text(decision, session.decisions)}"
+        "{words.exact_clock(decision.time)} · {reasons.cause_text(decision, inspection.decisions)}"
       </p>
     </header>
     <Explanation decision={decision}/>
     <div class="row links">
       if decision.replaces is some(earlier) {
-        <button class="link" on.click={session.inspect(session.inspected_side, earlier)}>
+        <button class="link" on.click={inspection.inspect(inspection.side, earlier)}>
           "Previous assignment"
         </button>
       }
-      if session.decisions.find_last_where(other => other.replaces == place) is some(later) {
-        <button class="link" on.click={session.inspect(session.inspected_side, later)}>
+      if inspection.decisions.find_last_where(other => other.replaces == place) is some(later) {
+        <button class="link" on.click={inspection.inspect(inspection.side, later)}>
           "Reassignment"
         </button>
       }
-      if session.picked_decision is not none {
-        <button class="link end" on.click={session.follow(session.inspected_side)}>"Latest"</button>
+      if inspection.picked_decision is not none {
+        <button class="link end" on.click={inspection.follow(inspection.side)}>"Latest"</button>
       }
     </div>
   </article>
@@ -97,18 +98,18 @@ view DecisionLog(size: Int, shown: Int) {
   <h2>"Recent assignments"</h2>
   <ol class="log" tabindex="-1">
     for place in reverse max(0, size - @length)..size {
-      decision = session.decisions.get(place) else continue
+      decision = inspection.decisions.get(place) else continue
       <li>
         <button
           class="plain entry"
           aria-current={place == shown}
-          on.click={session.inspect(session.inspected_side, place)}
+          on.click={inspection.inspect(inspection.side, place)}
         >
           <span class="muted">{words.exact_clock(decision.time)}</span>
           <span>
             {reasons.request_text(decision.request)}
             if decision.cause != :new_call {
-              <small>{reasons.cause_text(decision, session.decisions)}</small>
+              <small>{reasons.cause_text(decision, inspection.decisions)}</small>
             }
           </span>
           <strong>"→ {words.letter(decision.choice.car)}"</strong>

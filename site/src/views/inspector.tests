@@ -1,8 +1,8 @@
 import random
 import test_tabs { BrowserTab, css, open_tab, role, wait }
 import ../helpers {
-  advance_seconds, clock_of, move_clock, move_clock_to_minute, open_paused, play, study_at, time_in,
-  turn_off_all_day,
+  advance_seconds, clock_of, move_clock, move_clock_to_minute, open_paused, open_with_saved_plans,
+  pick_newest_assignment, play, study_at, time_in, turn_off_all_day,
 }
 import ../rules/controller { Cause }
 import ../rules/settings { Change }
@@ -49,6 +49,24 @@ test "clicking a lamp pauses on its decision, which stays until she asks for the
   expect tab.texts(css(".cause")) == picked
   tab.click("Latest")
   expect tab.texts(css(".cause")) != picked
+}
+
+test "each button that runs the day again lets go of the assignment that she picked" {
+  set_time_limit(2m)
+  tab = open_with_saved_plans(["Lobby"])
+  for button in ["Car E: Off", "Car F: Off"] { tab.click(button) }
+  for button in [
+    "Undo 8:35 E goes out of service",
+    "Apply from 7:00",
+    "Undo all",
+    "Bring back",
+    "Open Lobby",
+  ] {
+    pick_newest_assignment(tab)
+    expect tab.is_visible("Latest")
+    tab.click(button)
+    expect not tab.is_visible("Latest")
+  }
 }
 
 test "the log holds still under the pointer, and catches up once it leaves" {

@@ -3,7 +3,7 @@ import icons { Icon }
 import ../rules/building { lobby }
 import ../rules/settings { Change, Settings }
 import ../rules/workday { day_start }
-import ../session
+import ../state/session
 import ../words
 
 data Idea { key title: Text, changes: List<Change> }

@@ -2,14 +2,15 @@
 import fields
 import extra/data_table
 import ../rules/waits { Period, Summary, summarize }
-import ../session
+import ../state/inspection
+import ../state/session
 import ../words
 
 data Line { measure: Text, yours: Text, unchanged: Text, change: Int? }
 Line is fields.Fields
 
 pub view Report() {
-  live period = session.period
+  live period = inspection.period
   live yours = summarize(session.study.day.yours, @period.start, @period.end)
   live unchanged = summarize(session.study.day.unchanged, @period.start, @period.end)
   live columns = [
@@ -20,7 +21,7 @@ pub view Report() {
   live table = data_table.table(lines_for(@yours, @unchanged), line => line.measure, @columns)
 
   <div id="report" class="report" tabindex="-1">
-    <PeriodChoice period={@period} on.choose={session.set_period(value)}/>
+    <PeriodChoice period={@period} on.choose={inspection.show_waits(value)}/>
     <data_table.Table
       table={@table}
       label="Waits in the two towers"

@@ -2,7 +2,7 @@
 import ../rules/day { Side }
 import ../rules/waits { Period, Summary, summarize }
 import ../rules/workday { day_end }
-import ../session
+import ../state/session
 import ../words
 
 fn today(side: Side) -> Summary? {

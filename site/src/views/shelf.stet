@@ -3,8 +3,8 @@ import icons { Icon }
 import widgets/dialog
 import widgets/toasts
 import ../rules/plans { longest_name }
-import ../saved_plans
-import ../session
+import ../state/saved_plans
+import ../state/session
 
 pub view Shelf() {
   var is_naming = false

@@ -4,7 +4,7 @@ import ../rules/day { Side }
 import ../rules/tower { Tower }
 import ../rules/waits { summarize }
 import ../rules/workday { day_end, day_start, hour, minute }
-import ../session
+import ../state/session
 import ../words
 
 // The chart is one unit wide for each minute, and 100 high.

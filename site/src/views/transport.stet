@@ -1,7 +1,7 @@
 // The clock, and the buttons that run it.
 import icons { Icon }
 import ../rules/workday { Weekday }
-import ../session
+import ../state/session
 import ../words
 
 pub view Transport() {

@@ -4,8 +4,8 @@ import storage
 import unicode
 import extra/text_order
 import widgets/dialog
-import ./rules/plans { Refusal, SavedPlan, key_of, longest_name, most_plans, refusal_of }
-import ./rules/step { Step }
+import ../rules/plans { Refusal, SavedPlan, key_of, longest_name, most_plans, refusal_of }
+import ../rules/step { Step }
 
 live records = storage.records<SavedPlan>("plans", shows_notice: false)
 

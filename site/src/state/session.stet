@@ -1,26 +1,18 @@
-// The state that the whole page shares: the study, the clock that drives it, and what's inspected.
+// The state that the whole page shares: the study, and the clock that drives it.
 import json { Json }
 import storage
 import widgets/toasts
-import ./reasons
-import ./rules/day { Side }
-import ./rules/settings { Change }
-import ./rules/step { Step }
-import ./rules/study { Study }
-import ./rules/waits { Period }
-import ./rules/workday { Weekday, day_end, day_start, hour, minute, trips_for }
+import ../reasons
+import ../rules/settings { Change }
+import ../rules/step { Step }
+import ../rules/study { Study }
+import ../rules/workday { Weekday, day_end, hour, minute, trips_for }
 
 // How many simulated seconds pass in a real one.
 pub const speeds: List<Int> = [1, 10, 60, 300]
 
 // The page opens as the morning rush is building.
 pub const opening_time = 8 * hour + 35 * minute
-
-pub table Finding | label: Str {
-  reasoning       | "Why this car?"
-  waits           | "Waits"
-  complaints      | "Complaints"
-}
 
 // All that she has made. The rest of a study can be worked out from it.
 data Work { weekday: Weekday = :monday, steps: List<Step> = [] }
@@ -44,16 +36,8 @@ pub var goal: Int? = none
 // How many times the clock has been moved by hand, for views that only follow it now and then.
 pub var jumps = 0
 
-pub var finding = Finding.reasoning
-pub var period = Period.whole_day
-pub var inspected_side = Side.yours
-
-// A place in that tower's log. While it's none, the inspector follows the latest decision.
-pub var picked_decision: Int? = none
-
 pub live now = @study.day.now()
 pub live is_over = @now == day_end
-pub live decisions = @study.day.tower(@inspected_side).controller.decisions
 pub live settings = @study.day.yours.controller.settings
 live work = Work { weekday: @weekday, steps: @study.steps }
 
@@ -112,7 +96,6 @@ pub fn step() {
 pub fn set_speed(chosen: Int) { @speed = chosen }
 
 pub fn go_to(time: Int) {
-  if time < @now { @picked_decision = none }
   @goal = none
   @study.go_to(time)
   @jumps += 1
@@ -141,7 +124,6 @@ task reach_goal {
     }
   }
 
-  @picked_decision = none
   @study = rerun
   go_to(time)
 }
@@ -163,10 +145,8 @@ pub fn make(change: Change) {
   }
 }
 
-// Running the day again writes a new log, so a decision that was picked from the old one is let go.
 pub fn replace_steps(take steps: List<Step>) {
   catch_up()
-  @picked_decision = none
   @study.replace_steps(steps)
 }
 
@@ -177,7 +157,6 @@ pub fn apply_from_start() {
 
 pub fn open(steps: [Step]) {
   catch_up()
-  if steps != @study.steps { @picked_decision = none }
   @study.open(steps)
 }
 
@@ -189,46 +168,11 @@ pub fn remove_step(place: Int) {
 
 pub fn bring_back() {
   catch_up()
-  @picked_decision = none
   @study.bring_back()
 }
 
 pub fn set_weekday(chosen: Weekday) {
   catch_up()
   @weekday = chosen
-  @picked_decision = none
   @study.replace_trips(trips_for(Int(chosen)))
-}
-
-// The Waits tab starts on the whole day each time that she comes to it.
-pub fn show(chosen: Finding) {
-  if chosen != @finding { @period = :whole_day }
-  @finding = chosen
-}
-
-pub fn set_period(chosen: Period) { @period = chosen }
-
-// Shows the day behind one figure of the comparison. Going back to its start first means that it's
-// run just once.
-pub fn show_waits(steps: [Step], on_day: Weekday, part: Period) {
-  go_to(day_start)
-  open(steps)
-  set_weekday(on_day)
-  go_to(day_end)
-  @finding = :waits
-  @period = part
-}
-
-// This pauses, so that the picture stays as it is while she reads.
-pub fn inspect(side: Side, decision: Int) {
-  pause()
-  @finding = :reasoning
-  @inspected_side = side
-  @picked_decision = decision
-  Window.scroll_into_view("decision")
-}
-
-pub fn follow(side: Side) {
-  @inspected_side = side
-  @picked_decision = none
 }
