@@ -6,6 +6,9 @@ import widgets/toasts
 import widgets/tooltips
 import ./keys { Shortcut }
 import ./rules/study { Study }
+import ./state/clock
+import ./state/edits
+import ./state/rewind
 import ./state/session
 import ./views/comparison { Comparison }
 import ./views/controls { Controls }
@@ -19,11 +22,11 @@ import ./views/transport { Transport }
 
 // Nothing alters her list or her weekday while the clock is still on its way to a time that she has
 // chosen.
-claim before Study.make() { session.catch_up called }
-claim before Study.replace_steps() { session.catch_up called }
-claim before Study.open() { session.catch_up called }
-claim before Study.bring_back() { session.catch_up called }
-claim before Study.replace_trips() { session.catch_up called }
+claim before Study.make() { rewind.finish called }
+claim before Study.replace_steps() { rewind.finish called }
+claim before Study.open() { rewind.finish called }
+claim before Study.bring_back() { rewind.finish called }
+claim before Study.replace_trips() { rewind.finish called }
 
 view Page() {
   var listener = shortcuts.Listener()
@@ -31,7 +34,7 @@ view Page() {
   var is_comparing = false
 
   fn compare() {
-    session.pause()
+    clock.pause()
     @is_comparing = true
   }
 
@@ -39,12 +42,12 @@ view Page() {
     // A key can get past the comparison's dialog, from a toast that's showing above it.
     if @is_comparing { return }
 
-    session.catch_up()
+    rewind.finish()
     match shortcut {
-      :play_or_pause => session.play_or_pause()
-      :step => session.step()
+      :play_or_pause => clock.play_or_pause()
+      :step => clock.advance_one_second()
       :switch_method =>
-        session.make(:method(if session.settings.method == :buttons { :keypads } else { :buttons }))
+        edits.make(:method(if session.settings.method == :buttons { :keypads } else { :buttons }))
       :help => @shows_help = true
     }
   }

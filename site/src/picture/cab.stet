@@ -2,7 +2,7 @@
 import ../rules/building { CarId, Floor }
 import ../rules/car { Car }
 import ../rules/settings { Duty }
-import ../state/session
+import ../state/clock
 import ./figure { Figure }
 import ./layout { car_height, car_width, car_y, door_opening, roof, shaft_x }
 
@@ -10,8 +10,8 @@ const half_width = F64(car_width) / 2.0
 
 // `offices` has the floor that each rider works on.
 pub view Cab(id: CarId, car: Car, duty: Duty, offices: List<Floor>) {
-  live y = car_y(car, session.lag)
-  live door_width = half_width * (1.0 - door_opening(car, session.lag))
+  live y = car_y(car, clock.lag)
+  live door_width = half_width * (1.0 - door_opening(car, clock.lag))
 
   <path class="cable" d="M{shaft_x(id)} {roof}V{@y}"/>
   <g

@@ -1,7 +1,7 @@
 // People at their desks, waiting for a car, and walking away from one.
 import ../rules/building { Floor, lobby }
 import ../rules/workday { people_per_floor }
-import ../state/session
+import ../state/clock
 import ./crowd { Leaver, Queue, walking_seconds }
 import ./figure { Figure }
 import ./layout { floor_height, floor_y, landing_left, office_left, shaft_x }
@@ -55,7 +55,7 @@ pub view Waiting(queue: Queue) {
 
 pub view Leavers(leavers: List<Leaver>) {
   for leaver in leavers {
-    progress = (F64(leaver.seconds_ago + 1) - session.lag) / F64(walking_seconds)
+    progress = (F64(leaver.seconds_ago + 1) - clock.lag) / F64(walking_seconds)
     exit = F64(if leaver.floor == lobby { office_left } else { landing_left })
     x = shaft_x(leaver.car) * (1.0 - progress) + exit * progress
     <g

@@ -1,6 +1,7 @@
 // What she's looking into: the tab beside the towers, and the tower and the decision that it shows.
 import ../rules/day { Side }
 import ../rules/waits { Period }
+import ./clock
 import ./session
 
 pub table Finding | label: Str {
@@ -41,7 +42,7 @@ pub fn show_waits(chosen: Period) {
 
 // This pauses, so that the picture stays as it is while she reads.
 pub fn inspect(chosen: Side, place: Int) {
-  session.pause()
+  clock.pause()
   @finding = :reasoning
   @side = chosen
   @pick = Pick { place, restarts: session.study.restarts }

@@ -8,6 +8,8 @@ import ../rules/step { Step }
 import ../rules/waits { Period }
 import ../rules/week { DayRun }
 import ../rules/workday { Weekday, day_end, day_start }
+import ../state/clock
+import ../state/edits
 import ../state/inspection
 import ../state/saved_plans
 import ../state/session
@@ -32,10 +34,10 @@ pub view Comparison(on.close) {
 
   // Shows the day behind one figure. Going back to its start first means that it's run just once.
   fn show_day(steps: [Step], weekday: Weekday) {
-    session.go_to(day_start)
-    session.open(steps)
+    clock.go_to(day_start)
+    edits.open(steps)
     session.set_weekday(weekday)
-    session.go_to(day_end)
+    clock.go_to(day_end)
     inspection.show_waits(@period)
     on.close()
     Window.focus("report")

@@ -6,6 +6,8 @@ import ../rules/building { CarId, Floor, car_count, lobby, top_floor }
 import ../rules/car { Car, capacity, steps_per_floor }
 import ../rules/driver { movers_floor }
 import ../rules/settings { Duty, Method }
+import ../state/clock
+import ../state/edits
 import ../state/session
 import ../words
 
@@ -30,7 +32,7 @@ view MethodButton(method: Method) {
     class="plain method"
     aria-label={method.label}
     aria-pressed={session.settings.method == method}
-    on.click={session.make(:method(method))}
+    on.click={edits.make(:method(method))}
   >
     <Icon name={if method == :buttons { icons.chevrons_up_down } else { icons.grip }}/>
     <span><strong>{method.label}</strong><small>{summary_of(method)}</small></span>
@@ -81,7 +83,7 @@ view CarControls(id: CarId, on.shortcut: Shortcut) {
       aria-label="Car {words.letter(id)}: To lobby"
       data-tip="Goes to the lobby once, answering no calls on the way"
       disabled={not session.study.day.yours.can_send(id)}
-      on.click={session.make(:send(id))}
+      on.click={edits.make(:send(id))}
     >
       "To lobby"
     </button>
@@ -100,7 +102,7 @@ view DutyButton(id: CarId, duty: Duty, label: Str, hint: Str) {
     aria-pressed={session.settings.duties[id] == duty}
     data-tip={hint}
     disabled={not session.settings.allows(:duty(id, duty))}
-    on.click={session.make(:duty(id, duty))}
+    on.click={edits.make(:duty(id, duty))}
   >
     {label}
   </button>
@@ -112,7 +114,7 @@ view ParkingFloor(id: CarId, floor: Floor, on.shortcut: Shortcut) {
   fn press(event: KeyEvent) {
     // These pause, so that the floors that she passes fall in one second and replace each other.
     if event.key.starts_with("Arrow") or event.key is "Home" | "End" | "PageUp" | "PageDown" {
-      session.pause()
+      clock.pause()
     }
 
     // The browser would choose the next floor whose name starts with a letter that's typed, and
@@ -128,7 +130,7 @@ view ParkingFloor(id: CarId, floor: Floor, on.shortcut: Shortcut) {
     aria-label="Parking floor of car {words.letter(id)}"
     value={floor}
     on.keydown={press(event)}
-    on.change={session.make(:duty(id, :parked(value)))}
+    on.change={edits.make(:duty(id, :parked(value)))}
   >
     for choice in reverse lobby..=top_floor {
       <option value="{choice}">"Parks at {words.floor_sign(choice)}"</option>

@@ -1,6 +1,7 @@
 // Shows why a call went to its car, and lists the latest assignments to choose from.
 import ../reasons
 import ../rules/day { Side }
+import ../state/clock
 import ../state/inspection
 import ../state/session
 import ../words
@@ -15,7 +16,7 @@ pub view Inspector() {
   var is_pointed_at = false
 
   task refresh_now_and_then {
-    run while session.is_playing and not @is_pointed_at
+    run while clock.is_playing and not @is_pointed_at
 
     loop {
       @refreshed_at = session.now
@@ -25,12 +26,12 @@ pub view Inspector() {
 
   // Wherever the pointer is, it holds still only from where the clock last started or jumped to.
   task start_with_clock {
-    restart on session.is_playing, session.jumps
+    restart on clock.is_playing, session.jumps
 
     @refreshed_at = session.now
   }
 
-  live cutoff = if session.is_playing { @refreshed_at } else { session.now }
+  live cutoff = if clock.is_playing { @refreshed_at } else { session.now }
   live log_size = inspection.decisions.partition_point(decision => decision.time <= @cutoff)
   live shown = inspection.picked_decision else (@log_size - 1)
 

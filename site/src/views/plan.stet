@@ -3,6 +3,7 @@ import icons { Icon }
 import ../rules/building { lobby }
 import ../rules/settings { Change, Settings }
 import ../rules/workday { day_start }
+import ../state/edits
 import ../state/session
 import ../words
 
@@ -33,7 +34,7 @@ view Ideas() {
   <BringBack/>
   <p class="muted">"None yet. Here are some to try."</p>
   for idea in ideas {
-    <button class="small" on.click={for change in idea.changes { session.make(change) }}>
+    <button class="small" on.click={for change in idea.changes { edits.make(change) }}>
       {idea.title}
     </button>
   }
@@ -50,11 +51,11 @@ view Steps() {
       class="small"
       data-tip="Replaces the changes so far with the present settings, and runs the day again"
       disabled={@steps == @for_whole_day or session.settings == Settings()}
-      on.click={session.apply_from_start()}
+      on.click={edits.apply_from_start()}
     >
       "Apply from {words.clock(day_start)}"
     </button>
-    <button class="small" on.click={session.replace_steps([])}>"Undo all"</button>
+    <button class="small" on.click={edits.undo_all()}>"Undo all"</button>
   </div>
   <ol>
     // A step that moves up gets a new button, even if it's just like the one that has gone, so
@@ -74,7 +75,7 @@ view Steps() {
         <button
           class="small ghost icon"
           aria-label="Undo {words.clock(step.time)} {text}"
-          on.click={session.remove_step(place)}
+          on.click={edits.undo(place)}
         >
           <Icon name={icons.x}/>
         </button>
@@ -85,7 +86,7 @@ view Steps() {
 
 view BringBack() {
   if session.study.to_bring_back is not none {
-    <button class="small primary" on.click={session.bring_back()}>"Bring back"</button>
+    <button class="small primary" on.click={edits.bring_back()}>"Bring back"</button>
   }
 }
 

@@ -2,6 +2,7 @@
 import fields
 import extra/data_table
 import ../rules/waits { Period, Summary, summarize }
+import ../state/clock
 import ../state/inspection
 import ../state/session
 import ../words
@@ -36,9 +37,7 @@ pub view Report() {
       }
     </data_table.Table>
     if session.now < @period.end {
-      <button on.click={session.go_to(@period.end)}>
-        "Run ahead to {words.clock(@period.end)}"
-      </button>
+      <button on.click={clock.go_to(@period.end)}>"Run ahead to {words.clock(@period.end)}"</button>
     }
     <p class="muted">
       "A wait runs from calling a car to stepping into one, and a trip goes on until stepping out. "

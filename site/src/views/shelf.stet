@@ -3,6 +3,7 @@ import icons { Icon }
 import widgets/dialog
 import widgets/toasts
 import ../rules/plans { longest_name }
+import ../state/edits
 import ../state/saved_plans
 import ../state/session
 
@@ -37,7 +38,7 @@ pub view Shelf() {
           <button
             class="small ghost"
             aria-label="Open {plan.name}"
-            on.click={session.open(plan.steps)}
+            on.click={edits.open(plan.steps)}
           >
             "Open"
           </button>

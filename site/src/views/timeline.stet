@@ -4,6 +4,8 @@ import ../rules/day { Side }
 import ../rules/tower { Tower }
 import ../rules/waits { summarize }
 import ../rules/workday { day_end, day_start, hour, minute }
+import ../state/clock
+import ../state/rewind
 import ../state/session
 import ../words
 
@@ -33,7 +35,7 @@ pub view Timeline() {
       </p>
       <div role="group" aria-label="Jump to">
         for landmark in Landmark.all {
-          <button class="small ghost" on.click={session.go_to(landmark.time)}>
+          <button class="small ghost" on.click={clock.go_to(landmark.time)}>
             {landmark.label}
           </button>
         }
@@ -92,18 +94,18 @@ view Scrubber() {
   // Whether a key is down. The browser takes each of its repeats for letting go.
   var is_keyed = false
 
-  live minutes = @held else ((session.goal else session.now) / minute)
+  live minutes = @held else (clock.chosen_time / minute)
 
   fn let_go(chosen: Int) {
     @held = none
-    if @is_keyed { session.head_for(chosen * minute) } else { session.go_to(chosen * minute) }
+    if @is_keyed { clock.go_by_key_to(chosen * minute) } else { clock.go_to(chosen * minute) }
   }
 
   // The control that she's turning to has to show the time that she chose.
   fn leave() {
     @held = none
     @is_keyed = false
-    session.catch_up()
+    rewind.finish()
   }
 
   <input

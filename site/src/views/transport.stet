@@ -1,6 +1,7 @@
 // The clock, and the buttons that run it.
 import icons { Icon }
 import ../rules/workday { Weekday }
+import ../state/clock
 import ../state/session
 import ../words
 
@@ -10,8 +11,8 @@ pub view Transport() {
       for weekday in Weekday.all { <option value={weekday.name}>{weekday.label}</option> }
     </select>
     <p class="clock" role="timer" aria-label="Time of day">{words.exact_clock(session.now)}</p>
-    <button class="primary play" on.click={session.play_or_pause()}>
-      if session.is_playing {
+    <button class="primary play" on.click={clock.play_or_pause()}>
+      if clock.is_playing {
         <Icon name={icons.pause}/>"Pause"
       } else if session.is_over {
         <Icon name={icons.rotate_ccw}/>"Replay"
@@ -20,8 +21,8 @@ pub view Transport() {
       }
     </button>
     <div class="segmented" role="group" aria-label="Speed">
-      for speed in session.speeds {
-        <button aria-pressed={session.speed == speed} on.click={session.set_speed(speed)}>
+      for speed in clock.speeds {
+        <button aria-pressed={clock.speed == speed} on.click={clock.set_speed(speed)}>
           "{speed}×"
         </button>
       }
