@@ -1,15 +1,12 @@
 // The page's frame.
 import icons { Icon }
 import widgets/dialog
-import widgets/shortcuts
 import widgets/toasts
 import widgets/tooltips
-import ./keys { Shortcut }
+import ./keys
 import ./rules/study { Study }
-import ./state/clock
-import ./state/edits
+import ./state/overlay
 import ./state/rewind
-import ./state/session
 import ./views/comparison { Comparison }
 import ./views/controls { Controls }
 import ./views/findings { Findings }
@@ -29,33 +26,7 @@ claim before Study.bring_back() { rewind.finish called }
 claim before Study.replace_trips() { rewind.finish called }
 
 view Page() {
-  var listener = shortcuts.Listener()
-  var shows_help = false
-  var is_comparing = false
-
-  fn compare() {
-    clock.pause()
-    @is_comparing = true
-  }
-
-  fn run(shortcut: Shortcut) {
-    // A key can get past the comparison's dialog, from a toast that's showing above it.
-    if @is_comparing { return }
-
-    rewind.finish()
-    match shortcut {
-      :play_or_pause => clock.play_or_pause()
-      :step => clock.advance_one_second()
-      :switch_method =>
-        edits.make(:method(if session.settings.method == :buttons { :keypads } else { :buttons }))
-      :help => @shows_help = true
-    }
-  }
-
-  <main
-    class="dark"
-    on.keydown={if @listener.press(event, keys.commands) is some(shortcut) { run(shortcut) }}
-  >
+  <main class="dark" on.keydown={keys.press(event)}>
     <header>
       <div class="title">
         <img src="/icon.svg" alt="" width="32" height="32"/>
@@ -63,24 +34,24 @@ view Page() {
       </div>
       <Transport/>
       <div class="more">
-        <button class="compare" on.click={compare()}>
+        <button class="compare" on.click={overlay.show_comparison()}>
           <Icon name={icons.calendar_days}/>"Compare the week"
         </button>
-        <button class="ghost about" on.click={@shows_help = true}>
+        <button class="ghost about" on.click={overlay.show_help()}>
           <Icon name={icons.info}/>"How it works"
         </button>
       </div>
     </header>
     <aside class="panel controls" aria-label="Controls for your tower">
-      <Controls on.shortcut={run(value)}/>
+      <Controls/>
       <Plan/>
       <Shelf/>
     </aside>
     <Scene/>
     <Timeline/>
     <aside class="panel findings" aria-label="Findings"><Findings/></aside>
-    if @shows_help { <Help on.close={@shows_help = false}/> }
-    if @is_comparing { <Comparison on.close={@is_comparing = false}/> }
+    if overlay.shown == :help { <Help on.close={overlay.close()}/> }
+    if overlay.shown == :comparison { <Comparison on.close={overlay.close()}/> }
     <dialog.ConfirmDialog/>
     <toasts.ToastList/>
     <tooltips.Tooltips/>

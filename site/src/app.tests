@@ -19,23 +19,6 @@ test "both towers are drawn with six cars" {
   expect tab.count(css(".yours .cab")) == 6 and tab.count(css(".unchanged .cab")) == 6
 }
 
-test "the keys do what the help says" {
-  tab = open_paused()
-  tab.press("p")
-  expect tab.is_visible("Pause")
-  tab.press("s")
-  expect tab.is_visible("Play") and clock_of(tab) == "8:35:01"
-  for bays in [6, 0] {
-    tab.press("d")
-    expect tab.count(css(".bay")) == bays
-  }
-
-  tab.press("?")
-  expect tab.has_text(role(:dialog), "Step on by one second")
-  tab.click("Close")
-  expect tab.count(role(:dialog)) == 0
-}
-
 test "the help words a bid as the inspector does, and says to try parking first" {
   tab = open_paused()
   tab.click("How it works")

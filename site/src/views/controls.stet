@@ -1,24 +1,22 @@
 // The manager's switches: the dispatch method, each car's duty, and sending a car to the lobby.
 import icons { Icon }
-import widgets/shortcuts
-import ../keys { Shortcut }
+import ../keys
 import ../rules/building { CarId, Floor, car_count, lobby, top_floor }
 import ../rules/car { Car, capacity, steps_per_floor }
 import ../rules/driver { movers_floor }
 import ../rules/settings { Duty, Method }
-import ../state/clock
 import ../state/edits
 import ../state/session
 import ../words
 
-pub view Controls(on.shortcut: Shortcut) {
+pub view Controls() {
   <section>
     <h2>"Dispatch in your tower"</h2>
     for method in Method.all { <MethodButton method={method}/> }
   </section>
   <section>
     <h2>"Your cars"</h2>
-    for id in 0..car_count { <CarControls id={id} on.shortcut={on.shortcut(value)}/> }
+    for id in 0..car_count { <CarControls id={id}/> }
   </section>
 }
 
@@ -39,7 +37,7 @@ view MethodButton(method: Method) {
   </button>
 }
 
-view CarControls(id: CarId, on.shortcut: Shortcut) {
+view CarControls(id: CarId) {
   live duty = session.settings.duties[id]
   live status = status_of(session.study.day.yours.cars[id], @duty)
   name = "car {words.letter(id)}"
@@ -48,9 +46,7 @@ view CarControls(id: CarId, on.shortcut: Shortcut) {
     <span class="letter">{words.letter(id)}</span>
     <div class="facts">
       <span class="doing">{@status}</span>
-      if @duty is :parked(floor) {
-        <ParkingFloor id={id} floor={floor} on.shortcut={on.shortcut(value)}/>
-      }
+      if @duty is :parked(floor) { <ParkingFloor id={id} floor={floor}/> }
     </div>
     <div class="segmented" role="group" aria-label="Duty of {name}">
       <DutyButton
@@ -108,28 +104,11 @@ view DutyButton(id: CarId, duty: Duty, label: Str, hint: Str) {
   </button>
 }
 
-view ParkingFloor(id: CarId, floor: Floor, on.shortcut: Shortcut) {
-  var listener = shortcuts.Listener()
-
-  fn press(event: KeyEvent) {
-    // These pause, so that the floors that she passes fall in one second and replace each other.
-    if event.key.starts_with("Arrow") or event.key is "Home" | "End" | "PageUp" | "PageDown" {
-      clock.pause()
-    }
-
-    // The browser would choose the next floor whose name starts with a letter that's typed, and
-    // the page's own listener leaves a select its letters. Space opens the menu.
-    is_typed = event.key.char_count() == 1 and not (event.ctrl or event.alt or event.meta)
-    if not is_typed or event.key == " " { return }
-    event.prevent_default()
-    elsewhere = KeyEvent { ..event, in_text_field: false }
-    if @listener.press(elsewhere, keys.commands) is some(shortcut) { on.shortcut(shortcut) }
-  }
-
+view ParkingFloor(id: CarId, floor: Floor) {
   <select
     aria-label="Parking floor of car {words.letter(id)}"
     value={floor}
-    on.keydown={press(event)}
+    on.keydown={keys.press_on_parking_floor(event)}
     on.change={edits.make(:duty(id, :parked(value)))}
   >
     for choice in reverse lobby..=top_floor {
