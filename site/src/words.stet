@@ -1,5 +1,6 @@
 // How the page names and writes things.
 import ./rules/building { CarId, Floor, lobby }
+import ./rules/settings { Change }
 import ./rules/workday { hour, minute, population }
 
 const car_letters: List<Text> = ["A", "B", "C", "D", "E", "F"]
@@ -29,6 +30,17 @@ pub fn floor_sign(floor: Floor) -> Text {
 // A floor as a sentence would name it.
 pub fn floor_name(floor: Floor) -> Text {
   if floor == lobby { "the lobby" } else { "floor {floor}" }
+}
+
+pub fn change_text(change: Change) -> Text {
+  match change {
+    :method(method) => method.label
+    :duty(car, :ordinary) => "{letter(car)} runs as usual"
+    :duty(car, :parked(floor)) => "{letter(car)} parks at {floor_name(floor)}"
+    :duty(car, :movers) => "{letter(car)} goes to the movers"
+    :duty(car, :out_of_service) => "{letter(car)} goes out of service"
+    :send(car) => "{letter(car)} is sent to the lobby"
+  }
 }
 
 // A time, with its seconds unless they're zero.

@@ -13,7 +13,7 @@ import ../state/edits
 import ../state/inspection
 import ../state/saved_plans
 import ../state/session
-import ./report { PeriodChoice }
+import ./parts/period_choice { PeriodChoice }
 import ./week_table { WeekTable }
 
 // Each day that has been run since the page was loaded.

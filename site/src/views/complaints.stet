@@ -5,7 +5,7 @@ import ../rules/waits { worst_complaints }
 import ../state/inspection
 import ../state/session
 import ../words
-import ./inspector { SidePicker }
+import ./parts/side_picker { SidePicker }
 
 const most_shown = 12
 

@@ -1,6 +1,4 @@
 .inspector, .decision { display: grid; gap: 0.5rem }
-.segmented { display: flex; width: 100% }
-.segmented button { flex: 1 }
 h3 { font-size: 1.0625rem }
 .cause, .links { font-size: 0.8rem }
 .links { min-height: 1.25rem }

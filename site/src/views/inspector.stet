@@ -1,11 +1,11 @@
 // Shows why a call went to its car, and lists the latest assignments to choose from.
 import ../reasons
-import ../rules/day { Side }
 import ../state/clock
 import ../state/inspection
 import ../state/session
 import ../words
 import ./explanation { Explanation }
+import ./parts/side_picker { SidePicker }
 
 const log_page = 15
 
@@ -46,20 +46,6 @@ pub view Inspector() {
     } else {
       <DecisionCard place={@shown}/>
       <DecisionLog size={@log_size} shown={@shown}/>
-    }
-  </div>
-}
-
-pub view SidePicker() {
-  <div class="segmented" role="group" aria-label="Tower to inspect">
-    for side in Side.all {
-      <button
-        class="small"
-        aria-pressed={inspection.side == side}
-        on.click={inspection.follow(side)}
-      >
-        {side.label}
-      </button>
     }
   </div>
 }

@@ -61,7 +61,7 @@ view Steps() {
     // A step that moves up gets a new button, even if it's just like the one that has gone, so
     // that a second press can't undo it too.
     for place, step in @steps key (place, step, @steps.count(other => other == step)) {
-      text = change_text(step.change)
+      text = words.change_text(step.change)
       <li>
         <span class="step" class.muted={step.time > session.now}>
           <span class="muted">"{words.clock(step.time)} "</span>
@@ -87,16 +87,5 @@ view Steps() {
 view BringBack() {
   if session.study.to_bring_back is not none {
     <button class="small primary" on.click={edits.bring_back()}>"Bring back"</button>
-  }
-}
-
-pub fn change_text(change: Change) -> Text {
-  match change {
-    :method(method) => method.label
-    :duty(car, :ordinary) => "{words.letter(car)} runs as usual"
-    :duty(car, :parked(floor)) => "{words.letter(car)} parks at {words.floor_name(floor)}"
-    :duty(car, :movers) => "{words.letter(car)} goes to the movers"
-    :duty(car, :out_of_service) => "{words.letter(car)} goes out of service"
-    :send(car) => "{words.letter(car)} is sent to the lobby"
   }
 }

@@ -1,13 +1,15 @@
 // A table that compares the two towers over one part of the day.
 import fields
 import extra/data_table
-import ../rules/waits { Period, Summary, summarize }
+import ../rules/waits { Summary, summarize }
 import ../state/clock
 import ../state/inspection
 import ../state/session
 import ../words
+import ./parts/percent_badge { PercentBadge }
+import ./parts/period_choice { PeriodChoice }
 
-data Line { measure: Text, yours: Text, unchanged: Text, change: Int? }
+data Line { measure: Text, yours: Text, unchanged: Text, percent: Int? }
 Line is fields.Fields
 
 pub view Report() {
@@ -30,8 +32,8 @@ pub view Report() {
       cards={false}
     >
       view cell(line, field) {
-        if field == "yours" and line.change is some(percent) and percent != 0 {
-          <Change percent={percent}/>" "
+        if field == "yours" and line.percent is some(percent) and percent != 0 {
+          <PercentBadge percent={percent}/>" "
         }
         "{@table.cell_text(line, field)}"
       }
@@ -44,24 +46,6 @@ pub view Report() {
       "Anyone who is still on the way counts for their time so far. A wait of a minute or more draws a complaint."
     </p>
   </div>
-}
-
-pub view PeriodChoice(period: Period, on.choose: Period) {
-  <select aria-label="Part of the day" value={period} on.change={on.choose(value)}>
-    for choice in Period.all {
-      <option value={choice.name}>
-        "{choice.label}, {words.clock(choice.start)} to {words.clock(choice.end)}"
-      </option>
-    }
-  </select>
-}
-
-pub view Change(percent: Int) {
-  sign = if percent < 0 { "−" } else if percent > 0 { "+" } else { "" }
-
-  <span class="badge" class.success={percent < 0} class.danger={percent > 0}>
-    "{sign}{percent.abs().with_commas()}%"
-  </span>
 }
 
 fn lines_for(yours: Summary?, unchanged: Summary?) -> List<Line> {
@@ -80,7 +64,7 @@ fn mean_line(measure: Str, yours: F64, unchanged: F64) -> Line {
     measure,
     yours: words.mean_seconds(yours),
     unchanged: words.mean_seconds(unchanged),
-    change: words.percent_change(yours, unchanged),
+    percent: words.percent_change(yours, unchanged),
   }
 }
 
@@ -89,6 +73,6 @@ fn count_line(measure: Str, yours: Int, unchanged: Int, unit: Str = "") -> Line 
     measure,
     yours: "{yours.with_commas()}{unit}",
     unchanged: "{unchanged.with_commas()}{unit}",
-    change: words.percent_change(F64(yours), F64(unchanged)),
+    percent: words.percent_change(F64(yours), F64(unchanged)),
   }
 }

@@ -7,8 +7,7 @@ import ../rules/waits { Summary }
 import ../rules/week { Week }
 import ../rules/workday { Weekday, day_end }
 import ../words
-import ./plan { change_text }
-import ./report { Change }
+import ./parts/percent_badge { PercentBadge }
 
 data Line { name: Text }
 Line is fields.Fields
@@ -74,7 +73,9 @@ view Name(row: Row) {
       </summary>
       <ol>
         for place, step in row.steps key place {
-          <li><span class="muted">"{words.clock(step.time)} "</span>{change_text(step.change)}</li>
+          <li>
+            <span class="muted">"{words.clock(step.time)} "</span>{words.change_text(step.change)}
+          </li>
         }
       </ol>
     </details>
@@ -107,7 +108,7 @@ view Wait(summary: Summary, usual: Summary?) {
   <span class="wait">
     <span class="seconds">{words.mean_seconds(summary.mean_wait())}</span>
     if usual is some(other) and wait_change(summary, other) is some(percent) {
-      " "<Change percent={percent}/>
+      " "<PercentBadge percent={percent}/>
     }
   </span>
 }
