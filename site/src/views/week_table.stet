@@ -9,24 +9,61 @@ import ../rules/workday { Weekday, day_end }
 import ../words
 import ./parts/percent_badge { PercentBadge }
 
-data Line { name: Text }
-Line is fields.Fields
+// The columns that are about the whole week, from left to right.
+table Measure | heading: Text {
+  wait        | "Week"
+  trip        | "Average trip"
+  longest     | "Longest wait"
+  complaints  | "Complaints"
+  days        | "Days better, worse"
+  unfinished  | "Unfinished at {words.clock(day_end)}"
+}
+
+// The columns after a row's name.
+type Column = day(Weekday) | week(Measure)
+
+fn Column.heading(self) -> Text {
+  match self {
+    :day(weekday) => weekday.label[..3]
+    :week(measure) => measure.heading
+  }
+}
+
+// The data table knows a column only by a text, so each is listed under its heading.
+fn columns_for(has_unfinished: Bool) -> Map<Text, Column> {
+  measures = Measure.all.filter(measure => measure != :unfinished or has_unfinished)
+  columns = Weekday.all.map(it => Column.day(it)) + measures.map(it => Column.week(it))
+  Map.of(columns, column => (column.heading(), column))
+}
+
+// The data table reads just the name, and hands the row to each cell. A skipped field has to have a
+// default, though this one is never used.
+data Line { name: Text, row: Row = Row { name: "", steps: [], week: none } }
+Line is fields.Fields { skip row }
+
+const name_column = data_table.column("name", "Plan", sortable: false, cell_class: "wrap")
+
+fn figure_column(heading: Str) -> data_table.Column {
+  data_table.column(heading, heading, sortable: false, numeric: true, has_data: false)
+}
 
 pub view WeekTable(rows: List<Row>, on.choose: (List<Step>, Weekday)) {
   live unchanged = rows.first_where(row => row.is_unchanged())?.week
   live has_unfinished = rows.any(row => (row.week?.total.unfinished else 0) > 0)
   live columns = columns_for(@has_unfinished)
-  live table = data_table.table(rows.map(row => Line { name: row.name }), it => it.name, @columns)
+  live headers = [name_column] + @columns.keys().map(figure_column)
+  live table =
+    data_table.table(rows.map(row => Line { name: row.name, row }), it => it.name, @headers)
 
   <data_table.Table table={@table} label="Each plan's week" class="weeks">
     view cell(line, field) {
-      row = rows.first_where(it => it.name == line.name) else return
-      if field == "name" {
+      row = line.row
+      if field == name_column.field {
         <Name row={row}/>
       } else if row.week is some(week) and @unchanged is some(usual) {
-        <Figure
+        <WeekCell
           name={row.name}
-          field={field}
+          column={@columns.get(field) else panic("every header but the name's is a column's")}
           week={week}
           usual={if row.is_unchanged() { none } else { usual }}
           on.choose={on.choose((row.steps, value))}
@@ -36,30 +73,6 @@ pub view WeekTable(rows: List<Row>, on.choose: (List<Step>, Weekday)) {
       }
     }
   </data_table.Table>
-}
-
-fn columns_for(has_unfinished: Bool) -> List<data_table.Column> {
-  var columns: List<data_table.Column> = [
-    data_table.column("name", "Plan", sortable: false, cell_class: "wrap"),
-  ]
-  for weekday in Weekday.all {
-    columns.push(figure_column(weekday.name, weekday.label[..3]))
-  }
-
-  columns.push(figure_column("week", "Week"))
-  columns.push(figure_column("trip", "Average trip"))
-  columns.push(figure_column("longest", "Longest wait"))
-  columns.push(figure_column("complaints", "Complaints"))
-  columns.push(figure_column("days", "Days better, worse"))
-  if has_unfinished {
-    columns.push(figure_column("unfinished", "Unfinished at {words.clock(day_end)}"))
-  }
-
-  columns
-}
-
-fn figure_column(field: Str, label: Str) -> data_table.Column {
-  data_table.column(field, label, sortable: false, numeric: true, has_data: false)
 }
 
 view Name(row: Row) {
@@ -83,24 +96,21 @@ view Name(row: Row) {
 }
 
 // `usual` is the unchanged tower's week, which its own row isn't compared with.
-view Figure(name: Str, field: Str, week: Week, usual: Week?, on.choose: Weekday) {
-  if Weekday.from_name(field) is some(weekday) {
-    <button
+view WeekCell(name: Str, column: Column, week: Week, usual: Week?, on.choose: Weekday) {
+  match column {
+    :day(weekday) => <button
       class="plain day"
       aria-description="Opens {name} on {weekday.label}"
       on.click={on.choose(weekday)}
     >
       <Wait summary={week.days[Int(weekday)]} usual={usual.map(it => it.days[Int(weekday)])}/>
     </button>
-  } else {
-    match field {
-      "week" => <strong><Wait summary={week.total} usual={usual?.total}/></strong>
-      "trip" => "{words.mean_seconds(week.total.mean_duration())}"
-      "longest" => "{week.total.longest_wait.with_commas()} s"
-      "complaints" => <strong>{week.total.complaints.with_commas()}</strong>
-      "days" => if usual is some(other) { {days_text(week.days, other.days)} }
-      else => if week.total.unfinished > 0 { {week.total.unfinished.with_commas()} }
-    }
+    :week(:wait) => <strong><Wait summary={week.total} usual={usual?.total}/></strong>
+    :week(:trip) => "{words.mean_seconds(week.total.mean_duration())}"
+    :week(:longest) => "{week.total.longest_wait.with_commas()} s"
+    :week(:complaints) => <strong>{week.total.complaints.with_commas()}</strong>
+    :week(:days) => if usual is some(other) { {days_text(week.days, other.days)} }
+    :week(:unfinished) => if week.total.unfinished > 0 { {week.total.unfinished.with_commas()} }
   }
 }
 
