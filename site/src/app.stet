@@ -7,13 +7,13 @@ import ./keys
 import ./rules/study { Study }
 import ./state/overlay
 import ./state/rewind
+import ./views/change_list { ChangeList }
 import ./views/comparison { Comparison }
 import ./views/controls { Controls }
 import ./views/findings { Findings }
 import ./views/help { Help }
-import ./views/plan { Plan }
+import ./views/plan_list { PlanList }
 import ./views/scene { Scene }
-import ./views/shelf { Shelf }
 import ./views/timeline { Timeline }
 import ./views/transport { Transport }
 
@@ -44,8 +44,8 @@ view Page() {
     </header>
     <aside class="panel controls" aria-label="Controls for your tower">
       <Controls/>
-      <Plan/>
-      <Shelf/>
+      <ChangeList/>
+      <PlanList/>
     </aside>
     <Scene/>
     <Timeline/>

@@ -18,7 +18,7 @@ pub fn open_paused() -> BrowserTab {
 // The same, and then waits until the page has read whatever plans the browser has.
 pub fn open_ready_to_save() -> BrowserTab {
   tab = open_paused()
-  expect becomes_true(5s, () => tab.count(css(".shelf[aria-busy=true]")) == 0)
+  expect becomes_true(5s, () => tab.count(css(".plan-list[aria-busy=true]")) == 0)
   tab
 }
 
@@ -132,7 +132,7 @@ pub fn save_as(tab: BrowserTab, name: Str) {
   tab.press("enter")
 }
 
-pub fn plan_names(tab: BrowserTab) -> List<Text> { tab.texts(css(".shelf .plan-name")) }
+pub fn plan_names(tab: BrowserTab) -> List<Text> { tab.texts(css(".plan-list .plan-name")) }
 
 // A tab takes a moment to hear of plans that were saved elsewhere.
 pub fn comes_to_show_plans(tab: BrowserTab, names: List<Text>) -> Bool {

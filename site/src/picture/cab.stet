@@ -3,8 +3,8 @@ import ../rules/building { CarId, Floor }
 import ../rules/car { Car }
 import ../rules/settings { Duty }
 import ../state/clock
-import ./figure { Figure }
 import ./layout { car_height, car_width, car_y, door_opening, roof, shaft_x }
+import ./person { Person }
 
 const half_width = F64(car_width) / 2.0
 
@@ -34,7 +34,7 @@ pub view Cab(id: CarId, car: Car, duty: Duty, offices: List<Floor>) {
         class="rider"
         transform="translate({F64(place % 4 * 6 + place / 4 % 2 * 2) - 10.0} {-1 - place / 4 * 6}) scale(0.9)"
       >
-        <Figure office={office}/>
+        <Person office={office}/>
       </g>
     }
     <rect class="door" x={-half_width} y={-car_height} width={@door_width} height={car_height}/>

@@ -3,7 +3,7 @@ import ../rules/building { Floor, lobby }
 import ../rules/workday { people_per_floor }
 import ../state/clock
 import ./crowd { Leaver, Queue, walking_seconds }
-import ./figure { Figure }
+import ./person as figure { Person }
 import ./layout { floor_height, floor_y, landing_left, office_left, shaft_x }
 
 const desks = 5
@@ -26,7 +26,7 @@ pub view Office(floor: Floor, people: Int) {
         <rect class="window" x="-3" y="-28" width="16" height="11" rx="1"/>
         <path class="desk" d="M3 0v-7h10v7h-1v-5.5h-8v5.5zM7.5-7v-1.5h-2v-5h6v5h-2v1.5z"/>
         if desk * people_per_floor < people * desks {
-          <g class="worker" transform="scale(0.85)"><Figure office={floor}/></g>
+          <g class="worker" transform="scale(0.85)"><Person office={floor}/></g>
         }
       </g>
     }
@@ -39,7 +39,7 @@ pub view Waiting(queue: Queue) {
   <g class="queue-{queue.floor} group-{queue.car else -1}">
     for place, person in reverse queue.people[..shown] {
       (x, y) = queue.spot(place)
-      <g class="waiter" style.translate="{x}px {y}px"><Figure office={person.office}/></g>
+      <g class="waiter" style.translate="{x}px {y}px"><Person office={person.office}/></g>
     }
     if shown < queue.people.size {
       <text
@@ -63,7 +63,7 @@ pub view Leavers(leavers: List<Leaver>) {
       transform="translate({x} {floor_y(leaver.floor)})"
       opacity={min(0.9, 3.0 * (1.0 - progress))}
     >
-      <Figure office={leaver.office}/>
+      <Person office={leaver.office}/>
     </g>
   }
 }

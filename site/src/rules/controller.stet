@@ -4,7 +4,7 @@ import ./building { CarId, Direction, Floor, car_count, lobby }
 import ./call { Call, Request, request_for }
 import ./car { Car, Rider }
 import ./dispatch { Choice, choose }
-import ./queue {
+import ./for_proofs/queue_lemmas {
   has_same_needs, have_own_decisions, need_of, only_one_is_left_out, one_leaves_the_queues,
   has_same_queues, times_waiting, floor_has_its_people,
 }

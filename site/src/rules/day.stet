@@ -1,6 +1,6 @@
 // Two towers that live through the same day. The manager's changes reach only one of them.
 import ./building { Trip }
-import ./lone_tower { after_callers, after_change, after_second, later_trips_wait }
+import ./for_proofs/lone_tower { after_callers, after_change, after_second, later_trips_wait }
 import ./settings { Change }
 import ./tower { Tower }
 

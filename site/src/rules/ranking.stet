@@ -5,18 +5,24 @@ import ./step { Step }
 import ./waits { Period }
 import ./week { DayRun, Week, week_of }
 
-pub fn lists_to_compare(saved: [SavedPlan], working: [Step]) -> List<SavedPlan> {
+// A list that has a row in the comparison: the empty one, a saved plan's, or her own.
+pub data NamedList { name: Text, steps: List<Step> }
+
+pub fn lists_to_compare(saved: [SavedPlan], working: [Step]) -> List<NamedList> {
   spec is_new = working.size > 0 and every plan in saved { plan.steps != working }
   claim result.size == 1 + saved.size + (if is_new { 1 } else { 0 })
   claim result[0].name == "Unchanged" and result[0].steps.is_empty()
-  claim result[1..1 + saved.size] == saved
+  claim every i, plan in saved {
+    result[1 + i].name == plan.name and result[1 + i].steps == plan.steps
+  }
+
   claim if is_new { result[1 + saved.size].name == "Your changes" }
   claim if is_new { result[1 + saved.size].steps == working }
 
-  var lists: List<SavedPlan> = [SavedPlan { name: unchanged_name, steps: [] }]
-  lists.extend(saved)
+  var lists: List<NamedList> = [NamedList { name: unchanged_name, steps: [] }]
+  lists.append(saved.map(plan => NamedList { name: plan.name, steps: plan.steps }))
   if not lists.any(list => list.steps == working) {
-    lists.push(SavedPlan { name: working_name, steps: working })
+    lists.push(NamedList { name: working_name, steps: working })
   }
 
   lists
@@ -28,7 +34,7 @@ pub data Row { name: Text, steps: List<Step>, week: Week? }
 // No plan has an empty list.
 pub fn Row.is_unchanged(self) -> Bool { @steps.is_empty() }
 
-pub fn rows_for(lists: [SavedPlan], period: Period, runs: [DayRun]) -> List<Row> {
+pub fn rows_for(lists: [NamedList], period: Period, runs: [DayRun]) -> List<Row> {
   ranked(lists.map(it => Row {
     name: it.name,
     steps: it.steps,

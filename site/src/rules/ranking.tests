@@ -27,7 +27,7 @@ test "in a tie Unchanged is first and the rest go by name, and a row that's to r
     ("Zed", too_late), ("A", later_keypads), ("Plan 10", keypads), ("Été", too_late),
     ("plan 2", keypads), ("b", too_late),
   ].map(((name, steps)) => SavedPlan { name, steps })
-  lists = lists_to_compare(saved, []) + [SavedPlan { name: working_name, steps: too_late }]
+  lists = lists_to_compare(saved, []) + [NamedList { name: working_name, steps: too_late }]
   expect rows_for(lists, :whole_day, runs).map(row => row.name)
     == ["plan 2", "Plan 10", "Unchanged", "b", "Été", "Your changes", "Zed", "A"]
 }

@@ -2,9 +2,9 @@
 // back in time, or taking a change back, is just a matter of running it again from the start.
 import ./building { Trip, car_count }
 import ./day { Day }
-import ./lone_tower { after_steps, tower_at }
-import ./parking { made_step_keeps_the_day, merged_list }
-import ./queue { has_same_needs }
+import ./for_proofs/lone_tower { after_steps, tower_at }
+import ./for_proofs/parking_lemmas { made_step_keeps_the_day, merged_list }
+import ./for_proofs/queue_lemmas { has_same_needs }
 import ./settings { Change, Settings }
 import ./step {
   Step, count_finds_place, is_in_order, settings_after, steps_at, with_step, with_step_merged,

@@ -3,8 +3,8 @@ import ./building { CarId, Floor, Trip, car_count, lobby }
 import ./car { Car, Rider, differs_only_in_send, door_steps, steps_per_floor }
 import ./controller { Controller, is_released }
 import ./driver { home_of, movers_stop, way_to_work }
+import ./for_proofs/queue_lemmas { times_waiting }
 import ./journey { Boarding, Journey }
-import ./queue { times_waiting }
 import ./settings { Change }
 
 const seconds_between_reviews = 5

@@ -1,6 +1,6 @@
 // Runs a list of changes on each weekday, and adds the five days up.
 import ./building { Trip }
-import ./lone_tower { tower_at }
+import ./for_proofs/lone_tower { tower_at }
 import ./step { Step, is_in_order }
 import ./study { Study }
 import ./waits { Period, Summary, summarize, sums_up }

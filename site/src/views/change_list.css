@@ -1,4 +1,4 @@
-.plan { display: grid; gap: 0.375rem; font-size: 0.8125rem }
+.change-list { display: grid; gap: 0.375rem; font-size: 0.8125rem }
 .row { gap: 0.375rem }
 .row button { flex: 1; padding-inline: 0.375rem; white-space: nowrap }
 ol { padding: 0; list-style: none }

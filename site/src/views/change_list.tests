@@ -169,7 +169,7 @@ test "a double click undoes one change, even if the next is just like it" {
   tab.resize(1280, 900)
   for duty in ["Off", "Run", "Off"] { tab.click("Car A: {duty}") }
   tab.press_in("Undo 8:35 A runs as usual", "enter")
-  tab.double_click(css(".plan li:first-child button"))
+  tab.double_click(css(".change-list li:first-child button"))
   expect list_of(tab) == ["8:35 A goes out of service"]
 }
 
@@ -182,12 +182,12 @@ test "a double click undoes just its own change, whichever of three are alike" {
     (second, third) = (["Off", "Movers"][pattern / 2], ["Off", "Movers"][pattern % 2])
     for duty in ["Off", "Run", second, "Run", third] { tab.click("Car A: {duty}") }
     for row in [4, 2] {
-      tab.press_in(css(".plan li:nth-child({row}) button"), "enter")
+      tab.press_in(css(".change-list li:nth-child({row}) button"), "enter")
     }
 
     three = list_of(tab)
     for place in 0..3 {
-      tab.double_click(css(".plan li:nth-child({place + 1}) button"))
+      tab.double_click(css(".change-list li:nth-child({place + 1}) button"))
       expect list_of(tab) == three[..place] + three[place + 1..]
       tab.press_in("Bring back", "enter")
     }
@@ -252,7 +252,7 @@ test "whatever she did last, a reload gives back the same weekday, changes and w
       :duty => tab.click("Car B: {["Run", "Park", "Movers", "Off"][dice.below(4)]}")
       :method => tab.press("d")
       :weekday => tab.type("Weekday", Weekday.all[dice.below(5)].label)
-      :undo => tab.click(css(".plan li:first-child button"))
+      :undo => tab.click(css(".change-list li:first-child button"))
       :undo_all => tab.click("Undo all")
       :apply_from_start => tab.click("Apply from 7:00")
     }
@@ -387,7 +387,7 @@ test "any button that alters her list can be taken back, until she changes it or
   tab = open_paused()
   var dice = random.new(1)
   for detour in Detour.all {
-    for slip in ["Apply from 7:00", css(".plan li:last-child button"), "Undo all"] {
+    for slip in ["Apply from 7:00", css(".change-list li:last-child button"), "Undo all"] {
       move_clock(tab, 8, dice.between(1, 15))
       tab.press("d")
       for duty in ["Movers", "Off"] { tab.click("Car {words.letter(dice.below(3))}: {duty}") }

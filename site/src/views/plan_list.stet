@@ -7,7 +7,7 @@ import ../state/edits
 import ../state/saved_plans
 import ../state/session
 
-pub view Shelf() {
+pub view PlanList() {
   var is_naming = false
 
   fn ask_for_name() {
@@ -18,7 +18,7 @@ pub view Shelf() {
     }
   }
 
-  <section id="shelf" class="shelf" tabindex="-1" aria-busy={saved_plans.is_loading}>
+  <section id="plan-list" class="plan-list" tabindex="-1" aria-busy={saved_plans.is_loading}>
     <div class="heading">
       <h2>"Saved plans"</h2>
       <button class="small" on.click={ask_for_name()}>"Save as plan"</button>
@@ -66,7 +66,7 @@ view NameDialog(on.close) {
     match await saved_plans.save(@name, session.study.steps) {
       :saved => {
         on.close()
-        Window.scroll_into_view("shelf")
+        Window.scroll_into_view("plan-list")
       }
       :declined => {}
       :refused(reason) => @problem = reason

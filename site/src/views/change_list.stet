@@ -21,10 +21,10 @@ const ideas: List<Idea> = [
   },
 ]
 
-pub view Plan() {
+pub view ChangeList() {
   live has_steps = not session.study.steps.is_empty()
 
-  <section class="plan" tabindex="-1">
+  <section class="change-list" tabindex="-1">
     <h2>"Your changes"</h2>
     if @has_steps { <Steps/> } else { <Ideas/> }
   </section>

@@ -1,12 +1,12 @@
-// Why a parking floor can replace the one before it without running the day again. This is only for
-// the proofs.
-import ./building { Trip }
-import ./lone_tower { after_change, after_steps, later_steps_wait, same_all_day, tower_at }
-import ./step {
+// Why a new step can join the list, and a parking floor can replace the one before it, without
+// running the day again. None of this is ever run.
+import ../building { Trip }
+import ../step {
   Step, count_finds_place, is_in_order, settings_after, steps_at, with_step, with_step_merged,
 }
-import ./tower { Tower }
-import ./workday { day_end, day_start }
+import ../tower { Tower }
+import ../workday { day_end, day_start }
+import ./lone_tower { after_change, after_steps, later_steps_wait, same_all_day, tower_at }
 
 // The step belongs at this place in the list, and replaces the one before it.
 spec fn merges_at(steps: [Step], step: Step, place: Int) -> Bool {

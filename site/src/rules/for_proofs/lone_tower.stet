@@ -1,10 +1,10 @@
 // What a tower would do if it stood alone. These definitions are never run. They are the plain
 // model that `Day` and `Study` are proved to match, so keep them apart from that code.
-import ./building { Trip }
-import ./settings { Change }
-import ./step { Step, steps_at }
-import ./tower { Tower }
-import ./workday { day_start }
+import ../building { Trip }
+import ../settings { Change }
+import ../step { Step, steps_at }
+import ../tower { Tower }
+import ../workday { day_start }
 
 // The tower at some time of the day. Each step is taken once, as the clock reaches its time.
 pub spec fn tower_at(time: Int, trips: [Trip], steps: [Step]) -> Tower? {

@@ -73,10 +73,10 @@ test "the page says so if a plan couldn't be stored, and the others are kept" {
   tab.click("Lobby keypads")
   save_as(tab, "Kept")
   wait(1s)
-  expect tab.count(css(".shelf [role=alert]")) == 0
+  expect tab.count(css(".plan-list [role=alert]")) == 0
   tab.set_storage_full(true)
   save_as(tab, "Lost")
-  expect becomes_true(5s, () => tab.has_text(css(".shelf [role=alert]"), "couldn't store"))
+  expect becomes_true(5s, () => tab.has_text(css(".plan-list [role=alert]"), "couldn't store"))
   expect plan_names(open_ready_to_save()) == ["Kept"]
 }
 

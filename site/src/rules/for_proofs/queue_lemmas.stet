@@ -1,7 +1,7 @@
 // The words in which claims say who is waiting, and the lemmas about them. None of it is ever run.
-import ./building { Floor }
-import ./call { Call, Request }
-import ./car { Rider }
+import ../building { Floor }
+import ../call { Call, Request }
+import ../car { Rider }
 
 // How many places this person has in the calls from this floor.
 pub spec fn times_waiting(calls: [Call], floor: Floor, rider: Rider) -> Int {
