@@ -75,7 +75,8 @@ pub fn may_board_sooner(decision: Decision) -> Bool {
 pub fn parts_of(bid: Bid) -> List<Part> {
   claim result.sum(part => part.seconds) == bid.total
 
-  way = distance_text(bid.route.steps) + (if bid.route.is_detour { " via the lobby" } else { "" })
+  way = distance_text(bid.route.half_floors)
+    + (if bid.route.is_detour { " via the lobby" } else { "" })
   var parts: List<Part> = [Part { kind: :travel, fact: way, seconds: bid.costs.travel }]
   if bid.costs.stops != 0 {
     fact = "{bid.route.stops.size.with_noun("stop", "stops")} first"
@@ -97,12 +98,12 @@ pub fn parts_of(bid: Bid) -> List<Part> {
   parts
 }
 
-fn distance_text(steps: Int) -> Text {
-  match steps {
+fn distance_text(half_floors: Int) -> Text {
+  match half_floors {
     0 => "already here"
     1 => "½ floor"
     2 => "1 floor"
-    else => "{steps / 2}{if steps % 2 == 1 { "½" } else { "" }} floors"
+    else => "{half_floors / 2}{if half_floors % 2 == 1 { "½" } else { "" }} floors"
   }
 }
 

@@ -1,6 +1,6 @@
 // Where things go in the drawing of a tower, in the units of its viewBox.
 import ../rules/building { CarId, Floor, car_count, lobby, top_floor }
-import ../rules/car { Car, door_steps, steps_per_floor }
+import ../rules/car { Car, door_seconds, halves_per_floor }
 
 pub const width = 400
 pub const height = 616
@@ -31,20 +31,20 @@ pub fn shaft_x(id: CarId) -> F64 { F64(shafts_left) + (F64(id) + 0.5) * F64(shaf
 
 // The level of a car's floor, `lag` of a second ago.
 pub fn car_y(car: Car, lag: F64) -> F64 {
-  steps_back = if car.activity == :traveling { lag * F64(car.heading.sign) } else { 0.0 }
-  floors = (F64(car.height) - steps_back) / F64(steps_per_floor)
+  halves_back = if car.activity == :traveling { lag * F64(car.heading.sign) } else { 0.0 }
+  floors = (F64(car.height) - halves_back) / F64(halves_per_floor)
   F64(ground) - floors * F64(floor_height) - min(floors, 1.0) * F64(lobby_height - floor_height)
 }
 
 // How far open a car's doors were `lag` of a second ago, from 0 to 1.
 pub fn door_opening(car: Car, lag: F64) -> F64 {
-  steps_back = match car.activity {
+  seconds_back = match car.activity {
     :opening => lag
     :closing => -lag
     :standing | :traveling => 0.0
   }
 
-  (F64(car.door_gap) - steps_back) / F64(door_steps)
+  (F64(car.door_gap) - seconds_back) / F64(door_seconds)
 }
 
 // Each floor has a color, from red at the bottom to violet at the top.

@@ -2,11 +2,11 @@
 // reasoning, so a bid keeps the facts that its costs came from.
 import ./building { Floor, lobby }
 import ./call { Request }
-import ./car { Car, capacity, door_steps, steps_per_floor }
+import ./car { Car, capacity, door_seconds, halves_per_floor }
 import ./route { Route, likely_destination, route_by_lobby, route_to, sweep_of }
 
 // The doors open, one person steps through, and they close.
-pub const seconds_per_stop = 2 * door_steps + 1
+pub const seconds_per_stop = 2 * door_seconds + 1
 
 // About how long a car that has no room takes to come back.
 pub const seconds_per_round_trip = 90
@@ -46,7 +46,7 @@ pub fn bid_for(request: Request, car: Car, promised: [Request]) -> Bid {
   }
 
   costs = Costs {
-    travel: route.steps,
+    travel: route.half_floors,
     stops: route.stops.size * seconds_per_stop,
     crowding: ahead.size / capacity * seconds_per_round_trip,
     grouping: grouping_cost(fit),

@@ -38,11 +38,11 @@ test "a sent car counts its journey to the lobby first, even for a caller at its
 test "a sent car counts its riders' stops, the lobby's once, and its calls only after that" {
   promised: List<Request> = [:button(5, :down), :keypad(7)]
   expect bid_for(:button(3, :down), sent(loaded_car(6, :up, [9])), promised).route
-    == Route { steps: 6 + 18 + 14 + 8, stops: [9, 0, 7, 5], is_detour: true }
+    == Route { half_floors: 6 + 18 + 14 + 8, stops: [9, 0, 7, 5], is_detour: true }
   expect bid_for(:button(3, :down), sent(loaded_car(6, :down, [4, 0])), []).route
-    == Route { steps: 12 + 6, stops: [4, 0], is_detour: true }
+    == Route { half_floors: 12 + 6, stops: [4, 0], is_detour: true }
   expect bid_for(:keypad(3), sent(loaded_car(6, :down, [4, 0])), promised).route
-    == Route { steps: 12, stops: [4] }
+    == Route { half_floors: 12, stops: [4] }
 }
 
 test "a sent car's load is whoever will board from the lobby on, and not its riders" {

@@ -4,12 +4,14 @@ import ./building { Direction, Floor, lobby, top_floor }
 
 pub const capacity = 12
 
-// A car travels one step in a second, and its doors slide one step in a second.
-pub const steps_per_floor = 2
-pub const door_steps = 3
+// A height is counted in half floors, and a car travels one of those in a second.
+pub const halves_per_floor = 2
 
-pub type Height = Int where 0 <= it <= top_floor * steps_per_floor
-pub type DoorGap = Int where 0 <= it <= door_steps
+// How long the doors take to open or to close. Their gap is counted in seconds of sliding.
+pub const door_seconds = 3
+
+pub type Height = Int where 0 <= it <= top_floor * halves_per_floor
+pub type DoorGap = Int where 0 <= it <= door_seconds
 
 // Someone who is waiting or riding. `journey` is their place in the tower's list of journeys.
 pub data Rider { journey: Int, to: Floor }
@@ -30,27 +32,27 @@ pub type Car {
   // Nobody is ever carried past their floor, or away from it.
   claim every rider in @riders {
     if @heading == :up {
-      rider.to * steps_per_floor >= @height
+      rider.to * halves_per_floor >= @height
     } else {
-      rider.to * steps_per_floor <= @height
+      rider.to * halves_per_floor <= @height
     }
   }
   // The doors are never open between floors.
-  claim @door_gap == 0 or @height % steps_per_floor == 0
+  claim @door_gap == 0 or @height % halves_per_floor == 0
 
-pub fn Car.new(floor: Floor) -> Car { Car { height: floor * steps_per_floor } }
+pub fn Car.new(floor: Floor) -> Car { Car { height: floor * halves_per_floor } }
 
 // This is none while the car is between two floors.
 pub fn Car.floor(self) -> Floor? {
-  if @height % steps_per_floor == 0 { @height / steps_per_floor } else { none }
+  if @height % halves_per_floor == 0 { @height / halves_per_floor } else { none }
 }
 
 pub fn Car.is_full(self) -> Bool { @riders.size == capacity }
-pub fn Car.is_open(self) -> Bool { @door_gap == door_steps }
-pub fn Car.is_at(self, floor: Floor) -> Bool { @height == floor * steps_per_floor }
+pub fn Car.is_open(self) -> Bool { @door_gap == door_seconds }
+pub fn Car.is_at(self, floor: Floor) -> Bool { @height == floor * halves_per_floor }
 
 pub fn Car.is_heading_for(self, floor: Floor) -> Bool {
-  @heading.leads(@height, floor * steps_per_floor)
+  @heading.leads(@height, floor * halves_per_floor)
 }
 
 pub fn Car.has_rider_bound_farther(self) -> Bool { @riders.any(rider => @is_heading_for(rider.to)) }
@@ -63,7 +65,7 @@ pub fn Car.face(edit self, direction: Direction) {
   if not @has_rider_bound_farther() { @heading = direction }
 }
 
-// Moves one step on. The car stays put if its doors aren't shut, if someone aboard wants this
+// Moves half a floor on. The car stays put if its doors aren't shut, if someone aboard wants this
 // floor, or if the shaft ends here.
 pub fn Car.travel(edit self) {
   claim @height == old @height or (@door_gap == 0 and @height == old @height + @heading.sign)

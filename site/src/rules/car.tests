@@ -1,11 +1,11 @@
 fn open_car(floor: Floor) -> Car {
   var car = Car(floor)
-  for _ in 0..door_steps { car.open_doors() }
+  for _ in 0..door_seconds { car.open_doors() }
   car
 }
 
 fn shut(edit car: Car) {
-  for _ in 0..door_steps { car.close_doors() }
+  for _ in 0..door_seconds { car.close_doors() }
 }
 
 test "the thirteenth person is turned away" {
@@ -33,7 +33,7 @@ test "a car won't turn back or go past until its rider has got off" {
   car.travel()
   expect car.floor() == 2 and car.heading == :up
 
-  for _ in 0..door_steps { car.open_doors() }
+  for _ in 0..door_seconds { car.open_doors() }
   expect car.let_off() == Rider { journey: 7, to: 2 }
   car.face(:down)
   expect car.heading == :down

@@ -1,6 +1,6 @@
 // What the tests of the rules share.
 import ./building { Direction, Floor }
-import ./car { Car, Rider, door_steps }
+import ./car { Car, Rider, door_seconds }
 import ./settings { Change }
 import ./tower { Tower }
 
@@ -8,9 +8,9 @@ import ./tower { Tower }
 pub fn loaded_car(floor: Floor, heading: Direction, destinations: [Floor]) -> Car {
   var loaded = Car(floor)
   loaded.face(heading)
-  for _ in 0..door_steps { loaded.open_doors() }
+  for _ in 0..door_seconds { loaded.open_doors() }
   for journey, to in destinations { expect loaded.let_on(Rider { journey, to }) }
-  for _ in 0..door_steps { loaded.close_doors() }
+  for _ in 0..door_seconds { loaded.close_doors() }
   loaded
 }
 

@@ -2,13 +2,13 @@
 // there, and then sweeps back, so any stop falls on its present sweep or on one of the next two.
 import ./building { Direction, Floor, lobby, top_floor }
 import ./call { Request }
-import ./car { Car, steps_per_floor }
+import ./car { Car, halves_per_floor }
 
 const floor_count = top_floor + 1
 
 // The distance to a caller, and the floors at which the car would stop first. A detour is a sent
 // car's way to a caller upstairs, by the lobby.
-pub data Route { steps: Int, stops: List<Floor>, is_detour: Bool = false }
+pub data Route { half_floors: Int, stops: List<Floor>, is_detour: Bool = false }
 
 // 0 is the sweep that the car is on, 1 is its way back, and 2 is the one after that.
 pub fn sweep_of(car: Car, request: Request) -> Int {
@@ -31,16 +31,16 @@ pub fn route_to(request: Request, car: Car, promised: [Request]) -> Route {
   goal = turn_of(sweep_of(car, request), request.floor(), car.heading)
   stops[goal] = request.floor()
 
-  var floors = List<Floor>(), steps = 0, height: Int = car.height
+  var floors = List<Floor>(), half_floors = 0, height: Int = car.height
   for stop in stops[..goal + 1] {
     floor = stop else continue
     if floors.last() != floor { floors.push(floor) }
-    steps += (floor * steps_per_floor - height).abs()
-    height = floor * steps_per_floor
+    half_floors += (floor * halves_per_floor - height).abs()
+    height = floor * halves_per_floor
   }
 
   // The last floor is the caller's own.
-  Route { steps, stops: floors[..floors.size - 1] }
+  Route { half_floors, stops: floors[..floors.size - 1] }
 }
 
 // A sent car answers no call until it has delivered its riders and opened its doors in the lobby.
@@ -50,7 +50,11 @@ pub fn route_by_lobby(request: Request, car: Car, promised: [Request]) -> Route 
 
   onward = route_to(request, Car(lobby), promised)
   stops = if onward.stops.first() == lobby { onward.stops } else { [lobby] + onward.stops }
-  Route { steps: down.steps + onward.steps, stops: down.stops + stops, is_detour: true }
+  Route {
+    half_floors: down.half_floors + onward.half_floors,
+    stops: down.stops + stops,
+    is_detour: true,
+  }
 }
 
 // This has a place for every floor of the three sweeps, in the order that the car comes to them,

@@ -1,4 +1,5 @@
-// A change with the time at which it's made, and what the proofs need to know about a list of them.
+// A step is a change with the time at which it's made. This also has what the proofs need to know
+// about a list of them.
 import json { Json }
 import ./settings { Change, Settings }
 import ./workday { day_start }

@@ -1,6 +1,6 @@
 // One tower: six cars, their controller, and everyone who has called for them, a second at a time.
 import ./building { CarId, Floor, Trip, car_count, lobby }
-import ./car { Car, Rider, differs_only_in_send, door_steps, steps_per_floor }
+import ./car { Car, Rider, differs_only_in_send, door_seconds, halves_per_floor }
 import ./controller { Controller, is_released }
 import ./driver { home_of, movers_stop, way_to_work }
 import ./for_proofs/queue_lemmas { times_waiting }
@@ -135,7 +135,7 @@ pub fn Tower.apply(edit self, change: Change) {
 // A car that carries someone bound farther neither turns round nor moves backward.
 spec fn holds_course(before: Car, after: Car) -> Bool {
   every rider in before.riders {
-    if (rider.to * steps_per_floor - before.height) * before.heading.sign > 0 {
+    if (rider.to * halves_per_floor - before.height) * before.heading.sign > 0 {
       after.heading == before.heading and (after.height - before.height) * before.heading.sign >= 0
     }
   }
@@ -152,10 +152,10 @@ spec fn obeys_send(before: Car, after: Car) -> Bool {
   })
     and (after.is_sent or (after.height == 0 and after.activity == :opening))
     and (if before.height > 0 and before.door_gap == 0 and after.door_gap > 0 {
-      any rider in before.riders { rider.to * steps_per_floor == before.height }
+      any rider in before.riders { rider.to * halves_per_floor == before.height }
     })
-    and (if before.height % steps_per_floor == 0 and after.height > before.height {
-      any rider in before.riders { rider.to * steps_per_floor > before.height }
+    and (if before.height % halves_per_floor == 0 and after.height > before.height {
+      any rider in before.riders { rider.to * halves_per_floor > before.height }
     })
 }
 
@@ -190,7 +190,7 @@ spec fn records_truly(before: [Journey], tower: Tower, first: Int, end: Int) -> 
 }
 
 spec fn is_open_at(car: Car, floor: Floor) -> Bool {
-  car.door_gap == door_steps and car.height == floor * steps_per_floor
+  car.door_gap == door_seconds and car.height == floor * halves_per_floor
 }
 
 pub fn Tower.tick(edit self) {
@@ -212,7 +212,7 @@ pub fn Tower.tick(edit self) {
   if @now % seconds_between_reviews == 0 { @controller.review(@cars, @now) }
 }
 
-// In a second, a car travels a step, slides its doors a step, or lets one person through them.
+// In a second, a car travels half a floor, slides its doors, or lets one person through them.
 fn Tower.run_car(edit self, id: CarId) {
   claim holds_course(old @cars[id], @cars[id])
   claim obeys_send(old @cars[id], @cars[id])

@@ -2,7 +2,7 @@
 import icons { Icon }
 import ../keys
 import ../rules/building { CarId, Floor, car_count, lobby, top_floor }
-import ../rules/car { Car, capacity, steps_per_floor }
+import ../rules/car { Car, capacity, halves_per_floor }
 import ../rules/driver { movers_floor }
 import ../rules/settings { Duty, Method }
 import ../state/edits
@@ -130,7 +130,7 @@ fn status_of(car: Car, duty: Duty) -> Text {
 
   match duty {
     :ordinary | :parked(_) =>
-      "At {words.floor_sign(car.height / steps_per_floor)}, {car.riders.size}/{capacity} aboard"
+      "At {words.floor_sign(car.height / halves_per_floor)}, {car.riders.size}/{capacity} aboard"
     :movers => "Moving furniture to floor {movers_floor}"
     :out_of_service => "Out of service"
   }

@@ -3,7 +3,7 @@ import widgets/dialog
 import widgets/shortcuts
 import ../keys
 import ../rules/bid { seconds_per_round_trip, seconds_per_stop }
-import ../rules/car { capacity, steps_per_floor }
+import ../rules/car { capacity, halves_per_floor }
 import ../rules/controller { worthwhile_saving }
 import ../rules/plans { most_plans }
 import ../rules/tower { busy_lobby_seconds }
@@ -21,7 +21,7 @@ pub view Help(on.close) {
       <h2>"How a car is picked"</h2>
       <p>"Every car in service bids for a call, and the lowest cost wins. A bid adds up:"</p>
       <ul>
-        <li>"{steps_per_floor} s for each floor that it has to travel to reach the caller."</li>
+        <li>"{halves_per_floor} s for each floor that it has to travel to reach the caller."</li>
         <li>"{seconds_per_stop} s for each stop on the way."</li>
         <li>"{seconds_per_round_trip} s for each full load of {capacity} others to carry."</li>
         <li>"At a keypad, a charge for a floor that its group isn't already going to."</li>
