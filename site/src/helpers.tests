@@ -132,6 +132,11 @@ pub fn save_as(tab: BrowserTab, name: Str) {
   tab.press("enter")
 }
 
+pub fn delete_plan(tab: BrowserTab, name: Str) {
+  tab.click("Delete {name}")
+  tab.click("Delete")
+}
+
 pub fn plan_names(tab: BrowserTab) -> List<Text> { tab.texts(css(".plan-list .plan-name")) }
 
 // A tab takes a moment to hear of plans that were saved elsewhere.
@@ -169,6 +174,10 @@ pub fn day_button(tab: BrowserTab, name: Str, day: Int) -> Text {
 
 pub fn car_status(tab: BrowserTab, id: CarId) -> Text {
   tab.texts(css(".car-{id} .doing")).join("")
+}
+
+pub fn towers_match(tab: BrowserTab) -> Bool {
+  tab.texts(css(".yours dd")) == tab.texts(css(".unchanged dd"))
 }
 
 pub fn is_drawn_at(tab: BrowserTab, side: Str, id: CarId, floor: Floor) -> Bool {

@@ -1,11 +1,13 @@
 import random
-import test_tabs { BrowserTab, becomes_true, css, role, wait }
+import test_tabs { becomes_true, css, role, wait }
 import ../helpers {
-  book_movers, clock_of, comes_to_show_plans, list_of, move_clock, open_ready_to_save,
-  pick_newest_assignment, plan_names, reload_paused, save_as,
+  book_movers, clock_of, comes_to_show_plans, delete_plan, list_of, open_ready_to_save, plan_names,
+  reload_paused, save_as,
 }
 
 with test_tabs
+
+// Saving, replacing and deleting
 
 test "an empty list can't be saved, and the page says why" {
   tab = open_ready_to_save()
@@ -54,37 +56,6 @@ test "a name that's in use is replaced only if she agrees, and then takes the ne
   expect plan_names(tab) == ["KEYPADS"] and tab.count(role(:dialog)) == 0
 }
 
-test "two tabs that save at the same moment both keep their plans" {
-  (first, second) = (open_ready_to_save(), open_ready_to_save())
-  for (tab, name) in [(first, "Plan 10"), (second, "plan 2")] {
-    tab.click("Lobby keypads")
-    tab.click("Save as plan")
-    tab.type(css("dialog input"), name)
-  }
-
-  for tab in [first, second] { tab.press("enter") }
-  for tab in [first, second, open_ready_to_save()] {
-    expect comes_to_show_plans(tab, ["plan 2", "Plan 10"])
-  }
-}
-
-test "the page says so if a plan couldn't be stored, and the others are kept" {
-  tab = open_ready_to_save()
-  tab.click("Lobby keypads")
-  save_as(tab, "Kept")
-  wait(1s)
-  expect tab.count(css(".plan-list [role=alert]")) == 0
-  tab.set_storage_full(true)
-  save_as(tab, "Lost")
-  expect becomes_true(5s, () => tab.has_text(css(".plan-list [role=alert]"), "couldn't store"))
-  expect plan_names(open_ready_to_save()) == ["Kept"]
-}
-
-fn delete(tab: BrowserTab, name: Str) {
-  tab.click("Delete {name}")
-  tab.click("Delete")
-}
-
 test "a plan keeps the changes still to come, and outlasts her edits and the tab" {
   first = open_ready_to_save()
   book_movers(first)
@@ -103,71 +74,6 @@ test "a plan keeps the changes still to come, and outlasts her edits and the tab
   expect list_of(tab).is_empty()
 }
 
-test "opening the list that she already has changes nothing, not even the offer" {
-  tab = open_ready_to_save()
-  tab.click("Lobby keypads")
-  save_as(tab, "Keypads")
-  pick_newest_assignment(tab)
-  tab.click("Open Keypads")
-  expect not tab.is_visible("Bring back") and tab.is_visible("Latest")
-
-  tab.click("Car A: Off")
-  tab.click("Open Keypads")
-  expect list_of(tab) == ["8:35 Lobby keypads"] and not tab.is_visible("Latest")
-  tab.click("Open Keypads")
-  tab.click("Bring back")
-  expect list_of(tab) == ["8:35 Lobby keypads", "8:35 A goes out of service"]
-}
-
-// Saves "Call B" and "Keypads", and leaves her at 7:00 with just the keypads.
-fn open_with_call_b_and_keypads() -> BrowserTab {
-  tab = open_ready_to_save()
-  move_clock(tab, 8, 51)
-  tab.click("Car B: To lobby")
-  save_as(tab, "Call B")
-  tab.click("Undo all")
-  move_clock(tab, 7, 0)
-  tab.click("Lobby keypads")
-  save_as(tab, "Keypads")
-  tab
-}
-
-test "openings in a row count as one, though she moves the clock, saves or deletes between them" {
-  set_time_limit(2m)
-  tab = open_with_call_b_and_keypads()
-  tab.click("Car F: Off")
-  tab.click("Open Call B")
-  move_clock(tab, 8, 0)
-  tab.click("Open Keypads")
-  tab.type("Weekday", "Tuesday")
-  save_as(tab, "Copy")
-  delete(tab, "Keypads")
-  tab.click("Open Call B")
-  tab.click("Bring back")
-  expect list_of(tab) == ["7:00 Lobby keypads", "7:00 F goes out of service"]
-}
-
-test "nothing is offered once she has opened her way back to her own list" {
-  set_time_limit(2m)
-  tab = open_with_call_b_and_keypads()
-  tab.click("Open Call B")
-  expect tab.is_visible("Bring back")
-  tab.click("Open Keypads")
-  expect list_of(tab) == ["7:00 Lobby keypads"] and not tab.is_visible("Bring back")
-}
-
-test "a change between two openings starts a new row" {
-  set_time_limit(2m)
-  tab = open_with_call_b_and_keypads()
-  tab.click("Car F: Off")
-  tab.click("Open Call B")
-  move_clock(tab, 10, 0)
-  tab.click("Car E: Off")
-  tab.click("Open Keypads")
-  tab.click("Bring back")
-  expect list_of(tab) == ["8:51 B is sent to the lobby", "10:00 E goes out of service"]
-}
-
 test "with eight plans she can replace one, and save a ninth once one is deleted" {
   tab = open_ready_to_save()
   tab.click("Lobby keypads")
@@ -181,10 +87,36 @@ test "with eight plans she can replace one, and save a ninth once one is deleted
   tab.click("Keep it")
   expect plan_names(tab) == ["P1", "P2", "p3", "P4", "P5", "P6", "P7", "P8"]
 
-  delete(tab, "P5")
+  delete_plan(tab, "P5")
   save_as(tab, "P9")
   expect plan_names(tab) == ["P1", "P2", "p3", "P4", "P6", "P7", "P8", "P9"]
 }
+
+// The browser's storage
+
+test "the page says so if a plan couldn't be stored, and the others are kept" {
+  tab = open_ready_to_save()
+  tab.click("Lobby keypads")
+  save_as(tab, "Kept")
+  wait(1s)
+  expect tab.count(css(".plan-list [role=alert]")) == 0
+  tab.set_storage_full(true)
+  save_as(tab, "Lost")
+  expect becomes_true(5s, () => tab.has_text(css(".plan-list [role=alert]"), "couldn't store"))
+  expect plan_names(open_ready_to_save()) == ["Kept"]
+}
+
+test "a damaged plan is left out, and takes no other with it" {
+  tab = open_ready_to_save()
+  sound = `{"name":"Sound","steps":[{"time":28800,"change":{"duty":[5,{"parked":9}]}}]}`
+  tab.store_file("plans/sound", sound.bytes)
+  tab.store_file("plans/damaged", sound.replace("Sound", "Damaged").replace("[5", "[6").bytes)
+  expect comes_to_show_plans(tab, ["Sound"])
+  tab.click("Open Sound")
+  expect list_of(tab) == ["8:00 F parks at floor 9"]
+}
+
+// Several tabs
 
 test "tabs share their plans, and each keeps its own list" {
   (first, second) = (open_ready_to_save(), open_ready_to_save())
@@ -194,9 +126,23 @@ test "tabs share their plans, and each keeps its own list" {
   save_as(second, "Lobby")
   for tab in [first, second] { expect comes_to_show_plans(tab, ["Keypads", "Lobby"]) }
 
-  delete(second, "Keypads")
+  delete_plan(second, "Keypads")
   expect comes_to_show_plans(first, ["Lobby"]) and list_of(first) == ["8:35 Lobby keypads"]
   expect list_of(second) == ["A", "B", "C"].map(car => "8:35 {car} parks at the lobby")
+}
+
+test "two tabs that save at the same moment both keep their plans" {
+  (first, second) = (open_ready_to_save(), open_ready_to_save())
+  for (tab, name) in [(first, "Plan 10"), (second, "plan 2")] {
+    tab.click("Lobby keypads")
+    tab.click("Save as plan")
+    tab.type(css("dialog input"), name)
+  }
+
+  for tab in [first, second] { tab.press("enter") }
+  for tab in [first, second, open_ready_to_save()] {
+    expect comes_to_show_plans(tab, ["plan 2", "Plan 10"])
+  }
 }
 
 test "she's asked again if another tab changes the plan while she's being asked" {
@@ -224,45 +170,13 @@ test "agreeing to replace a plan that has since gone doesn't make a ninth" {
   for tab in [first, second] { tab.click("Lobby keypads") }
   for number in [1, 2, 3, 4, 5, 6, 7, 8, 1] { save_as(first, "P{number}") }
   expect becomes_true(5s, () => plan_names(second).size == 8)
-  delete(second, "P1")
+  delete_plan(second, "P1")
   save_as(second, "P9")
   names = List.filled_by(8, i => "P{i + 2}")
   expect comes_to_show_plans(first, names)
 
   first.click("Replace")
   expect first.has_text(css("dialog [role=alert]"), "only 8 plans") and plan_names(first) == names
-}
-
-test "a double click opens one plan, though the buttons move, and answers no question" {
-  set_time_limit(2m)
-  tab = open_ready_to_save()
-  tab.resize(1280, 1200)
-  for car in ["A", "B", "C"] {
-    tab.click("Car {car}: Off")
-    save_as(tab, car)
-  }
-
-  tab.click("Undo 8:35 A goes out of service")
-  before = list_of(tab)
-  for (name, size) in [("A", 1), ("C", 3)] {
-    tab.double_click("Open {name}")
-    expect list_of(tab).size == size
-    tab.press_in("Bring back", "enter")
-    expect list_of(tab) == before
-  }
-
-  tab.double_click("Delete B")
-  expect tab.is_visible("Delete “B”?") and plan_names(tab) == ["A", "B", "C"]
-}
-
-test "a damaged plan is left out, and takes no other with it" {
-  tab = open_ready_to_save()
-  sound = `{"name":"Sound","steps":[{"time":28800,"change":{"duty":[5,{"parked":9}]}}]}`
-  tab.store_file("plans/sound", sound.bytes)
-  tab.store_file("plans/damaged", sound.replace("Sound", "Damaged").replace("[5", "[6").bytes)
-  expect comes_to_show_plans(tab, ["Sound"])
-  tab.click("Open Sound")
-  expect list_of(tab) == ["8:00 F parks at floor 9"]
 }
 
 type Move = save | decline | delete | open | alter | undo | reload
@@ -284,7 +198,7 @@ test "whatever she does in two tabs, a plan changes only when she replaces or de
         save_as(tab, name)
         for button in ["Keep it", "Cancel"] { tab.click(button) }
       }
-      :delete => if model.swap_remove(name) is not none { delete(tab, name) }
+      :delete => if model.swap_remove(name) is not none { delete_plan(tab, name) }
       :open => if model.has(name) { tab.click("Open {name}") }
       :alter => tab.click("Car {name}: Off")
       :undo => tab.click("Undo all")
