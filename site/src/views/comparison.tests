@@ -15,6 +15,11 @@ const headings: List<Text> = [
 const lunch = "Lunch, 11:30 to 14:30"
 const no_winner = "No plan draws fewer complaints than the unchanged tower."
 
+// The Waits tab's average waits, in her tower and in the other.
+fn average_waits(tab: BrowserTab) -> List<Text> { tab.texts(css(".report tbody td"))[4..6] }
+
+// The figures
+
 test "three plans are compared over the whole day, over lunch and over the evening" {
   set_time_limit(5m)
   tab = open_with_saved_plans(["Keypads", "Lobby", "Five cars"])
@@ -57,6 +62,100 @@ test "a plan's changes are run at their own times, and her list has no row while
   expect row_names(tab) == ["Unchanged", "Movers"] and column(tab, "Mon")[1].starts_with("52.5 s ")
   expect column(tab, "Week")[1] == "48.2 s +117%" and column(tab, "Complaints")[1] == "3,716"
 }
+
+test "a send is saved and compared like any change, beside a plan from before there were sends" {
+  set_time_limit(5m)
+  tab = open_ready_to_save()
+  earlier = `{"name":"Keypads","steps":[{"time":25200,"change":{"method":"keypads"}}]}`
+  tab.store_file("plans/keypads", earlier.bytes)
+  move_clock(tab, 8, 51)
+  tab.click("Car B: To lobby")
+  save_as(tab, "Call B")
+  expect comes_to_show_plans(tab, ["Call B", "Keypads"])
+  reload_paused(tab)
+  expect comes_to_show_plans(tab, ["Call B", "Keypads"])
+  expect list_of(tab) == ["8:51 B is sent to the lobby (to come)"]
+
+  compare_week(tab)
+  tab.click("1 change in Call B")
+  expect tab.texts(css(".weeks li")) == ["8:51 B is sent to the lobby"]
+  for (name, week, complaints) in [
+    ("Keypads", "15.3 s −31%", "48"), ("Unchanged", "22.2 s", "1,911"),
+  ] {
+    row = row_names(tab).find(name) else panic("no such row")
+    expect column(tab, "Week")[row] == week and column(tab, "Complaints")[row] == complaints
+  }
+
+  (monday, _) = tab.texts(day_button(tab, "Call B", 0))[0].cut(' ')
+  tab.click("Close")
+  tab.click("Waits")
+  move_clock(tab, 19, 0)
+  expect monday != "29.6" and average_waits(tab)[0].ends_with(" {monday} s")
+  tab.click("Open Keypads")
+  expect list_of(tab) == ["7:00 Lobby keypads"]
+}
+
+test "each weekday's figure is the one that the Waits tab gives, in each part of the day" {
+  set_time_limit(5m)
+  tab = open_ready_to_save()
+  book_movers(tab)
+  tab.click("Lobby keypads")
+  move_clock(tab, 12, 10)
+  tab.click("Car A: Off")
+  compare_week(tab)
+  parts = tab.texts(css("dialog option"))
+  var shown = List<List<Text>>()
+  for part in parts {
+    tab.type("Part of the day", part)
+    for day in 0..5 {
+      // Here the percentage comes second, and it's shown even if it's 0.
+      (seconds, percent) = tab.texts(day_button(tab, "Your changes", day))[0].cut_text(" s ")
+      yours = if percent is some(text) and text != "0%" {
+        "{text} {seconds} s"
+      } else {
+        "{seconds} s"
+      }
+
+      shown.push([yours, tab.texts(day_button(tab, "Unchanged", day))[0]])
+    }
+  }
+
+  tab.click("Close")
+  tab.click("Waits")
+  move_clock(tab, 19, 0)
+  expect parts.size == 4
+  for day, weekday in Weekday.all {
+    tab.type("Weekday", weekday.label)
+    for place, part in parts {
+      tab.type("Part of the day", part)
+      expect average_waits(tab) == shown[5 * place + day]
+    }
+  }
+}
+
+test "the widest figures and the longest name fit a laptop and a phone" {
+  set_time_limit(8m)
+  tab = open_ready_to_save()
+  tab.resize(1280, 720)
+  turn_off_all_day(tab, ["A", "B", "C", "D", "E"])
+  save_as(tab, "W".repeat(30))
+  compare_week(tab)
+  tab.click(css(".weeks summary"))
+  for width in [1280, 390] {
+    tab.resize(width, 720)
+    expect not tab.overflows_horizontally(css("html, .controls, .comparison"))
+    box = tab.bounding_box(css(".comparison"))
+    for cell in tab.bounding_boxes(css(".weeks td, .wait")) {
+      expect 0.0 <= box.x <= cell.x and cell.x + cell.width <= box.x + box.width <= F64(width)
+    }
+  }
+
+  // On a phone the Waits tab is far down the page.
+  tab.click(day_button(tab, "Unchanged", 2))
+  expect becomes_true(2s, () => 0.0 <= tab.bounding_box(css(".report table")).y < 600.0)
+}
+
+// Running the week
 
 test "a row that has been run isn't waited for again, and never has an earlier list's figures" {
   set_time_limit(5m)
@@ -146,8 +245,7 @@ test "comparing pauses the clock, and nothing that she does there alters the pag
   expect list_of(tab) == ["8:35 A goes out of service"]
 }
 
-// The Waits tab's average waits, in her tower and in the other.
-fn average_waits(tab: BrowserTab) -> List<Text> { tab.texts(css(".report tbody td"))[4..6] }
+// Opening a day
 
 test "choosing a figure opens its list on that day at 19:00, and can be taken back" {
   set_time_limit(5m)
@@ -192,96 +290,4 @@ test "looking at two days of the comparison doesn't lose her unsaved list" {
   expect list_of(tab) == ["8:51 B is sent to the lobby", "9:45 F goes out of service"]
   expect clock_of(tab) == "19:00:00" and tab.value("Weekday") == "tuesday"
   expect not tab.is_visible("Bring back")
-}
-
-test "each weekday's figure is the one that the Waits tab gives, in each part of the day" {
-  set_time_limit(5m)
-  tab = open_ready_to_save()
-  book_movers(tab)
-  tab.click("Lobby keypads")
-  move_clock(tab, 12, 10)
-  tab.click("Car A: Off")
-  compare_week(tab)
-  parts = tab.texts(css("dialog option"))
-  var shown = List<List<Text>>()
-  for part in parts {
-    tab.type("Part of the day", part)
-    for day in 0..5 {
-      // Here the percentage comes second, and it's shown even if it's 0.
-      (seconds, percent) = tab.texts(day_button(tab, "Your changes", day))[0].cut_text(" s ")
-      yours = if percent is some(text) and text != "0%" {
-        "{text} {seconds} s"
-      } else {
-        "{seconds} s"
-      }
-
-      shown.push([yours, tab.texts(day_button(tab, "Unchanged", day))[0]])
-    }
-  }
-
-  tab.click("Close")
-  tab.click("Waits")
-  move_clock(tab, 19, 0)
-  expect parts.size == 4
-  for day, weekday in Weekday.all {
-    tab.type("Weekday", weekday.label)
-    for place, part in parts {
-      tab.type("Part of the day", part)
-      expect average_waits(tab) == shown[5 * place + day]
-    }
-  }
-}
-
-test "a send is saved and compared like any change, beside a plan from before there were sends" {
-  set_time_limit(5m)
-  tab = open_ready_to_save()
-  earlier = `{"name":"Keypads","steps":[{"time":25200,"change":{"method":"keypads"}}]}`
-  tab.store_file("plans/keypads", earlier.bytes)
-  move_clock(tab, 8, 51)
-  tab.click("Car B: To lobby")
-  save_as(tab, "Call B")
-  expect comes_to_show_plans(tab, ["Call B", "Keypads"])
-  reload_paused(tab)
-  expect comes_to_show_plans(tab, ["Call B", "Keypads"])
-  expect list_of(tab) == ["8:51 B is sent to the lobby (to come)"]
-
-  compare_week(tab)
-  tab.click("1 change in Call B")
-  expect tab.texts(css(".weeks li")) == ["8:51 B is sent to the lobby"]
-  for (name, week, complaints) in [
-    ("Keypads", "15.3 s −31%", "48"), ("Unchanged", "22.2 s", "1,911"),
-  ] {
-    row = row_names(tab).find(name) else panic("no such row")
-    expect column(tab, "Week")[row] == week and column(tab, "Complaints")[row] == complaints
-  }
-
-  (monday, _) = tab.texts(day_button(tab, "Call B", 0))[0].cut(' ')
-  tab.click("Close")
-  tab.click("Waits")
-  move_clock(tab, 19, 0)
-  expect monday != "29.6" and average_waits(tab)[0].ends_with(" {monday} s")
-  tab.click("Open Keypads")
-  expect list_of(tab) == ["7:00 Lobby keypads"]
-}
-
-test "the widest figures and the longest name fit a laptop and a phone" {
-  set_time_limit(8m)
-  tab = open_ready_to_save()
-  tab.resize(1280, 720)
-  turn_off_all_day(tab, ["A", "B", "C", "D", "E"])
-  save_as(tab, "W".repeat(30))
-  compare_week(tab)
-  tab.click(css(".weeks summary"))
-  for width in [1280, 390] {
-    tab.resize(width, 720)
-    expect not tab.overflows_horizontally(css("html, .controls, .comparison"))
-    box = tab.bounding_box(css(".comparison"))
-    for cell in tab.bounding_boxes(css(".weeks td, .wait")) {
-      expect 0.0 <= box.x <= cell.x and cell.x + cell.width <= box.x + box.width <= F64(width)
-    }
-  }
-
-  // On a phone the Waits tab is far down the page.
-  tab.click(day_button(tab, "Unchanged", 2))
-  expect becomes_true(2s, () => 0.0 <= tab.bounding_box(css(".report table")).y < 600.0)
 }

@@ -11,6 +11,8 @@ import ../rules/workday { trips_for }
 
 with test_tabs
 
+// What a decision shows
+
 test "the inspector shows the bids of the latest decision, and marks the winner" {
   log = study_at(8, 35).day.yours.controller.decisions
   choice = log[log.size - 1].choice
@@ -22,62 +24,6 @@ test "the inspector shows the bids of the latest decision, and marks the winner"
   tab.click("Show earlier ones")
   expect tab.texts(css(".log strong"))
     == log.reversed()[..30].map(it => "→ {words.letter(it.choice.car)}")
-}
-
-test "a withdrawal's reassignment is explained, and leads to the one before it and back" {
-  letter = words.letter(study_at(8, 35).day.yours.controller.calls[0].car)
-  tab = open_paused()
-  tab.click("Car {letter}: Off")
-  expect tab.texts(css(".cause")) == ["8:35:00 · Car {letter} was withdrawn"]
-  expect tab.texts(css(".absent")) == ["Out of service"]
-
-  tab.click("Previous assignment")
-  expect tab.texts(css(".winner .letter")) == [letter]
-  tab.click("Reassignment")
-  expect tab.texts(css(".cause")) == ["8:35:00 · Car {letter} was withdrawn"]
-
-  tab.click(role(:button, "Unchanged tower"))
-  expect tab.texts(css(".winner .letter")) == [letter]
-}
-
-test "clicking a lamp pauses on its decision, which stays until she asks for the latest" {
-  tab = open_tab("/")
-  tab.click(css(".unchanged .lamp"))
-  expect tab.is_visible("Play") and tab.count(css(".unchanged .lamp.picked")) == 1
-  picked = tab.texts(css(".cause"))
-  play(tab, 2m)
-  expect tab.texts(css(".cause")) == picked
-  tab.click("Latest")
-  expect tab.texts(css(".cause")) != picked
-}
-
-test "each button that runs the day again lets go of the assignment that she picked" {
-  set_time_limit(2m)
-  tab = open_with_saved_plans(["Lobby"])
-  for button in ["Car E: Off", "Car F: Off"] { tab.click(button) }
-  for button in [
-    "Undo 8:35 E goes out of service",
-    "Apply from 7:00",
-    "Undo all",
-    "Bring back",
-    "Open Lobby",
-  ] {
-    pick_newest_assignment(tab)
-    expect tab.is_visible("Latest")
-    tab.click(button)
-    expect not tab.is_visible("Latest")
-  }
-}
-
-test "the log holds still under the pointer, and catches up once it leaves" {
-  tab = open_tab("/")
-  tab.set_frame_rate(5)
-  tab.hover(css(".decision"))
-  held = tab.texts(css(".log li"))
-  wait(9s)
-  expect tab.texts(css(".log li")) == held
-  tab.hover(css("h1"))
-  expect tab.texts(css(".log li")) != held
 }
 
 test "each bid's bar is drawn to the scale of the highest, over its parts in words" {
@@ -95,83 +41,20 @@ test "each bid's bar is drawn to the scale of the highest, over its parts in wor
   }
 }
 
-test "playing on with the pointer on the log doesn't take it back to the morning" {
+test "a withdrawal's reassignment is explained, and leads to the one before it and back" {
+  letter = words.letter(study_at(8, 35).day.yours.controller.calls[0].car)
   tab = open_paused()
-  tab.set_frame_rate(5)
-  tab.click("Lunch")
-  tab.hover(css(".decision"))
-  held = tab.texts(css(".cause"))
-  tab.press("p")
-  wait(5s)
-  expect tab.texts(css(".cause")) == held
-}
+  tab.click("Car {letter}: Off")
+  expect tab.texts(css(".cause")) == ["8:35:00 · Car {letter} was withdrawn"]
+  expect tab.texts(css(".absent")) == ["Out of service"]
 
-type Move = play_or_pause | jump | point | look_away | watch
+  tab.click("Previous assignment")
+  expect tab.texts(css(".winner .letter")) == [letter]
+  tab.click("Reassignment")
+  expect tab.texts(css(".cause")) == ["8:35:00 · Car {letter} was withdrawn"]
 
-// Opening the page is slow, so this draws one long run of moves and not many short ones.
-test "however the clock is run, the inspector trails it only by time that has just played" {
-  set_time_limit(8m)
-  log = study_at(11, 0).day.yours.controller.decisions
-  tab = open_tab("/")
-  tab.set_frame_rate(4)
-
-  // The inspector has to know of every decision before the time that's due.
-  var due = session.opening_time, is_pointing = false, dice = random.new(1)
-  for _ in 0..200 {
-    (move, before) = (Move.all[dice.below(Move.all.size)], time_in(clock_of(tab)))
-    match move {
-      :play_or_pause => tab.press("p")
-      :jump => move_clock(tab, 8, dice.between(30, 50))
-      :point | :look_away => {
-        is_pointing = move == :point
-        tab.hover(css(if is_pointing { ".cause" } else { "h1" }))
-      }
-      :watch => wait(3s)
-    }
-
-    now = time_in(clock_of(tab))
-    if move == :play_or_pause or (move == :jump and now != before) { due = now }
-
-    // Four real seconds are 40 of the day's, and a frame takes up to 3 more.
-    if not is_pointing { due = max(due, now - 43) }
-
-    latest = log.last_where(decision => decision.time < due) else panic("no decisions")
-    expect latest.time <= time_in(tab.texts(css(".cause"))[0].cut(' ').0) <= now
-  }
-}
-
-test "picking an assignment far down the log shows its bids" {
-  set_time_limit(2m)
-  tab = open_paused()
-  tab.resize(1280, 720)
-  tab.click("Show earlier ones")
-  tab.click(css(".log li:last-child button"))
-  expect tab.bounding_box(css(".bids")).y >= 0.0
-}
-
-type Question = lamp | log_entry | log_entry_by_key | complaint
-
-test "however she asks why, and on any screen, the whole answer comes into view" {
-  set_time_limit(2m)
-  (width, height) = each((360, 640), (820, 720), (1280, 720))
-  tab = open_paused()
-  tab.resize(width, height)
-  move_clock(tab, 8, 50)
-  for question in Question.all {
-    match question {
-      :lamp => tab.click(css(".yours .lamp"))
-      :log_entry => tab.click(css(".log li:last-child button"))
-      :log_entry_by_key => tab.press_in(css(".log li:nth-child(14) button"), "enter")
-      :complaint => {
-        tab.click(role(:tab, "Complaints"))
-        tab.click(css(".complaints li:last-child button"))
-      }
-    }
-
-    // A browser scrolls by whole pixels.
-    card = tab.bounding_box(css(".decision"))
-    expect card.y > -1.0 and card.y + card.height < F64(height + 1)
-  }
+  tab.click(role(:button, "Unchanged tower"))
+  expect tab.texts(css(".winner .letter")) == [letter]
 }
 
 const place_in_line = "They keep their place in line, so they may board sooner."
@@ -255,5 +138,128 @@ test "each kind of assignment counts others to carry, and says so just when a pl
 
   for (is_keypad, winner_is_crowded) in [(true, false), (false, true)] {
     expect seen.has(Kind { is_keypad, cause: :car_full, winner_is_crowded, any_is_crowded: true })
+  }
+}
+
+// Picking a decision
+
+test "clicking a lamp pauses on its decision, which stays until she asks for the latest" {
+  tab = open_tab("/")
+  tab.click(css(".unchanged .lamp"))
+  expect tab.is_visible("Play") and tab.count(css(".unchanged .lamp.picked")) == 1
+  picked = tab.texts(css(".cause"))
+  play(tab, 2m)
+  expect tab.texts(css(".cause")) == picked
+  tab.click("Latest")
+  expect tab.texts(css(".cause")) != picked
+}
+
+test "each button that runs the day again lets go of the assignment that she picked" {
+  set_time_limit(2m)
+  tab = open_with_saved_plans(["Lobby"])
+  for button in ["Car E: Off", "Car F: Off"] { tab.click(button) }
+  for button in [
+    "Undo 8:35 E goes out of service",
+    "Apply from 7:00",
+    "Undo all",
+    "Bring back",
+    "Open Lobby",
+  ] {
+    pick_newest_assignment(tab)
+    expect tab.is_visible("Latest")
+    tab.click(button)
+    expect not tab.is_visible("Latest")
+  }
+}
+
+test "picking an assignment far down the log shows its bids" {
+  set_time_limit(2m)
+  tab = open_paused()
+  tab.resize(1280, 720)
+  tab.click("Show earlier ones")
+  tab.click(css(".log li:last-child button"))
+  expect tab.bounding_box(css(".bids")).y >= 0.0
+}
+
+type Question = lamp | log_entry | log_entry_by_key | complaint
+
+test "however she asks why, and on any screen, the whole answer comes into view" {
+  set_time_limit(2m)
+  (width, height) = each((360, 640), (820, 720), (1280, 720))
+  tab = open_paused()
+  tab.resize(width, height)
+  move_clock(tab, 8, 50)
+  for question in Question.all {
+    match question {
+      :lamp => tab.click(css(".yours .lamp"))
+      :log_entry => tab.click(css(".log li:last-child button"))
+      :log_entry_by_key => tab.press_in(css(".log li:nth-child(14) button"), "enter")
+      :complaint => {
+        tab.click(role(:tab, "Complaints"))
+        tab.click(css(".complaints li:last-child button"))
+      }
+    }
+
+    // A browser scrolls by whole pixels.
+    card = tab.bounding_box(css(".decision"))
+    expect card.y > -1.0 and card.y + card.height < F64(height + 1)
+  }
+}
+
+// Following the clock
+
+test "the log holds still under the pointer, and catches up once it leaves" {
+  tab = open_tab("/")
+  tab.set_frame_rate(5)
+  tab.hover(css(".decision"))
+  held = tab.texts(css(".log li"))
+  wait(9s)
+  expect tab.texts(css(".log li")) == held
+  tab.hover(css("h1"))
+  expect tab.texts(css(".log li")) != held
+}
+
+test "playing on with the pointer on the log doesn't take it back to the morning" {
+  tab = open_paused()
+  tab.set_frame_rate(5)
+  tab.click("Lunch")
+  tab.hover(css(".decision"))
+  held = tab.texts(css(".cause"))
+  tab.press("p")
+  wait(5s)
+  expect tab.texts(css(".cause")) == held
+}
+
+type Move = play_or_pause | jump | point | look_away | watch
+
+// Opening the page is slow, so this draws one long run of moves and not many short ones.
+test "however the clock is run, the inspector trails it only by time that has just played" {
+  set_time_limit(8m)
+  log = study_at(11, 0).day.yours.controller.decisions
+  tab = open_tab("/")
+  tab.set_frame_rate(4)
+
+  // The inspector has to know of every decision before the time that's due.
+  var due = session.opening_time, is_pointing = false, dice = random.new(1)
+  for _ in 0..200 {
+    (move, before) = (Move.all[dice.below(Move.all.size)], time_in(clock_of(tab)))
+    match move {
+      :play_or_pause => tab.press("p")
+      :jump => move_clock(tab, 8, dice.between(30, 50))
+      :point | :look_away => {
+        is_pointing = move == :point
+        tab.hover(css(if is_pointing { ".cause" } else { "h1" }))
+      }
+      :watch => wait(3s)
+    }
+
+    now = time_in(clock_of(tab))
+    if move == :play_or_pause or (move == :jump and now != before) { due = now }
+
+    // Four real seconds are 40 of the day's, and a frame takes up to 3 more.
+    if not is_pointing { due = max(due, now - 43) }
+
+    latest = log.last_where(decision => decision.time < due) else panic("no decisions")
+    expect latest.time <= time_in(tab.texts(css(".cause"))[0].cut(' ').0) <= now
   }
 }
