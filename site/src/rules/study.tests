@@ -30,6 +30,74 @@ fn study_after(actions: [Action]) -> Study {
   study
 }
 
+// Making a change
+
+test "a change that's repeated or refused isn't kept" {
+  var study = short_study()
+  for car in 0..6 {
+    for _ in 0..2 { study.make(:duty(car, :movers)) }
+  }
+
+  expect study.steps.size == 5
+}
+
+test "a send is listed once, and not at all for a car that's withdrawn or in the lobby" {
+  var study = short_study()
+  study.make(:send(0))
+  expect study.steps.is_empty()
+
+  study.go_to(day_start + 40)
+  for change in [Change.send(0), :send(0), :duty(0, :movers), :send(0)] { study.make(change) }
+  expect study.steps.map(step => step.change) == [:send(0), :duty(0, :movers)]
+}
+
+test "the floors that she passes on the way to one leave no trace, in the list or the tower" (
+  actions: List<Action>,
+  car: CarId,
+  passed: List<Floor>,
+  chosen: Floor,
+) {
+  var direct = study_after(actions)
+  var stepped = copy direct, every_step = copy direct.steps
+  direct.make(:duty(car, :parked(chosen)))
+  for floor in passed + [chosen] {
+    stepped.make(:duty(car, :parked(floor)))
+    every_step.push(Step { time: stepped.day.now(), change: :duty(car, :parked(floor)) })
+  }
+
+  expect stepped.steps.size <= direct.steps.size
+  expect stepped.steps.all(step => direct.steps.has(step))
+  stepped.go_to(day_start + 400)
+  expect stepped.day.yours == plain_tower(day_start + 400, stepped.day.trips, every_step)
+}
+
+test "parking floors stay apart across a second, another car or another change" {
+  var study = short_study()
+  for floor in 1..=2 {
+    study.go_to(day_start + floor)
+    study.make(:duty(0, :parked(floor)))
+  }
+
+  for floor, between in [Change.duty(1, :parked(5)), :method(:keypads)] {
+    study.make(between)
+    study.make(:duty(0, :parked(floor)))
+  }
+
+  expect study.steps.size == 6
+}
+
+// Running the day again
+
+test "going back undoes a change, and it's made again when its time comes" {
+  var study = short_study()
+  study.go_to(day_start + 50)
+  study.make(:method(:keypads))
+  study.go_to(day_start + 49)
+  expect settings_of(study).method == :buttons
+  study.go_to(day_start + 50)
+  expect settings_of(study).method == :keypads
+}
+
 test "running the day again gives just what she saw, however she got there" (
   actions: List<Action>,
 ) {
@@ -42,6 +110,57 @@ test "running the day again gives just what she saw, however she got there" (
   expect again == Study { ..study, restarts: study.restarts + 2 }
   expect study.day.unchanged == untouched.day.yours
 }
+
+test "a later step is skipped if it would now withdraw the last car" {
+  var study = short_study()
+  study.go_to(day_start + 50)
+  study.make(:duty(5, :movers))
+  study.go_to(day_start)
+  for car in 0..5 { study.make(:duty(car, :out_of_service)) }
+  study.go_to(day_start + 60)
+  expect study.is_skipped(5) and not study.is_skipped(4)
+  expect settings_of(study).takes_calls(5)
+}
+
+test "the changes that are marked as skipped are just those that her tower refused" (
+  changes: List<Change>,
+) {
+  // With four cars off already, it takes little to come down to the last one.
+  all = List.filled_by(4, car => Change.duty(car, :out_of_service)) + changes
+  var study = short_study()
+  study.replace_steps(List.filled_by(all.size, i => Step { time: day_start + i, change: all[i] }))
+  for place, change in all {
+    study.go_to(day_start + place)
+    took_effect = match change {
+      // A send is never marked, even if it does nothing.
+      :send(_) => true
+      :method(method) => settings_of(study).method == method
+      :duty(car, duty) => settings_of(study).duties[car] == duty
+    }
+
+    expect study.is_skipped(place) != took_effect
+  }
+}
+
+// Applying from 7:00
+
+test "the steps for a whole day are the settings that differ now" {
+  var study = short_study()
+  study.go_to(day_start + 50)
+  study.make(:duty(1, :movers))
+  study.make(:duty(1, :parked(3)))
+  expect study.steps_for_whole_day() == [Step { time: day_start, change: :duty(1, :parked(3)) }]
+}
+
+test "the steps for a whole day drop the sends so far, and keep those to come" {
+  var study = short_study()
+  sends = [39, 40, 41].map(second => Step { time: day_start + second, change: :send(0) })
+  study.replace_steps(sends)
+  study.go_to(day_start + 40)
+  expect study.steps_for_whole_day() == sends[2..]
+}
+
+// Against a slow model, which has to stay apart from `Study`
 
 // A tower run straight through to this time, with no `Day` or `Study`.
 fn plain_tower(time: Int, trips: [Trip], steps: [Step]) -> Tower {
@@ -166,98 +285,7 @@ test "whatever she does, each tower matches one that's run straight through" (mo
   }
 }
 
-test "the floors that she passes on the way to one leave no trace, in the list or the tower" (
-  actions: List<Action>,
-  car: CarId,
-  passed: List<Floor>,
-  chosen: Floor,
-) {
-  var direct = study_after(actions)
-  var stepped = copy direct, every_step = copy direct.steps
-  direct.make(:duty(car, :parked(chosen)))
-  for floor in passed + [chosen] {
-    stepped.make(:duty(car, :parked(floor)))
-    every_step.push(Step { time: stepped.day.now(), change: :duty(car, :parked(floor)) })
-  }
-
-  expect stepped.steps.size <= direct.steps.size
-  expect stepped.steps.all(step => direct.steps.has(step))
-  stepped.go_to(day_start + 400)
-  expect stepped.day.yours == plain_tower(day_start + 400, stepped.day.trips, every_step)
-}
-
-test "parking floors stay apart across a second, another car or another change" {
-  var study = short_study()
-  for floor in 1..=2 {
-    study.go_to(day_start + floor)
-    study.make(:duty(0, :parked(floor)))
-  }
-
-  for floor, between in [Change.duty(1, :parked(5)), :method(:keypads)] {
-    study.make(between)
-    study.make(:duty(0, :parked(floor)))
-  }
-
-  expect study.steps.size == 6
-}
-
-test "going back undoes a change, and it's made again when its time comes" {
-  var study = short_study()
-  study.go_to(day_start + 50)
-  study.make(:method(:keypads))
-  study.go_to(day_start + 49)
-  expect settings_of(study).method == :buttons
-  study.go_to(day_start + 50)
-  expect settings_of(study).method == :keypads
-}
-
-test "a change that's repeated or refused isn't kept" {
-  var study = short_study()
-  for car in 0..6 {
-    for _ in 0..2 { study.make(:duty(car, :movers)) }
-  }
-
-  expect study.steps.size == 5
-}
-
-test "a later step is skipped if it would now withdraw the last car" {
-  var study = short_study()
-  study.go_to(day_start + 50)
-  study.make(:duty(5, :movers))
-  study.go_to(day_start)
-  for car in 0..5 { study.make(:duty(car, :out_of_service)) }
-  study.go_to(day_start + 60)
-  expect study.is_skipped(5) and not study.is_skipped(4)
-  expect settings_of(study).takes_calls(5)
-}
-
-test "the steps for a whole day are the settings that differ now" {
-  var study = short_study()
-  study.go_to(day_start + 50)
-  study.make(:duty(1, :movers))
-  study.make(:duty(1, :parked(3)))
-  expect study.steps_for_whole_day() == [Step { time: day_start, change: :duty(1, :parked(3)) }]
-}
-
-test "the changes that are marked as skipped are just those that her tower refused" (
-  changes: List<Change>,
-) {
-  // With four cars off already, it takes little to come down to the last one.
-  all = List.filled_by(4, car => Change.duty(car, :out_of_service)) + changes
-  var study = short_study()
-  study.replace_steps(List.filled_by(all.size, i => Step { time: day_start + i, change: all[i] }))
-  for place, change in all {
-    study.go_to(day_start + place)
-    took_effect = match change {
-      // A send is never marked, even if it does nothing.
-      :send(_) => true
-      :method(method) => settings_of(study).method == method
-      :duty(car, duty) => settings_of(study).duties[car] == duty
-    }
-
-    expect study.is_skipped(place) != took_effect
-  }
-}
+// Whole days
 
 test "over a real day everyone is delivered, and keypads shorten the morning's waits" {
   var study = Study(trips_for(each(0..5)))
@@ -336,22 +364,4 @@ test "a weekday and a list of changes give the assignments and waits that they a
   }
 
   expect found == [702038759, 589035213, 759174097, 684594049, 240074695]
-}
-
-test "a send is listed once, and not at all for a car that's withdrawn or in the lobby" {
-  var study = short_study()
-  study.make(:send(0))
-  expect study.steps.is_empty()
-
-  study.go_to(day_start + 40)
-  for change in [Change.send(0), :send(0), :duty(0, :movers), :send(0)] { study.make(change) }
-  expect study.steps.map(step => step.change) == [:send(0), :duty(0, :movers)]
-}
-
-test "the steps for a whole day drop the sends so far, and keep those to come" {
-  var study = short_study()
-  sends = [39, 40, 41].map(second => Step { time: day_start + second, change: :send(0) })
-  study.replace_steps(sends)
-  study.go_to(day_start + 40)
-  expect study.steps_for_whole_day() == sends[2..]
 }

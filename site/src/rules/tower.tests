@@ -11,6 +11,37 @@ fn run(edit tower: Tower, seconds: Int) {
   for _ in 0..seconds { tower.tick() }
 }
 
+// Runs a second, and checks from the outside what each car did and that nobody went missing.
+fn watched_tick(edit tower: Tower) {
+  before = copy tower.cars
+  tower.tick()
+  for id, after in tower.cars {
+    expect after.riders.size <= capacity and (after.height - before[id].height).abs() <= 1
+    for rider in before[id].riders {
+      expect (2 * rider.to - after.height).abs() <= (2 * rider.to - before[id].height).abs()
+    }
+
+    if not tower.controller.settings.takes_calls(id) or before[id].is_sent {
+      expect after.riders.size <= before[id].riders.size
+    }
+  }
+
+  under_way =
+    tower.cars.sum(it => it.riders.size) + tower.controller.calls.sum(it => it.waiting.size)
+  expect under_way == tower.journeys.count(journey => journey.arrived_at is none)
+}
+
+fn expect_all_delivered(edit tower: Tower) {
+  // One car could fetch each person on a round trip of their own in this time.
+  deadline = tower.now + 75 * (tower.journeys.size + 1)
+  while tower.journeys.any(journey => journey.arrived_at is none) {
+    expect tower.now < deadline
+    watched_tick(edit tower)
+  }
+}
+
+// Rides and boarding
+
 test "one ride takes as long as its travel and its doors" {
   var tower = Tower(0)
   call(edit tower, 5, 2)
@@ -20,6 +51,40 @@ test "one ride takes as long as its travel and its doors" {
   expect tower.journeys[0].wait(tower.now) == 14
   expect tower.journeys[0].duration(tower.now) == 27
 }
+
+test "people board in the order that they came, even if the method is switched meanwhile" {
+  var tower = tower_with_only_a()
+  tower.apply(:method(each(Method.buttons, Method.keypads)))
+  for to in [9, 3, 6] { call(edit tower, 0, to) }
+  tower.apply(:method(each(Method.buttons, Method.keypads)))
+  run(edit tower, 10)
+  expect tower.journeys.map(journey => journey.wait(tower.now)) == [4, 5, 6]
+}
+
+test "a keypad's caller who is given another car boards before those who came later" {
+  var tower = Tower(0)
+  tower.apply(:method(:keypads))
+  for car in 2..6 { tower.apply(:duty(car, :out_of_service)) }
+  for floor in [2, 14, 14] { call(edit tower, 0, floor) }
+  expect tower.controller.calls.map(it => it.car) == [0, 1, 1]
+  tower.apply(:duty(0, :out_of_service))
+  run(edit tower, 30)
+  expect tower.journeys.map(it => it.wait(tower.now)) == [4, 5, 6]
+}
+
+test "a car that has just emptied turns round for someone who is waiting for another" {
+  var tower = Tower(0)
+  call(edit tower, 0, 5)
+  run(edit tower, 21)
+  tower.apply(:duty(0, :out_of_service))
+  call(edit tower, 5, 0)
+  tower.apply(:duty(0, :ordinary))
+  expect tower.controller.calls[0].car == 1
+  tower.tick()
+  expect tower.journeys[1].boarding?.car == 0
+}
+
+// A crowded lobby
 
 test "the thirteenth person goes in a second car, and the full one brings free cars down" {
   var tower = Tower(0)
@@ -31,6 +96,71 @@ test "the thirteenth person goes in a second car, and the full one brings free c
   expect tower.journeys.filter_map(journey => journey.boarding?.car) == List.filled(12, 0) + [1]
   expect tower.cars[5].floor() == 0
 }
+
+test "a free car heads for the lobby only in the 20 seconds after a car has left it full" {
+  var tower = Tower(8 * 3600)
+  tower.apply(:duty(5, :parked(15)))
+  run(edit tower, 30)
+  tower.apply(:duty(5, :ordinary))
+  (people, floor) = each((11, 15), (12, 5))
+  for _ in 0..people { call(edit tower, 0, 9) }
+  run(edit tower, 600)
+
+  // A floor takes 2 s, so it stops short.
+  expect tower.cars[5].floor() == floor
+}
+
+test "a crowd in the lobby doesn't bring down a car that's parked or off" {
+  var tower = Tower(0)
+  tower.apply(:duty(5, :parked(15)))
+  run(edit tower, 30)
+  tower.apply(:duty(5, each(Duty.parked(15), Duty.out_of_service)))
+  for _ in 0..12 { call(edit tower, 0, 9) }
+  for _ in 0..60 {
+    tower.tick()
+    expect tower.cars[5].floor() == 15
+  }
+}
+
+// Calls that move
+
+test "a full car that passes an upper floor hands its call on" {
+  var tower = tower_with_only_a()
+  for _ in 0..12 { call(edit tower, 0, 9) }
+  call(edit tower, 1, 9)
+
+  // Another car comes back just as the full one reaches floor 1, between two reviews.
+  run(edit tower, 20)
+  tower.apply(:duty(1, :ordinary))
+  tower.tick()
+  handed_on = tower.controller.calls[0]
+  expect handed_on.car == 1 and tower.controller.decisions[handed_on.decision].cause == :car_full
+}
+
+test "a lit button moves to a much better car within five seconds" {
+  var tower = Tower(0)
+  tower.apply(:duty(5, :parked(15)))
+  run(edit tower, 30)
+  tower.apply(:duty(5, :out_of_service))
+  call(edit tower, 15, 0)
+  tower.apply(:duty(5, :ordinary))
+  expect tower.controller.calls[0].car == 0
+  run(edit tower, 5)
+  expect tower.controller.calls[0].car == 5
+}
+
+test "a journey's decision follows its call while it waits, and is kept once it boards" {
+  var tower = Tower(0)
+  call(edit tower, 0, 3)
+  call(edit tower, 9, 0)
+  expect tower.decision_for(1) == 1
+  tower.apply(:duty(1, :movers))
+  expect tower.decision_for(1) == 2
+  run(edit tower, 60)
+  expect tower.decision_for(0) == 0 and tower.decision_for(1) == 2
+}
+
+// Duties
 
 test "a parked car answers a call, and goes back to its floor" {
   var tower = Tower(0)
@@ -65,51 +195,6 @@ test "the movers' car stands open at each end of its shuttle" {
   expect tower.cars[2].floor() == 12 and tower.cars[2].is_open()
 }
 
-test "people board in the order that they came, even if the method is switched meanwhile" {
-  var tower = tower_with_only_a()
-  tower.apply(:method(each(Method.buttons, Method.keypads)))
-  for to in [9, 3, 6] { call(edit tower, 0, to) }
-  tower.apply(:method(each(Method.buttons, Method.keypads)))
-  run(edit tower, 10)
-  expect tower.journeys.map(journey => journey.wait(tower.now)) == [4, 5, 6]
-}
-
-test "a crowd in the lobby doesn't bring down a car that's parked or off" {
-  var tower = Tower(0)
-  tower.apply(:duty(5, :parked(15)))
-  run(edit tower, 30)
-  tower.apply(:duty(5, each(Duty.parked(15), Duty.out_of_service)))
-  for _ in 0..12 { call(edit tower, 0, 9) }
-  for _ in 0..60 {
-    tower.tick()
-    expect tower.cars[5].floor() == 15
-  }
-}
-
-test "a free car heads for the lobby only in the 20 seconds after a car has left it full" {
-  var tower = Tower(8 * 3600)
-  tower.apply(:duty(5, :parked(15)))
-  run(edit tower, 30)
-  tower.apply(:duty(5, :ordinary))
-  (people, floor) = each((11, 15), (12, 5))
-  for _ in 0..people { call(edit tower, 0, 9) }
-  run(edit tower, 600)
-
-  // A floor takes 2 s, so it stops short.
-  expect tower.cars[5].floor() == floor
-}
-
-test "a keypad's caller who is given another car boards before those who came later" {
-  var tower = Tower(0)
-  tower.apply(:method(:keypads))
-  for car in 2..6 { tower.apply(:duty(car, :out_of_service)) }
-  for floor in [2, 14, 14] { call(edit tower, 0, floor) }
-  expect tower.controller.calls.map(it => it.car) == [0, 1, 1]
-  tower.apply(:duty(0, :out_of_service))
-  run(edit tower, 30)
-  expect tower.journeys.map(it => it.wait(tower.now)) == [4, 5, 6]
-}
-
 test "the movers don't hold a car's doors while a tenant is aboard" {
   var tower = Tower(0)
   call(edit tower, 0, 5)
@@ -121,53 +206,7 @@ test "the movers don't hold a car's doors while a tenant is aboard" {
   expect tower.journeys[0].arrived_at == 21
 }
 
-test "a full car that passes an upper floor hands its call on" {
-  var tower = tower_with_only_a()
-  for _ in 0..12 { call(edit tower, 0, 9) }
-  call(edit tower, 1, 9)
-
-  // Another car comes back just as the full one reaches floor 1, between two reviews.
-  run(edit tower, 20)
-  tower.apply(:duty(1, :ordinary))
-  tower.tick()
-  handed_on = tower.controller.calls[0]
-  expect handed_on.car == 1 and tower.controller.decisions[handed_on.decision].cause == :car_full
-}
-
-test "a lit button moves to a much better car within five seconds" {
-  var tower = Tower(0)
-  tower.apply(:duty(5, :parked(15)))
-  run(edit tower, 30)
-  tower.apply(:duty(5, :out_of_service))
-  call(edit tower, 15, 0)
-  tower.apply(:duty(5, :ordinary))
-  expect tower.controller.calls[0].car == 0
-  run(edit tower, 5)
-  expect tower.controller.calls[0].car == 5
-}
-
-test "a car that has just emptied turns round for someone who is waiting for another" {
-  var tower = Tower(0)
-  call(edit tower, 0, 5)
-  run(edit tower, 21)
-  tower.apply(:duty(0, :out_of_service))
-  call(edit tower, 5, 0)
-  tower.apply(:duty(0, :ordinary))
-  expect tower.controller.calls[0].car == 1
-  tower.tick()
-  expect tower.journeys[1].boarding?.car == 0
-}
-
-test "a journey's decision follows its call while it waits, and is kept once it boards" {
-  var tower = Tower(0)
-  call(edit tower, 0, 3)
-  call(edit tower, 9, 0)
-  expect tower.decision_for(1) == 1
-  tower.apply(:duty(1, :movers))
-  expect tower.decision_for(1) == 2
-  run(edit tower, 60)
-  expect tower.decision_for(0) == 0 and tower.decision_for(1) == 2
-}
+// Sending a car to the lobby
 
 // A stands empty at this floor, on Run, and the others are off.
 fn lone_car_at(floor: Floor) -> Tower {
@@ -273,28 +312,10 @@ test "sending a car that's sent, withdrawn or in the lobby does nothing" {
   expect tower == before
 }
 
+// Any crowd
+
 type Count = Int where 1 <= it <= 30
 type Event = crowd(from: Floor, to: Floor, size: Count) | change(Change) | pause(seconds: Count)
-
-// Runs a second, and checks from the outside what each car did and that nobody went missing.
-fn watched_tick(edit tower: Tower) {
-  before = copy tower.cars
-  tower.tick()
-  for id, after in tower.cars {
-    expect after.riders.size <= capacity and (after.height - before[id].height).abs() <= 1
-    for rider in before[id].riders {
-      expect (2 * rider.to - after.height).abs() <= (2 * rider.to - before[id].height).abs()
-    }
-
-    if not tower.controller.settings.takes_calls(id) or before[id].is_sent {
-      expect after.riders.size <= before[id].riders.size
-    }
-  }
-
-  under_way =
-    tower.cars.sum(it => it.riders.size) + tower.controller.calls.sum(it => it.waiting.size)
-  expect under_way == tower.journeys.count(journey => journey.arrived_at is none)
-}
 
 test "whatever the crowds and the manager do, everyone gets to their floor" (
   method: Method,
@@ -357,13 +378,4 @@ test "a single car delivers the whole building, even if everyone calls in the sa
   tower.apply(:method(each(Method.buttons, Method.keypads)))
   for person in 0..population { call(edit tower, 0, 1 + person % 15) }
   expect_all_delivered(edit tower)
-}
-
-fn expect_all_delivered(edit tower: Tower) {
-  // One car could fetch each person on a round trip of their own in this time.
-  deadline = tower.now + 75 * (tower.journeys.size + 1)
-  while tower.journeys.any(journey => journey.arrived_at is none) {
-    expect tower.now < deadline
-    watched_tick(edit tower)
-  }
 }
