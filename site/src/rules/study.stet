@@ -37,7 +37,7 @@ pub fn Study.new(trips: List<Trip>, steps: [Step] = []) -> Study {
   claim is_permutation(result.day.trips, trips)
   claim result.day.trips == trips.sorted_by(trip => trip.time)
 
-  from_start(trips, in_order(steps), none, 0)
+  from_start(trips, sorted_by_time(steps), none, 0)
 }
 
 // This study at the start of its day. It's quicker than a copy, which has all of the day so far.
@@ -131,7 +131,7 @@ pub fn Study.replace_steps(edit self, steps: [Step]) {
   claim @to_bring_back == some(Replaced { steps: old @steps, is_by_opening: false })
 
   offer = Replaced { steps: @steps, is_by_opening: false }
-  self = @rerun(@day.trips, in_order(steps), offer)
+  self = @rerun(@day.trips, sorted_by_time(steps), offer)
 }
 
 // Replaces the steps with a plan's, unless they're the same already. Openings in a row count as
@@ -154,7 +154,7 @@ pub fn Study.open(edit self, steps: [Step]) {
   }
 
   if steps == @steps { return }
-  (opened, own) = (in_order(steps), @steps_before_openings())
+  (opened, own) = (sorted_by_time(steps), @steps_before_openings())
   offer: Replaced? = if opened == own { none } else { Replaced { steps: own, is_by_opening: true } }
   self = @rerun(@day.trips, opened, offer)
 }
@@ -256,7 +256,7 @@ fn settings_from(steps: [Step]) -> Settings {
 }
 
 // A saved list may have been put out of order by hand.
-fn in_order(steps: [Step]) -> List<Step> { steps.sorted_by(step => step.time) }
+fn sorted_by_time(steps: [Step]) -> List<Step> { steps.sorted_by(step => step.time) }
 
 // The study that she'd have now, if the day had had these trips and steps from its start.
 fn Study.rerun(self, trips: List<Trip>, steps: List<Step>, to_bring_back: Replaced?) -> Study {
