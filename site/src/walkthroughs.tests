@@ -8,6 +8,26 @@ import ./helpers {
 
 with test_tabs
 
+test "the example in README.md runs as shown" {
+  set_time_limit(4m)
+  tab = open_ready_to_save()
+  move_clock(tab, 7, 0)
+  tab.click("Park three cars in the lobby")
+  expect list_of(tab).size == 3
+  move_clock(tab, 19, 0)
+  expect tab.texts(css(".scoreboard dd")) == ["15.8 s", "0", "117", "29.6 s", "0", "625"]
+  expect tab.texts(css(".verdict"))
+    == ["Over the day, the average wait is 47% shorter in your tower."]
+
+  save_as(tab, "Lobby")
+  compare_week(tab)
+  expect row_names(tab) == ["Lobby", "Unchanged"]
+  expect column(tab, "Mon") == ["15.8 s −47%", "29.6 s"]
+  expect column(tab, "Fri") == ["13.0 s −24%", "17.1 s"]
+  expect column(tab, "Week") == ["15.5 s −30%", "22.2 s"]
+  expect column(tab, "Complaints") == ["421", "1,911"]
+}
+
 test "a picked assignment outlasts going forward and a change, but not going back" {
   set_time_limit(2m)
   tab = open_paused()
