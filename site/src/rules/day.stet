@@ -85,6 +85,8 @@ pub fn Day.tick(edit self) {
   }
 
   proof later_trips_wait(old @yours, @trips, @begun)
+
+  // The second tower has had the same callers.
   proof later_trips_wait(old @unchanged, @trips, @begun)
   @yours.tick()
   @unchanged.tick()

@@ -59,6 +59,8 @@ pub fn Study.go_to(edit self, time: Int) {
   if goal < @day.now() { self = @rewound() }
   while @day.now() < goal {
     invariant identical(tower_at(@day.now(), @day.trips, @steps), some(@day.yours))
+
+    // The second tower keeps pace, with no steps.
     invariant identical(tower_at(@day.now(), @day.trips, []), some(@day.unchanged))
 
     @day.tick()

@@ -55,7 +55,6 @@ pub proof fn made_step_keeps_the_day(trips: [Trip], steps: [Step], step: Step) {
     }
   } else {
     prove merged == with_step(steps, step)
-    prove steps == steps[..place] + steps[place..]
     last_step_comes_last(trips, steps[..place], step, steps[place..])
   }
 }
