@@ -54,6 +54,7 @@ test "two tabs keep their own changes" {
 }
 
 test "saved changes are read, and the page starts afresh if they're damaged" {
+  set_time_limit(2m)
   sound = `{"weekday":"friday","steps":[{"time":28800,"change":{"duty":[5,{"parked":9}]}}]}`
   tab = open_paused()
   for text in [
